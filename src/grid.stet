@@ -1,0 +1,68 @@
+// Rectangles of values, and reading them between their cells. x runs right and y runs down.
+import parallel
+
+// A million is far more than memory allows, and keeps the count of cells from overflowing.
+pub type Extent = Int where 1 <= it <= 1_000_000
+
+// `values` goes row by row, from the top.
+pub data Grid<T> { width: Extent, height: Extent, values: List<T> }
+  where values.size == width * height
+
+pub fn Grid.filled<T: Plain>(width: Extent, height: Extent, value: T) -> Grid<T> {
+  Grid { width, height, values: List.filled(width * height, value) }
+}
+
+pub fn Grid.filled_by<T: Plain>(
+  width: Extent,
+  height: Extent,
+  f: pure fn(Int, Int) -> T,
+) -> Grid<T> {
+  values = parallel.filled_by(width * height, index => f(index % width, index / width))
+  Grid { width, height, values }
+}
+
+pub fn Grid.contains(self, x: Int, y: Int) -> Bool { 0 <= x < @width and 0 <= y < @height }
+
+pub inline fn Grid.at<T: Plain>(self, x: Int, y: Int) -> T {
+  require @contains(x, y)
+
+  @values[y * @width + x]
+}
+
+pub fn Grid.set<T: Plain>(edit self, x: Int, y: Int, value: T) {
+  require @contains(x, y)
+
+  @values[y * @width + x] = value
+}
+
+// The two neighboring indexes around a position, and how far along it is from `low` to `high`.
+pub data Span { low: Int, high: Int, fraction: F64 }
+
+// A position that's off either end gives that end, and NaN gives the start.
+pub inline fn span_around(position: F64, size: Extent) -> Span {
+  // A sample stays on the grid, even at an infinite or NaN position.
+  claim 0 <= result.low <= result.high <= size - 1
+  claim 0.0 <= result.fraction <= 1.0
+
+  // A position that's on the grid isn't moved.
+  claim if 0.0 <= position < F64(size - 1) {
+    F64(result.low) <= position < F64(result.high) and result.high == result.low + 1
+  }
+
+  low = position.to_int_clamped(0, size - 1)
+  fraction = (position - F64(low)).max_ignoring_nan(0.0).min_ignoring_nan(1.0)
+  Span { low, high: min(low + 1, size - 1), fraction }
+}
+
+pub inline fn mix(from: F64, to: F64, fraction: F64) -> F64 { from + (to - from) * fraction }
+
+// Interpolates between the four nearest values. Each value is at its own whole coordinates.
+pub fn sample(grid: Grid<F64>, x: F64, y: F64) -> F64 {
+  claim never panics
+
+  across = span_around(x, grid.width)
+  down = span_around(y, grid.height)
+  upper = mix(grid.at(across.low, down.low), grid.at(across.high, down.low), across.fraction)
+  lower = mix(grid.at(across.low, down.high), grid.at(across.high, down.high), across.fraction)
+  mix(upper, lower, down.fraction)
+}
