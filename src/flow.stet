@@ -1,0 +1,54 @@
+// The air's velocity, in cells per second.
+//
+// Cell (x, y) covers the square from (x, y) to (x + 1, y + 1). The velocity is staggered: each face
+// of a cell holds the speed at which air crosses it, so a cell's divergence is just what goes out
+// less what comes in.
+import vectors { vec2 }
+import ./grid { Grid, sample }
+import ./space { Space }
+
+pub type Vector = vectors.Vec2<F64>
+
+// `right` is at the middle of each cell's left face, and `down` at the middle of its top face. Each
+// has one more column or row than there are cells, for the far side.
+pub data Flow { right: Grid<F64>, down: Grid<F64> }
+
+pub fn Flow.still(space: Space) -> Flow { Flow.filled_by(space, _ => 0.0, _ => 0.0) }
+
+// Asks for the speed at the middle of each open face. Nothing crosses the others.
+pub fn Flow.filled_by(
+  space: Space,
+  right: pure fn(Vector) -> F64,
+  down: pure fn(Vector) -> F64,
+) -> Flow {
+  Flow {
+    right: Grid.filled_by(space.width() + 1, space.height(), (x, y) => {
+      if space.is_left_face_open(x, y) { right(vec2(F64(x), F64(y) + 0.5)) } else { 0.0 }
+    }),
+    down: Grid.filled_by(space.width(), space.height() + 1, (x, y) => {
+      if space.is_top_face_open(x, y) { down(vec2(F64(x) + 0.5, F64(y))) } else { 0.0 }
+    }),
+  }
+}
+
+pub fn Flow.right_at(self, point: Vector) -> F64 { sample(@right, point.x, point.y - 0.5) }
+pub fn Flow.down_at(self, point: Vector) -> F64 { sample(@down, point.x - 0.5, point.y) }
+pub fn Flow.at(self, point: Vector) -> Vector { vec2(@right_at(point), @down_at(point)) }
+
+// How fast the air in a cell expands, as a share of the cell per second.
+pub fn Flow.divergence(self, x: Int, y: Int) -> F64 {
+  (@right.at(x + 1, y) - @right.at(x, y)) + (@down.at(x, y + 1) - @down.at(x, y))
+}
+
+test "a linear flow is sampled exactly, and has the same divergence everywhere" {
+  space = Space.empty(4, 4, [:left, :right, :top, :bottom])
+  flow = Flow.filled_by(space, point => 2.0 * point.x + point.y, point => point.x - 5.0 * point.y)
+  expect flow.at(vec2(1.25, 2.5)) == vec2(5.0, -11.25)
+  expect flow.divergence(each(0..4), each(0..4)) == -3.0
+}
+
+test "nothing crosses a wall" {
+  flow = Flow.filled_by(Space.empty(2, 1, [:top]), _ => 1.0, _ => 1.0)
+  expect flow.right.values == [0.0, 1.0, 0.0]
+  expect flow.down.values == [1.0, 1.0, 0.0, 0.0]
+}

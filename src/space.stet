@@ -1,0 +1,57 @@
+// Where the air may go: which cells are solid, and which sides of the grid are open to the outside.
+import json { Json }
+import ./grid { Extent, Grid }
+
+// The most that common picture formats can hold.
+pub const max_side = 65_535
+
+pub type Length = Int where 1 <= it <= max_side
+pub type Side is Json = left | right | top | bottom
+
+pub data Space { solid: Grid<Bool>, open_sides: List<Side> }
+  where solid.width <= max_side and solid.height <= max_side
+
+pub fn Space.empty(width: Length, height: Length, open_sides: [Side]) -> Space {
+  Space { solid: Grid.filled(width, height, false), open_sides }
+}
+
+pub fn Space.width(self) -> Extent { @solid.width }
+pub fn Space.height(self) -> Extent { @solid.height }
+
+pub inline fn Space.is_fluid(self, x: Int, y: Int) -> Bool {
+  @solid.contains(x, y) and not @solid.at(x, y)
+}
+
+// Like `is_fluid`, but the air beyond an open side counts too.
+inline fn Space.is_air(self, x: Int, y: Int) -> Bool {
+  if x < 0 { return @open_sides.has(:left) }
+  if x >= @width() { return @open_sides.has(:right) }
+  if y < 0 { return @open_sides.has(:top) }
+  if y >= @height() { return @open_sides.has(:bottom) }
+  not @solid.at(x, y)
+}
+
+// Whether air may cross the left face of this cell. x may be one past the last column.
+pub fn Space.is_left_face_open(self, x: Int, y: Int) -> Bool { @is_air(x - 1, y) and @is_air(x, y) }
+
+// Whether air may cross the top face of this cell. y may be one past the last row.
+pub fn Space.is_top_face_open(self, x: Int, y: Int) -> Bool { @is_air(x, y - 1) and @is_air(x, y) }
+
+test "air crosses only the sides that are open" {
+  side = each(Side.all)
+  space = Space.empty(1, 1, [side])
+  expect space.is_left_face_open(0, 0) == (side is :left)
+  expect space.is_left_face_open(1, 0) == (side is :right)
+  expect space.is_top_face_open(0, 0) == (side is :top)
+  expect space.is_top_face_open(0, 1) == (side is :bottom)
+}
+
+test "a solid cell closes its four faces and no others" {
+  var space = Space.empty(3, 3, Side.all)
+  space.solid.set(1, 1, true)
+  across = each(0..=3)
+  along = each(0..3)
+  is_touching = along == 1 and across is 1 | 2
+  expect space.is_left_face_open(across, along) == not is_touching
+  expect space.is_top_face_open(along, across) == not is_touching
+}
