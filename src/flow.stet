@@ -13,6 +13,13 @@ pub type Vector = vectors.Vec2<F64>
 // has one more column or row than there are cells, for the far side.
 pub data Flow { right: Grid<F64>, down: Grid<F64> }
 
+pub fn Flow.fits(self, space: Space) -> Bool {
+  @right.width == space.width() + 1
+    and @right.height == space.height()
+    and @down.width == space.width()
+    and @down.height == space.height() + 1
+}
+
 pub fn Flow.still(space: Space) -> Flow { Flow.filled_by(space, _ => 0.0, _ => 0.0) }
 
 // Asks for the speed at the middle of each open face. Nothing crosses the others.

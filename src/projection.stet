@@ -1,0 +1,141 @@
+// Removes the part of a flow that compresses or expands the air, and says how well that went.
+import math
+import ./flow { Flow }
+import ./multigrid { Level }
+import ./space { Space }
+
+pub type Tolerance = F64 where it > 0.0 and it.is_finite(), "must be above 0"
+pub type Iterations = Int where it >= 0
+
+pub data Quality { tolerance: Tolerance = 0.0001, max_iterations: Iterations = 200 }
+pub data Report { worst_divergence: F64, iterations: Int, is_converged: Bool }
+
+// The size of a cell's divergence: the air that leaves by its right and bottom faces, less what
+// enters by its left and top ones.
+spec fn imbalance(flow: Flow, x: Int, y: Int) -> F64 {
+  across = flow.right.at(x + 1, y) - flow.right.at(x, y)
+  along = flow.down.at(x, y + 1) - flow.down.at(x, y)
+  (across + along).abs()
+}
+
+spec fn cells_are_below(flow: Flow, space: Space, y: Int, columns: Int, limit: F64) -> Bool {
+  every x in 0..columns { space.solid.at(x, y) or imbalance(flow, x, y) < limit }
+}
+
+spec fn rows_are_below(flow: Flow, space: Space, rows: Int, limit: F64) -> Bool {
+  every y in 0..rows { cells_are_below(flow, space, y, space.width(), limit) }
+}
+
+// `levels` depends only on the space, so one `multigrid.levels_of(space)` serves every frame.
+pub fn project(edit flow: Flow, space: Space, levels: [Level], quality: Quality) -> Report {
+  require flow.fits(space)
+
+  // A frame is marked as converged exactly when every fluid cell is below the tolerance.
+  claim result.is_converged == rows_are_below(flow, space, space.height(), quality.tolerance)
+
+  // The reported divergence is the worst one: it's below a limit exactly when they all are.
+  claim every limit: Tolerance {
+    (result.worst_divergence < limit) == rows_are_below(flow, space, space.height(), limit)
+  }
+
+  claim 0 <= result.iterations <= quality.max_iterations
+
+  finest = levels[0]
+  var wanted = finest.zeros()
+  for y in 0..space.height() {
+    for x in 0..space.width() { wanted[finest.index(x, y)] = -flow.divergence(x, y) }
+  }
+
+  // Aim a little under the tolerance, since applying the pressure rounds again. Don't aim below the
+  // velocity's own rounding, though: in a sealed room that has no answer, and the search runs away.
+  rounding = 16.0 * F64.epsilon() * max(largest(flow.right.values), largest(flow.down.values))
+  target = max(0.9 * quality.tolerance, rounding)
+  (pressure, iterations) = solve(levels, wanted, target, quality.max_iterations)
+  push(edit flow, space, finest, pressure)
+
+  // The verdict comes from the flow itself, and not from the solver's running account of it.
+  worst = worst_divergence(flow, space)
+  Report { worst_divergence: worst, iterations, is_converged: worst < quality.tolerance }
+}
+
+// This is NaN if any fluid cell's divergence is.
+fn worst_divergence(flow: Flow, space: Space) -> F64 {
+  require flow.fits(space)
+
+  claim every limit: Tolerance {
+    (result < limit) == rows_are_below(flow, space, space.height(), limit)
+  }
+
+  var worst = 0.0
+  for y in 0..space.height() {
+    invariant every limit: Tolerance { (worst < limit) == rows_are_below(flow, space, y, limit) }
+
+    for x in 0..space.width() {
+      invariant every limit: Tolerance {
+        (worst < limit)
+          == (rows_are_below(flow, space, y, limit) and cells_are_below(flow, space, y, x, limit))
+      }
+
+      if space.is_fluid(x, y) { worst = max(worst, flow.divergence(x, y).abs()) }
+    }
+  }
+
+  worst
+}
+
+fn largest(values: [F64]) -> F64 {
+  var found = 0.0
+  for value in values { found = max(found, value.abs()) }
+  found
+}
+
+// Conjugate gradients, with a multigrid estimate as the preconditioner. `missing` is the outflow
+// that each cell still needs. Returns the pressure, and how many iterations it took.
+fn solve(
+  levels: [Level],
+  take missing: List<F64>,
+  target: F64,
+  max_iterations: Iterations,
+) -> (List<F64>, Int) {
+  finest = levels[0]
+  var pressure = finest.zeros(), direction = finest.zeros(), outflow = finest.zeros()
+  var iterations = 0, last_agreement = 0.0
+  while iterations < max_iterations and largest(missing) > target {
+    estimate = multigrid.estimate_pressure(levels, missing)
+    agreement = math.dot(estimate, missing)
+    kept = if iterations == 0 { 0.0 } else { agreement / last_agreement }
+    for at, edit value in direction { value = estimate[at] + kept * value }
+    finest.find_outflow(direction, edit outflow)
+    distance = agreement / math.dot(direction, outflow)
+    if not (distance > 0.0 and distance.is_finite()) { break }  // The floats have run out.
+
+    add_scaled(edit pressure, direction, distance)
+    add_scaled(edit missing, outflow, -distance)
+    last_agreement = agreement
+    iterations += 1
+  }
+
+  (pressure, iterations)
+}
+
+simd fn add_scaled(edit totals: [F64], values: [F64], scale: F64) {
+  require totals.size == values.size
+
+  for at, edit total in totals { total += values[at] * scale }
+}
+
+// Speeds up the air at each open face, from the higher pressure toward the lower.
+fn push(edit flow: Flow, space: Space, finest: Level, pressure: [F64]) {
+  for y in 0..=space.height() {
+    for x in 0..=space.width() {
+      here = pressure[finest.index(x, y)]
+      if y < space.height() and space.is_left_face_open(x, y) {
+        flow.right.set(x, y, flow.right.at(x, y) + (pressure[finest.index(x - 1, y)] - here))
+      }
+
+      if x < space.width() and space.is_top_face_open(x, y) {
+        flow.down.set(x, y, flow.down.at(x, y) + (pressure[finest.index(x, y - 1)] - here))
+      }
+    }
+  }
+}
