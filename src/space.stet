@@ -17,6 +17,7 @@ pub fn Space.empty(width: Length, height: Length, open_sides: [Side]) -> Space {
 
 pub fn Space.width(self) -> Extent { @solid.width }
 pub fn Space.height(self) -> Extent { @solid.height }
+pub fn Space.is_open(self, side: Side) -> Bool { @open_sides.has(side) }
 
 pub inline fn Space.is_fluid(self, x: Int, y: Int) -> Bool {
   @solid.contains(x, y) and not @solid.at(x, y)
@@ -24,10 +25,10 @@ pub inline fn Space.is_fluid(self, x: Int, y: Int) -> Bool {
 
 // Like `is_fluid`, but the air beyond an open side counts too.
 inline fn Space.is_air(self, x: Int, y: Int) -> Bool {
-  if x < 0 { return @open_sides.has(:left) }
-  if x >= @width() { return @open_sides.has(:right) }
-  if y < 0 { return @open_sides.has(:top) }
-  if y >= @height() { return @open_sides.has(:bottom) }
+  if x < 0 { return @is_open(:left) }
+  if x >= @width() { return @is_open(:right) }
+  if y < 0 { return @is_open(:top) }
+  if y >= @height() { return @is_open(:bottom) }
   not @solid.at(x, y)
 }
 

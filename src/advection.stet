@@ -1,0 +1,114 @@
+// Semi-Lagrangian advection: each place takes the value from where its air was one step ago.
+import vectors { vec2 }
+import ./amount { Amount, Share, limited, saturate, scaled }
+import ./flow { Flow, Vector }
+import ./grid { Grid, mix, span_around }
+import ./space { Space }
+
+// Where some air came from. `point` is in cell (x, y), or on its outline. `inside_share` is how
+// much of the air was on the grid. The rest came in by an open side, and is clean, cold and still.
+data Origin { x: Int, y: Int, point: Vector, inside_share: Share }
+
+// Follows the flow backward, at the speed that it has halfway along.
+fn trace_back(space: Space, flow: Flow, from: Vector, seconds: F64) -> Origin {
+  // Whatever the velocity, even infinite or NaN, the trace ends in a cell of the grid.
+  claim 0 <= result.x <= space.width() - 1 and 0 <= result.y <= space.height() - 1
+
+  halfway = from - flow.at(from) * (0.5 * seconds)
+  to = from - flow.at(halfway) * seconds
+  (x, y) = walk(space, cell_at(space, from), cell_at(space, to))
+  point = vec2(F64(x) + saturate(to.x - F64(x)), F64(y) + saturate(to.y - F64(y)))
+
+  var beyond = 0.0
+  if x == 0 and space.is_open(:left) { beyond = max(beyond, min(from.x, 0.5) - to.x) }
+  if y == 0 and space.is_open(:top) { beyond = max(beyond, min(from.y, 0.5) - to.y) }
+  if x == space.width() - 1 and space.is_open(:right) {
+    beyond = max(beyond, to.x - max(from.x, F64(x) + 0.5))
+  }
+
+  if y == space.height() - 1 and space.is_open(:bottom) {
+    beyond = max(beyond, to.y - max(from.y, F64(y) + 0.5))
+  }
+
+  Origin { x, y, point, inside_share: saturate(1.0 - beyond) }
+}
+
+inline fn cell_at(space: Space, point: Vector) -> (Int, Int) {
+  (point.x.to_int_clamped(0, space.width() - 1), point.y.to_int_clamped(0, space.height() - 1))
+}
+
+// Goes from one cell toward another, crossing one face at a time, so that even a fast wind can't
+// carry anything through a thin wall. When a solid stops one axis, it slides along the other.
+fn walk(space: Space, from: (Int, Int), to: (Int, Int)) -> (Int, Int) {
+  require space.solid.contains(from.0, from.1), space.solid.contains(to.0, to.1)
+
+  claim space.solid.contains(result.0, result.1)
+  claim if space.is_fluid(from.0, from.1) { space.is_fluid(result.0, result.1) }
+
+  var x = from.0, y = from.1, goal_x = to.0, goal_y = to.1
+  (width, height) = ((goal_x - x).abs(), (goal_y - y).abs())
+  while x != goal_x or y != goal_y {
+    is_behind_across = (goal_x - x).abs() * height >= (goal_y - y).abs() * width
+    if x != goal_x and is_behind_across {
+      next = x + (goal_x - x).sign()
+      if space.is_fluid(next, y) { x = next } else { goal_x = x }
+    } else {
+      next = y + (goal_y - y).sign()
+      if space.is_fluid(x, next) { y = next } else { goal_y = y }
+    }
+  }
+
+  (x, y)
+}
+
+// A neighbor that's solid, or that only touches the origin's cell between two solids, has nothing
+// to give. The origin's own cell stands in for it.
+inline fn amount_near(
+  space: Space,
+  amounts: Grid<Amount>,
+  origin: Origin,
+  x: Int,
+  y: Int,
+) -> Amount {
+  is_joined = space.is_fluid(x, y) and (space.is_fluid(origin.x, y) or space.is_fluid(x, origin.y))
+  if is_joined { amounts.at(x, y) } else { amounts.at(origin.x, origin.y) }
+}
+
+fn amount_at(space: Space, amounts: Grid<Amount>, origin: Origin) -> Amount {
+  require amounts.width == space.width(), amounts.height == space.height()
+  require amounts.contains(origin.x, origin.y)
+
+  claim never panics
+
+  across = span_around(origin.point.x - 0.5, amounts.width)
+  down = span_around(origin.point.y - 0.5, amounts.height)
+  a = amount_near(space, amounts, origin, across.low, down.low)
+  b = amount_near(space, amounts, origin, across.high, down.low)
+  c = amount_near(space, amounts, origin, across.low, down.high)
+  d = amount_near(space, amounts, origin, across.high, down.high)
+  estimate = mix(mix(a, b, across.fraction), mix(c, d, across.fraction), down.fraction)
+  scaled(limited(estimate, a, b, c, d), origin.inside_share)
+}
+
+// Returns the smoke or heat after the flow has carried it for a time. Solids hold none.
+pub fn carry(space: Space, flow: Flow, amounts: Grid<Amount>, seconds: F64) -> Grid<Amount> {
+  Grid.filled_by<Amount>(space.width(), space.height(), (x, y) => {
+    if not space.is_fluid(x, y) { return 0.0 }
+    amount_at(space, amounts, trace_back(space, flow, vec2(F64(x) + 0.5, F64(y) + 0.5), seconds))
+  })
+}
+
+// Returns the flow after it has carried itself for a time.
+pub fn carry_flow(space: Space, flow: Flow, seconds: F64) -> Flow {
+  Flow.filled_by(
+    space,
+    face => {
+      origin = trace_back(space, flow, face, seconds)
+      flow.right_at(origin.point) * origin.inside_share
+    },
+    face => {
+      origin = trace_back(space, flow, face, seconds)
+      flow.down_at(origin.point) * origin.inside_share
+    },
+  )
+}

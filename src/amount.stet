@@ -1,0 +1,30 @@
+// How much smoke or heat a cell holds. Every step makes its amounts here, where it's proved that
+// none is negative, infinite or NaN.
+must not panic
+
+pub type Amount = F64 where 0.0 <= it <= F64.max_value(), "can't be negative"
+pub type Share = F64 where 0.0 <= it <= 1.0, "must be from 0 to 1"
+
+// The nearest number from 0 to 1. NaN gives 0.
+pub inline fn saturate(x: F64) -> Share { x.max_ignoring_nan(0.0).min_ignoring_nan(1.0) }
+
+pub inline fn scaled(amount: Amount, share: Share) -> Amount {
+  claim 0.0 <= result <= amount
+
+  amount * share
+}
+
+// Keeps an interpolated value within the range of the four that it lies between.
+pub inline fn limited(estimate: F64, a: Amount, b: Amount, c: Amount, d: Amount) -> Amount {
+  claim result >= a or result >= b or result >= c or result >= d
+  claim result <= a or result <= b or result <= c or result <= d
+  claim if a <= estimate <= d { result == estimate }
+
+  least = min(min(a, b), min(c, d))
+  most = max(max(a, b), max(c, d))
+  estimate.max_ignoring_nan(least).min_ignoring_nan(most)
+}
+
+expect limited(-0.5, 0.0, 1.0, 2.0, 0.0) == 0.0
+expect limited(2.5, 0.0, 1.0, 2.0, 0.0) == 2.0
+expect limited(F64.nan(), 3.0, 1.0, 2.0, 3.0) == 1.0
