@@ -1,4 +1,5 @@
 // Removes the part of a flow that compresses or expands the air, and says how well that went.
+import json { Json }
 import math
 import ./flow { Flow }
 import ./multigrid { Level }
@@ -7,7 +8,7 @@ import ./space { Space }
 pub type Tolerance = F64 where it > 0.0 and it.is_finite(), "must be above 0"
 pub type Iterations = Int where it >= 0
 
-pub data Quality { tolerance: Tolerance = 0.0001, max_iterations: Iterations = 200 }
+pub data Quality is Json { tolerance: Tolerance = 0.0001, max_iterations: Iterations = 200 }
 pub data Report { worst_divergence: F64, iterations: Int, is_converged: Bool }
 
 // The size of a cell's divergence: the air that leaves by its right and bottom faces, less what

@@ -1,0 +1,30 @@
+// What the animator describes, read from JSON. Places are in cells, and rates are per second.
+import json { Json }
+import ./amount { Amount }
+import ./projection { Quality }
+import ./source { Finite, Frame, Positive, Source }
+import ./space { Length, Side, Space }
+
+pub data Scene is Json {
+  width: Length,
+  height: Length,
+  frames: Frame,
+  fps: Positive = 24.0,
+  seed: u64 = 0,
+  open_sides: List<Side> = [:left, :right, :top],
+  sources: List<Source>,
+  air: Air = Air {},
+  solver: Quality = Quality {},
+}
+
+pub data Air is Json {
+  buoyancy: Finite = 60.0,  // the upward acceleration for each unit of heat
+  weight: Finite = 4.0,     // the downward acceleration for each unit of density
+  cooling: Amount = 0.6,    // how fast heat decays
+  fading: Amount = 0.1,     // how fast density decays
+}
+
+// A misspelled name is refused, since it would otherwise spoil a take without a word.
+pub fn parse(text: [u8]) -> Scene { json.decode_strict<Scene>(text, accepts_non_finite: false) }
+
+pub fn Scene.space(self) -> Space { Space.empty(@width, @height, @open_sides) }

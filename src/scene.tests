@@ -1,0 +1,31 @@
+fn with_fields(fields: Str) -> Text { `{"width": 4, "height": 3, "frames": 2, ` + fields + "}" }
+
+fn complaint(text: Str) -> Text {
+  _ = parse(text) catch e { return "{e}" }
+  "accepted"
+}
+
+test "a scene needs only a grid, a length and sources" {
+  expect parse(with_fields(`"sources": [{"x": 1, "y": 2.5, "radius": 3}]`))
+    == Scene { width: 4, height: 3, frames: 2, sources: [Source { x: 1.0, y: 2.5, radius: 3.0 }] }
+}
+
+fn source_complaint(fields: Str) -> Text {
+  complaint(with_fields(`"sources": [{"x": 1, "y": 1, ` + fields + "}]"))
+}
+
+test "a mistake is named by where it is" {
+  expect complaint(`{"width": 0, "height": 3, "frames": 2, "sources": []}`)
+    == `"width": must be 1 to 65535`
+  expect complaint(with_fields(`"sources": [], "air": {"bouyancy": 1}`))
+    == `"air": line 1: bouyancy isn't allowed here. Did you mean buoyancy?`
+  expect complaint(with_fields(`"sources": [], "solver": {"tolerance": 0}`))
+    == `"solver.tolerance": must be above 0`
+}
+
+test "a source that makes no sense is refused" {
+  expect source_complaint(`"radius": 1, "density": -1`) == `"sources[0].density": can't be negative`
+  expect source_complaint(`"radius": 1e999`) == `"sources[0].radius": is out of range`
+  expect source_complaint(`"radius": 1, "first_frame": 2, "last_frame": 1`)
+    == `"sources[0]": last_frame can't be before first_frame`
+}
