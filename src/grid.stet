@@ -35,6 +35,10 @@ pub fn Grid.set<T: Plain>(edit self, x: Int, y: Int, value: T) {
   @values[y * @width + x] = value
 }
 
+pub fn add(edit grid: Grid<F64>, x: Int, y: Int, change: F64) {
+  grid.set(x, y, grid.at(x, y) + change)
+}
+
 // The two neighboring indexes around a position, and how far along it is from `low` to `high`.
 pub data Span { low: Int, high: Int, fraction: F64 }
 

@@ -2,6 +2,7 @@
 import json { Json }
 import math
 import ./flow { Flow }
+import ./grid
 import ./multigrid { Level }
 import ./space { Space }
 
@@ -131,11 +132,11 @@ fn push(edit flow: Flow, space: Space, finest: Level, pressure: [F64]) {
     for x in 0..=space.width() {
       here = pressure[finest.index(x, y)]
       if y < space.height() and space.is_left_face_open(x, y) {
-        flow.right.set(x, y, flow.right.at(x, y) + (pressure[finest.index(x - 1, y)] - here))
+        grid.add(edit flow.right, x, y, pressure[finest.index(x - 1, y)] - here)
       }
 
       if x < space.width() and space.is_top_face_open(x, y) {
-        flow.down.set(x, y, flow.down.at(x, y) + (pressure[finest.index(x, y - 1)] - here))
+        grid.add(edit flow.down, x, y, pressure[finest.index(x, y - 1)] - here)
       }
     }
   }

@@ -1,0 +1,65 @@
+// The state of the smoke, and the step from one frame to the next.
+import ./advection
+import ./amount { Amount, saturate, scaled }
+import ./flow { Flow }
+import ./forces
+import ./grid { Grid }
+import ./multigrid { Level }
+import ./projection { Report }
+import ./scene { Scene }
+import ./space { Space }
+
+pub type Simulation {
+  scene: Scene,
+  pub readonly space: Space,
+  levels: List<Level>,
+  pub readonly frame: Size,  // how many steps have been taken
+  flow: Flow,
+  pub readonly density: Grid<Amount>,
+  pub readonly heat: Grid<Amount>,
+}
+
+pub fn Simulation.new(take scene: Scene) -> Simulation {
+  space = scene.space()
+  clear = Grid.filled<Amount>(space.width(), space.height(), 0.0)
+  levels = multigrid.levels_of(space)
+  Simulation {
+    scene,
+    levels,
+    frame: 0,
+    flow: Flow.still(space),
+    space,
+    density: clear,
+    heat: clear,
+  }
+}
+
+pub fn Simulation.step(edit self) -> Report {
+  // Density is never negative after any step.
+  claim every amount in @density.values { amount >= 0.0 }
+
+  seconds = 1.0 / @scene.fps
+  @frame += 1
+  @density = advection.carry(@space, @flow, @density, seconds)
+  @heat = advection.carry(@space, @flow, @heat, seconds)
+  @flow = advection.carry_flow(@space, @flow, seconds)
+  decay(edit @density, @scene.air.fading * seconds)
+  decay(edit @heat, @scene.air.cooling * seconds)
+  for index, source in @scene.sources {
+    if not source.is_on(@frame) { continue }
+    seed = @scene.seed *% seed_spacing +% u64(index)
+    source.emit(@space, edit @density, edit @heat, F64(@frame) * seconds, seed)
+    source.blow(@space, edit @flow)
+  }
+
+  forces.add_buoyancy(edit @flow, @space, @density, @heat, @scene.air, seconds)
+  projection.project(edit @flow, @space, @levels, @scene.solver)
+}
+
+// Each source has its own seed, and neighboring seeds of the scene don't share any.
+const seed_spacing: u64 = 0x9e37_79b9_7f4a_7c15
+
+fn decay(edit amounts: Grid<Amount>, exponent: F64) {
+  kept = saturate((-exponent).exp())
+  for edit amount in amounts.values { amount = scaled(amount, kept) }
+}

@@ -1,0 +1,74 @@
+import ./scene { Air }
+import ./source { Source }
+
+const puff = Source { x: 8.0, y: 12.0, radius: 3.0, last_frame: 1 }
+
+fn scene_of(source: Source, air: Air = Air {}) -> Scene {
+  Scene { width: 16, height: 24, frames: 12, sources: [source], air }
+}
+
+// Runs a whole scene, in which every frame has to converge.
+fn finished(scene: Scene) -> Simulation {
+  var simulation = Simulation.new(scene)
+  for _ in 0..scene.frames { expect simulation.step().is_converged }
+  simulation
+}
+
+fn mean_y(density: Grid<Amount>) -> F64 {
+  var moment = 0.0, total = 0.0
+  for at, amount in density.values {
+    moment += amount * (F64(at / density.width) + 0.5)
+    total += amount
+  }
+
+  moment / total
+}
+
+test "hot smoke rises, and cold smoke sinks" {
+  expect mean_y(finished(scene_of(puff)).density) < 11.0
+  expect mean_y(finished(scene_of(Source { ..puff, heat: 0.0 }, Air { weight: 60.0 })).density)
+    > 13.0
+}
+
+test "with no forces, smoke stays put and decays at the scene's rates" {
+  air = Air { buoyancy: 0.0, weight: 0.0, fading: 1.0, cooling: 3.0 }
+  fps = each(2, 10)
+  scene = Scene {
+    ..scene_of(Source { ..puff, turbulence: 0.0 }, air),
+    fps: F64(fps),
+    frames: fps + 1,
+  }
+
+  simulation = finished(scene)
+  expect simulation.density.at(8, 12).is_near((-1.0).exp(), 1e-12)
+  expect simulation.heat.at(8, 12).is_near((-3.0).exp(), 1e-12)
+}
+
+test "there's no smoke before a source's first frame" {
+  var simulation = Simulation.new(scene_of(Source { ..puff, first_frame: 3, last_frame: 3 }))
+  for frame in 1..=4 {
+    _ = simulation.step()
+    expect simulation.density.values.any(amount => amount > 0.0) == (frame >= 3)
+  }
+}
+
+test "a scene repeats exactly, and another seed changes it" {
+  scene = scene_of(puff)
+  expect finished(scene).density == finished(scene).density
+  expect finished(scene).density != finished(Scene { ..scene, seed: 1 }).density
+}
+
+test "a very long step is stable" {
+  simulation = finished(Scene { ..scene_of(Source { ..puff, last_frame: none }), fps: 0.1 })
+  expect simulation.density.values.all(amount => amount <= 1.0)
+}
+
+test "any sources and air keep the density in range" (sources: List<Source>, air: Air) {
+  var simulation = Simulation.new(Scene { width: 5, height: 4, frames: 3, sources, air })
+  most = sources.map(source => source.density).max() else 0.0
+  for _ in 0..3 {
+    report = simulation.step()
+    expect report.is_converged == (report.worst_divergence < 0.0001)
+    expect simulation.density.values.all(amount => 0.0 <= amount <= most)
+  }
+}
