@@ -1,18 +1,19 @@
 // Semi-Lagrangian advection: each place takes the value from where its air was one step ago.
 import vectors { vec2 }
-import ./amount { Amount, Share, limited, saturate, scaled }
+import ./amount { Amount, Share, saturate, scaled }
 import ./flow { Flow, Vector }
-import ./grid { Grid, mix, span_around }
+import ./grid { Grid }
+import ./sampling { Place, amount_at }
 import ./space { Space }
 
-// Where some air came from. `point` is in cell (x, y), or on its outline. `inside_share` is how
-// much of the air was on the grid. The rest came in by an open side, and is clean, cold and still.
-data Origin { x: Int, y: Int, point: Vector, inside_share: Share }
+// Where some air came from. `inside_share` is how much of it was on the grid. The rest came in by
+// an open side, and is clean, cold and still.
+data Origin { place: Place, inside_share: Share }
 
 // Follows the flow backward, at the speed that it has halfway along.
 fn trace_back(space: Space, flow: Flow, from: Vector, seconds: F64) -> Origin {
   // Whatever the velocity, even infinite or NaN, the trace ends in a cell of the grid.
-  claim 0 <= result.x <= space.width() - 1 and 0 <= result.y <= space.height() - 1
+  claim 0 <= result.place.x <= space.width() - 1 and 0 <= result.place.y <= space.height() - 1
 
   halfway = from - flow.at(from) * (0.5 * seconds)
   to = from - flow.at(halfway) * seconds
@@ -30,7 +31,7 @@ fn trace_back(space: Space, flow: Flow, from: Vector, seconds: F64) -> Origin {
     beyond = max(beyond, to.y - max(from.y, F64(y) + 0.5))
   }
 
-  Origin { x, y, point, inside_share: saturate(1.0 - beyond) }
+  Origin { place: Place { x, y, point }, inside_share: saturate(1.0 - beyond) }
 }
 
 inline fn cell_at(space: Space, point: Vector) -> (Int, Int) {
@@ -61,40 +62,12 @@ fn walk(space: Space, from: (Int, Int), to: (Int, Int)) -> (Int, Int) {
   (x, y)
 }
 
-// A neighbor that's solid, or that only touches the origin's cell between two solids, has nothing
-// to give. The origin's own cell stands in for it.
-inline fn amount_near(
-  space: Space,
-  amounts: Grid<Amount>,
-  origin: Origin,
-  x: Int,
-  y: Int,
-) -> Amount {
-  is_joined = space.is_fluid(x, y) and (space.is_fluid(origin.x, y) or space.is_fluid(x, origin.y))
-  if is_joined { amounts.at(x, y) } else { amounts.at(origin.x, origin.y) }
-}
-
-fn amount_at(space: Space, amounts: Grid<Amount>, origin: Origin) -> Amount {
-  require amounts.width == space.width(), amounts.height == space.height()
-  require amounts.contains(origin.x, origin.y)
-
-  claim never panics
-
-  across = span_around(origin.point.x - 0.5, amounts.width)
-  down = span_around(origin.point.y - 0.5, amounts.height)
-  a = amount_near(space, amounts, origin, across.low, down.low)
-  b = amount_near(space, amounts, origin, across.high, down.low)
-  c = amount_near(space, amounts, origin, across.low, down.high)
-  d = amount_near(space, amounts, origin, across.high, down.high)
-  estimate = mix(mix(a, b, across.fraction), mix(c, d, across.fraction), down.fraction)
-  scaled(limited(estimate, a, b, c, d), origin.inside_share)
-}
-
 // Returns the smoke or heat after the flow has carried it for a time. Solids hold none.
 pub fn carry(space: Space, flow: Flow, amounts: Grid<Amount>, seconds: F64) -> Grid<Amount> {
   Grid.filled_by<Amount>(space.width(), space.height(), (x, y) => {
     if not space.is_fluid(x, y) { return 0.0 }
-    amount_at(space, amounts, trace_back(space, flow, vec2(F64(x) + 0.5, F64(y) + 0.5), seconds))
+    origin = trace_back(space, flow, vec2(F64(x) + 0.5, F64(y) + 0.5), seconds)
+    scaled(amount_at(space, amounts, origin.place), origin.inside_share)
   })
 }
 
@@ -104,11 +77,11 @@ pub fn carry_flow(space: Space, flow: Flow, seconds: F64) -> Flow {
     space,
     face => {
       origin = trace_back(space, flow, face, seconds)
-      flow.right_at(origin.point) * origin.inside_share
+      flow.right_at(origin.place.point) * origin.inside_share
     },
     face => {
       origin = trace_back(space, flow, face, seconds)
-      flow.down_at(origin.point) * origin.inside_share
+      flow.down_at(origin.place.point) * origin.inside_share
     },
   )
 }

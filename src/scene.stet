@@ -3,19 +3,22 @@ import json { Json }
 import ./amount { Amount }
 import ./projection { Quality }
 import ./source { Finite, Frame, Positive, Source }
-import ./space { Length, Side, Space }
+import ./space { Length, Side, Space, max_side }
+import ./tonemap { Look }
 
 pub data Scene is Json {
   width: Length,
   height: Length,
   frames: Frame,
   fps: Positive = 24.0,
+  scale: Length = 1,  // pixels along each side of a cell
   seed: u64 = 0,
   open_sides: List<Side> = [:left, :right, :top],
   sources: List<Source>,
   air: Air = Air {},
+  look: Look = Look {},
   solver: Quality = Quality {},
-}
+} where max(width, height) * scale <= max_side, "a frame can't be over 65535 pixels on a side"
 
 pub data Air is Json {
   buoyancy: Finite = 60.0,  // the upward acceleration for each unit of heat

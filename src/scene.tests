@@ -29,3 +29,15 @@ test "a source that makes no sense is refused" {
   expect source_complaint(`"radius": 1, "first_frame": 2, "last_frame": 1`)
     == `"sources[0]": last_frame can't be before first_frame`
 }
+
+test "the look's colors are written as in CSS, and have to be opaque" {
+  scene = parse(with_fields(`"sources": [], "look": {"smoke": "#102030"}`))
+  expect scene.look.smoke.rgba == 0x102030ff
+  expect complaint(with_fields(`"sources": [], "look": {"smoke": "#10203080"}`))
+    == `"look.smoke": can't be transparent`
+}
+
+test "a frame's size is limited" {
+  expect complaint(with_fields(`"sources": [], "scale": 16383`)) == "accepted"
+  expect complaint(with_fields(`"sources": [], "scale": 16384`)).contains("over 65535 pixels")
+}

@@ -15,6 +15,7 @@ pub data Look is Json {
   glow: Paint = colors.rgb(0xff, 0x8a, 0x2b),  // the color of heat
   top: Paint = colors.rgb(0x8f, 0xb4, 0xdc),
   bottom: Paint = colors.rgb(0xf6, 0xe3, 0xc8),
+  obstacle: Paint = colors.rgb(0x6b, 0x4a, 0x3a),
   opacity: Amount = 2.5,        // how much one unit of density hides
   glow_strength: Amount = 1.0,  // how much one unit of heat glows
 }
@@ -43,6 +44,8 @@ fn to_pixel(color: Rgb) -> Pixel {
   [red, green, blue, _] = color.opaque().to_packed().le_bytes()
   [red, green, blue]
 }
+
+pub fn Look.obstacle_pixel(self) -> Pixel { [@obstacle.red(), @obstacle.green(), @obstacle.blue()] }
 
 pub fn Palette.shade(self, density: Amount, heat: Amount) -> Pixel {
   (clear, thick) = @ends(heat)
