@@ -1,6 +1,7 @@
 // What the animator describes, read from JSON. Places are in cells, and rates are per second.
 import json { Json }
 import ./amount { Amount }
+import ./obstacle { Obstacle }
 import ./projection { Quality }
 import ./source { Finite, Frame, Positive, Source }
 import ./space { Length, Side, Space, max_side }
@@ -15,6 +16,7 @@ pub data Scene is Json {
   seed: u64 = 0,
   open_sides: List<Side> = [:left, :right, :top],
   sources: List<Source>,
+  obstacles: List<Obstacle> = [],
   air: Air = Air {},
   look: Look = Look {},
   solver: Quality = Quality {},
@@ -30,4 +32,8 @@ pub data Air is Json {
 // A misspelled name is refused, since it would otherwise spoil a take without a word.
 pub fn parse(text: [u8]) -> Scene { json.decode_strict<Scene>(text, accepts_non_finite: false) }
 
-pub fn Scene.space(self) -> Space { Space.empty(@width, @height, @open_sides) }
+pub fn Scene.space(self) -> Space {
+  var space = Space.empty(@width, @height, @open_sides)
+  for obstacle in @obstacles { obstacle.place_in(edit space) }
+  space
+}

@@ -1,3 +1,4 @@
+import ./obstacle { Obstacle }
 import ./scene { Air }
 import ./source { Source }
 
@@ -70,5 +71,21 @@ test "any sources and air keep the density in range" (sources: List<Source>, air
     report = simulation.step()
     expect report.is_converged == (report.worst_divergence < 0.0001)
     expect simulation.density.values.all(amount => 0.0 <= amount <= most)
+  }
+}
+
+test "nothing passes a slanted wall that's one cell thick" {
+  mask: List<Text> = List.filled_by(16, y => ".".repeat(y) + "#" + ".".repeat(15 - y))
+  jet = Source { x: 3.0, y: 13.0, radius: 2.0, velocity: (each(30.0, 3000.0), -300.0) }
+  wall = Obstacle { mask, width: none, height: none }
+  simulation =
+    finished(Scene { ..scene_of(jet), height: 16, obstacles: [wall], open_sides: [:left] })
+  expect simulation.density.at(3, 13) > 0.0
+  for y in 0..16 {
+    for x in y..16 {
+      expect simulation.density.at(x, y) == 0.0 and simulation.heat.at(x, y) == 0.0
+      expect simulation.flow.right.at(x, y).abs() < 0.01
+        and simulation.flow.down.at(x, y).abs() < 0.01
+    }
   }
 }
