@@ -22,6 +22,37 @@ pub fn add_buoyancy(
   push(edit flow, space, pushes)
 }
 
+// One step adds at most this share of an eddy's spin. More would outrun what a step wears away, and
+// a low frame rate would blow the flow up.
+const max_swirl_gain = 0.5
+
+// Vorticity confinement. Interpolation wears eddies down, so this spins each one back up, by
+// pushing the air around the place where it turns fastest.
+pub fn add_swirl(edit flow: Flow, space: Space, swirl: Amount, seconds: F64) {
+  (width, height) = (space.width(), space.height())
+  gain = min(swirl * seconds, max_swirl_gain)
+
+  // How fast the air turns clockwise at each corner. A wall's corners count as still.
+  spins = Grid.filled_by(width + 1, height + 1, (x, y) => {
+    is_clear = space.is_fluid(x - 1, y - 1)
+      and space.is_fluid(x, y - 1)
+      and space.is_fluid(x - 1, y)
+      and space.is_fluid(x, y)
+    if not is_clear { return 0.0 }
+    (flow.down.at(x, y) - flow.down.at(x - 1, y)) - (flow.right.at(x, y) - flow.right.at(x, y - 1))
+  })
+
+  pushes = Grid.filled_by(width, height, (x, y) => {
+    (a, b) = (spins.at(x, y), spins.at(x + 1, y))
+    (c, d) = (spins.at(x, y + 1), spins.at(x + 1, y + 1))
+    inward = vec2(b.abs() + d.abs() - a.abs() - c.abs(), c.abs() + d.abs() - a.abs() - b.abs())
+    if inward.length() == 0.0 { return Vector.zero() }
+    vec2(inward.y, -inward.x) / inward.length() * ((a + b + c + d) / 4.0 * gain)
+  })
+
+  push(edit flow, space, pushes)
+}
+
 // Each open face speeds up by the mean of the pushes on its two sides. Nothing pushes the air
 // outside.
 fn push(edit flow: Flow, space: Space, pushes: Grid<Vector>) {

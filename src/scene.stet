@@ -23,10 +23,11 @@ pub data Scene is Json {
 } where max(width, height) * scale <= max_side, "a frame can't be over 65535 pixels on a side"
 
 pub data Air is Json {
-  buoyancy: Finite = 60.0,  // the upward acceleration for each unit of heat
-  weight: Finite = 4.0,     // the downward acceleration for each unit of density
-  cooling: Amount = 0.6,    // how fast heat decays
-  fading: Amount = 0.1,     // how fast density decays
+  buoyancy: Finite = 100.0,  // the upward acceleration for each unit of heat
+  weight: Finite = 4.0,      // the downward acceleration for each unit of density
+  swirl: Amount = 6.0,       // how strongly eddies are kept turning
+  cooling: Amount = 0.6,     // how fast heat decays
+  fading: Amount = 0.1,      // how fast density decays
 }
 
 // A misspelled name is refused, since it would otherwise spoil a take without a word.

@@ -52,6 +52,7 @@ pub fn Simulation.step(edit self) -> Report {
     source.blow(@space, edit @flow)
   }
 
+  forces.add_swirl(edit @flow, @space, @scene.air.swirl, seconds)
   forces.add_buoyancy(edit @flow, @space, @density, @heat, @scene.air, seconds)
   projection.project(edit @flow, @space, @levels, @scene.solver)
 }

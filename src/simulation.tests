@@ -64,6 +64,13 @@ test "a very long step is stable" {
   expect simulation.density.values.all(amount => amount <= 1.0)
 }
 
+test "strong swirl doesn't blow up a sealed room, at any frame rate" {
+  scene = scene_of(puff, Air { swirl: 1000.0 })
+  fps = each(0.5, 24.0)
+  flow = finished(Scene { ..scene, fps, frames: 150, open_sides: [] }).flow
+  expect flow.down.values.all(speed => speed.abs() / fps < 24.0)
+}
+
 test "any sources and air keep the density in range" (sources: List<Source>, air: Air) {
   var simulation = Simulation.new(Scene { width: 5, height: 4, frames: 3, sources, air })
   most = sources.map(source => source.density).max() else 0.0
