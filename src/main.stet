@@ -64,6 +64,12 @@ fn render(shot: Scene, folder: Path) -> Int {
 fn main() -> u8 {
   options = cli.read<Options>("smoke") catch e { return cli.report(e) }
   shot = read_scene(options) catch e { return io.report(bad_input, "smoke: {e}") }
+  if shot.look.is_smoke_too_pale() {
+    io.print_error(
+      "smoke: warning: smoke only darkens, so it won't show where it's paler than the background"
+    )
+  }
+
   failures = render(shot, options.out.path()) catch e {
     return io.report(output_lost, "smoke: {e}")
   }

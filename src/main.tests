@@ -57,6 +57,14 @@ test "a tighter tolerance is met, by more iterations" with scenarios {
   })
 }
 
+test "smoke that's paler than the background gets a warning" with scenarios {
+  with_tool(() => {
+    color = each("#420000", "#004300", "#000044")
+    result = run_command("- out", input: empty.replace(`"top"`, `"smoke": "` + color + `", "top"`))
+    expect result.exit_code == 0 and result.stderr.starts_with("smoke: warning: smoke only darkens")
+  })
+}
+
 test "bad input exits with 2, and a folder that can't be made with 3" with scenarios {
   with_tool(() => {
     expect run_command("absent out")

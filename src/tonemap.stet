@@ -45,6 +45,13 @@ fn to_pixel(color: Rgb) -> Pixel {
   [red, green, blue]
 }
 
+// Whether some channel of the smoke's color can't be shown, since it would lighten the background.
+pub fn Look.is_smoke_too_pale(self) -> Bool {
+  [@top, @bottom].any(behind => {
+    @smoke.red() > behind.red() or @smoke.green() > behind.green() or @smoke.blue() > behind.blue()
+  })
+}
+
 pub fn Look.obstacle_pixel(self) -> Pixel { [@obstacle.red(), @obstacle.green(), @obstacle.blue()] }
 
 pub fn Palette.shade(self, density: Amount, heat: Amount) -> Pixel {
