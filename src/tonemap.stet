@@ -23,16 +23,25 @@ pub data Look is Json {
 pub type Pixel = [u8; 3]
 
 // A look's colors in linear light, for one row of a picture.
-pub type Palette { background: Rgb, smoke: Rgb, glow: Rgb, opacity: Amount, glow_strength: Amount }
+pub type Palette {
+  background: Rgb,
+  smoke: Rgb,
+  glow: Rgb,
+  opacity: Amount,
+  glow_strength: Amount,
+  cold_ends: (Pixel, Pixel),  // Most pixels are cold, and converting a color is slow.
+}
 
 // `down` goes from 0 in the top row to 1 in the bottom one.
 pub fn Look.palette(self, down: F32) -> Palette {
+  (background, smoke) = (linear(@top).mix(linear(@bottom), down), linear(@smoke))
   Palette {
-    background: linear(@top).mix(linear(@bottom), down),
-    smoke: linear(@smoke),
+    background,
+    smoke,
     glow: linear(@glow),
     opacity: @opacity,
     glow_strength: @glow_strength,
+    cold_ends: (to_pixel(background), to_pixel(smoke)),
   }
 }
 
@@ -89,10 +98,16 @@ proof fn less_light_is_darker(clear: u8, thick: u8, less: u16, more: u16) {
   claim dim(clear, thick, less) <= dim(clear, thick, more)
 }
 
+// Any less heat would move a channel by under a fortieth of a level.
+const faintest_glow = 0.05
+
 // The colors of clear air and of solid smoke, at this heat.
 fn Palette.ends(self, heat: Amount) -> (Pixel, Pixel) {
+  glowing = heat * @glow_strength
+  if glowing < faintest_glow { return @cold_ends }
+
   // As with real fire, the glow rises with the fourth power, so lukewarm smoke keeps its own color.
-  warmth = 1.0 - shading.exp(-F32((heat * @glow_strength).powi(4)))
+  warmth = 1.0 - shading.exp(-F32(glowing.powi(4)))
   (to_pixel(@background.mix(@glow, warmth)), to_pixel(@smoke.mix(@glow, warmth)))
 }
 
