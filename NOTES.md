@@ -16,3 +16,21 @@
 4. Every channel of a frame is a byte, and more smoke never makes any channel lighter.
 5. Neither air nor smoke gets into or through an obstacle.
 6. The same scene always gives the same frames.
+
+## Other rules
+- A step advects, decays, emits, adds forces and projects, in that order, and then its frame is drawn.
+- The air that comes in by an open side is clean, cold and still.
+- A source is at full strength in its inner half, and fades toward its rim. It may be partly or wholly
+  off the grid. It fills every fluid cell that it covers, even on both sides of a wall.
+- A source's turbulence depends on its position in the list, as well as on the seed.
+- A cell is solid if any `#` overlaps it. The part of a mask that's off the grid is dropped.
+- `swirl` has no more effect above half of `fps`, which keeps long steps stable.
+- The solver stops early once only rounding is left, so a tolerance near 1e-13 may fail with
+  iterations to spare.
+- If absurd forces overflow the velocity, the frames are marked as failed, with a divergence of NaN
+  or Infinity.
+- A smoke color that's paler than either end of the gradient, in any channel, gets a warning.
+- A color can't be transparent.
+- A take replaces the frames that have its names, and removes nothing, so the later frames of a longer
+  take stay in the folder. A take of 10,000 frames or more has more digits in all of its names.
+- A frame is saved whole before it's reported, but isn't synced to the disk, since it can be made again.
