@@ -70,8 +70,6 @@ fn worst_divergence(flow: Flow, space: Space) -> F64 {
 
   var worst = 0.0
   for y in 0..space.height() {
-    invariant every limit: Tolerance { (worst < limit) == rows_are_below(flow, space, y, limit) }
-
     for x in 0..space.width() {
       invariant every limit: Tolerance {
         (worst < limit)

@@ -86,7 +86,6 @@ pub proof fn more_smoke_is_never_lighter(
   less = light_through(dense, palette.opacity)
   more = light_through(thin, palette.opacity)
   denser_is_deeper(thin, dense, palette.opacity)
-  deeper_is_darker(falloff, depth_of(thin, palette.opacity), depth_of(dense, palette.opacity))
   less_light_is_darker(clear[0], thick[0], less, more)
   less_light_is_darker(clear[1], thick[1], less, more)
   less_light_is_darker(clear[2], thick[2], less, more)
@@ -123,14 +122,6 @@ const falloff = Falloff {
   lights: List.filled_by(depths, depth => {
     u16((F64(full_light) * (F64(-depth) / depths_per_unit).exp()).to_int_clamped(0, full_light))
   }),
-}
-
-proof fn deeper_is_darker(table: Falloff, shallow: Int, deep: Int) {
-  require 0 <= shallow <= deep < depths
-
-  claim table.lights[deep] <= table.lights[shallow]
-
-  if shallow < deep { deeper_is_darker(table, shallow, deep - 1) }
 }
 
 fn depth_of(density: Amount, opacity: Amount) -> Int {
