@@ -12,6 +12,16 @@ pub type Iterations = Int where it >= 0
 pub data Quality is Json { tolerance: Tolerance = 0.0001, max_iterations: Iterations = 200 }
 pub data Report { worst_divergence: F64, iterations: Int, is_converged: Bool }
 
+// What depends only on the space, and so serves every frame. Each sealed room is a list of indexes
+// into the finest level.
+pub type Solver { levels: List<Level>, sealed_rooms: List<List<Int>> }
+
+pub fn Solver.new(space: Space) -> Solver {
+  levels = multigrid.levels_of(space)
+  sealed_rooms = space.sealed_rooms().map(room => room.map(((x, y)) => levels[0].index(x, y)))
+  Solver { levels, sealed_rooms }
+}
+
 // The size of a cell's divergence: the air that leaves by its right and bottom faces, less what
 // enters by its left and top ones.
 spec fn imbalance(flow: Flow, x: Int, y: Int) -> F64 {
@@ -28,8 +38,7 @@ spec fn rows_are_below(flow: Flow, space: Space, rows: Int, limit: F64) -> Bool 
   every y in 0..rows { cells_are_below(flow, space, y, space.width(), limit) }
 }
 
-// `levels` depends only on the space, so one `multigrid.levels_of(space)` serves every frame.
-pub fn project(edit flow: Flow, space: Space, levels: [Level], quality: Quality) -> Report {
+pub fn project(edit flow: Flow, space: Space, solver: Solver, quality: Quality) -> Report {
   require flow.fits(space)
 
   // A frame is marked as converged exactly when every fluid cell is below the tolerance.
@@ -42,17 +51,17 @@ pub fn project(edit flow: Flow, space: Space, levels: [Level], quality: Quality)
 
   claim 0 <= result.iterations <= quality.max_iterations
 
-  finest = levels[0]
+  finest = solver.levels[0]
   var wanted = finest.zeros()
   for y in 0..space.height() {
     for x in 0..space.width() { wanted[finest.index(x, y)] = -flow.divergence(x, y) }
   }
 
   // Aim a little under the tolerance, since applying the pressure rounds again. Don't aim below the
-  // velocity's own rounding, though: in a sealed room that has no answer, and the search runs away.
+  // velocity's own rounding, though: more iterations couldn't improve the flow.
   rounding = 16.0 * F64.epsilon() * max(largest(flow.right.values), largest(flow.down.values))
   target = max(0.9 * quality.tolerance, rounding)
-  (pressure, iterations) = solve(levels, wanted, target, quality.max_iterations)
+  (pressure, iterations) = solve(solver, wanted, target, quality.max_iterations)
   push(edit flow, space, finest, pressure)
 
   // The verdict comes from the flow itself, and not from the solver's running account of it.
@@ -92,16 +101,17 @@ fn largest(values: [F64]) -> F64 {
 // Conjugate gradients, with a multigrid estimate as the preconditioner. `missing` is the outflow
 // that each cell still needs. Returns the pressure, and how many iterations it took.
 fn solve(
-  levels: [Level],
+  solver: Solver,
   take missing: List<F64>,
   target: F64,
   max_iterations: Iterations,
 ) -> (List<F64>, Int) {
-  finest = levels[0]
+  finest = solver.levels[0]
   var pressure = finest.zeros(), direction = finest.zeros(), outflow = finest.zeros()
   var iterations = 0, last_agreement = 0.0
+  balance(edit missing, solver.sealed_rooms)
   while iterations < max_iterations and largest(missing) > target {
-    estimate = multigrid.estimate_pressure(levels, missing)
+    estimate = multigrid.estimate_pressure(solver.levels, missing)
     agreement = math.dot(estimate, missing)
     kept = if iterations == 0 { 0.0 } else { agreement / last_agreement }
     for at, edit value in direction { value = estimate[at] + kept * value }
@@ -111,11 +121,21 @@ fn solve(
 
     add_scaled(edit pressure, direction, distance)
     add_scaled(edit missing, outflow, -distance)
+    balance(edit missing, solver.sealed_rooms)
     last_agreement = agreement
     iterations += 1
   }
 
   (pressure, iterations)
+}
+
+// No pressure can push air out of a sealed room, so the outflows that it needs have to add up to 0.
+// Rounding upsets that, and a search that chased the difference would run away.
+fn balance(edit missing: [F64], sealed_rooms: [List<Int>]) {
+  for room in sealed_rooms {
+    mean = math.sum_of(room, at => missing[at]) / F64(room.size)
+    for at in room { missing[at] -= mean }
+  }
 }
 
 simd fn add_scaled(edit totals: [F64], values: [F64], scale: F64) {

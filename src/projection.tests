@@ -1,7 +1,7 @@
 import ./samples { Maze, gusts }
 
 fn projected(take flow: Flow, space: Space, quality: Quality) -> (Flow, Report) {
-  report = project(edit flow, space, multigrid.levels_of(space), quality)
+  report = project(edit flow, space, Solver.new(space), quality)
   (flow, report)
 }
 
@@ -54,6 +54,12 @@ test "a tolerance that floats can't reach leaves a good flow" (maze: Maze) {
   (_, report) = projected(gusts(space, 100.0), space, quality)
   expect report.worst_divergence < 1e-9
   expect report.iterations < 200
+}
+
+test "rounding in a sealed room doesn't derail the search" {
+  space = Maze { width: 11, height: 6, open_sides: [], percent_solid: 15, seed: 16 }.space()
+  (_, report) = projected(gusts(space, 100.0), space, Quality { tolerance: 1e-300 })
+  expect report.worst_divergence < 1e-9
 }
 
 test "air in a pipe takes its mean speed" {

@@ -4,15 +4,14 @@ import ./amount { Amount, saturate, scaled }
 import ./flow { Flow }
 import ./forces
 import ./grid { Grid }
-import ./multigrid { Level }
-import ./projection { Report }
+import ./projection { Report, Solver }
 import ./scene { Scene }
 import ./space { Space }
 
 pub type Simulation {
   scene: Scene,
   pub readonly space: Space,
-  levels: List<Level>,
+  solver: Solver,
   pub readonly frame: Size,  // how many steps have been taken
   flow: Flow,
   pub readonly density: Grid<Amount>,
@@ -22,10 +21,10 @@ pub type Simulation {
 pub fn Simulation.new(take scene: Scene) -> Simulation {
   space = scene.space()
   clear = Grid.filled<Amount>(space.width(), space.height(), 0.0)
-  levels = multigrid.levels_of(space)
+  solver = Solver.new(space)
   Simulation {
     scene,
-    levels,
+    solver,
     frame: 0,
     flow: Flow.still(space),
     space,
@@ -54,7 +53,7 @@ pub fn Simulation.step(edit self) -> Report {
 
   forces.add_swirl(edit @flow, @space, @scene.air.swirl, seconds)
   forces.add_buoyancy(edit @flow, @space, @density, @heat, @scene.air, seconds)
-  projection.project(edit @flow, @space, @levels, @scene.solver)
+  projection.project(edit @flow, @space, @solver, @scene.solver)
 }
 
 // Each source has its own seed, and neighboring seeds of the scene don't share any.
