@@ -1,5 +1,5 @@
 // These tests run the real main on a simulated machine.
-import server/scenarios { CommandResult, read_file_bytes, run_command }
+import server/scenarios { CommandResult, read_file_bytes, run_command, write_file }
 
 const empty = `
   {"width": 1, "height": 2, "frames": 2, "sources": [],
@@ -29,6 +29,66 @@ test "each step saves a frame and reports on it" with scenarios {
     }
 
     expect read_file_bytes("shots/one/frame_0003.ppm") is none
+  })
+}
+
+test "a saved frame shows smoke, heat and solids, each in the scene's color" with scenarios {
+  input = `
+    {"width": 4, "height": 1, "frames": 1, "scale": SCALE, "open_sides": [],
+     "sources": [{"x": 0.5, "y": 0.5, "radius": 0.1, "density": 50, "heat": 0},
+                 {"x": 2.5, "y": 0.5, "radius": 0.1, "density": 0, "heat": 50}],
+     "obstacles": [{"mask": [".#.#"]}],
+     "look": {"smoke": "#414243", "glow": "#78797a", "obstacle": "#313233"}}
+    `
+
+  with_tool(() => {
+    scale = each(1, 3)
+    expect run_command("- out", input: input.replace("SCALE", "{scale}")).exit_code == 0
+    row = ["ABC", "123", "xyz", "123"].map(pixel => pixel.repeat(scale)).join("")
+    expect read_file_bytes("out/frame_0001.ppm")
+      == concat(["P6\n{4 * scale} {scale}\n255\n", row.repeat(scale)])
+  })
+}
+
+test "each frame and each line of the report comes from its own step" with scenarios {
+  with_tool(() => {
+    shot = scene.parse(plume)
+    lines = run_command("plume out").stdout.lines()[1..].map(line => Text(line))
+    expect lines.size == 3
+    var smoke = Simulation.new(shot)
+    for at, line in lines {
+      Report { iterations, worst_divergence, .. } = smoke.step()
+      expect line == "{at + 1}\t{iterations}\tconverged\t{worst_divergence}"
+      expect read_file_bytes("out/frame_000{at + 1}.ppm")
+        == picture.ppm(smoke.space, smoke.density, smoke.heat, shot.look, shot.scale)
+    }
+  })
+}
+
+// A jet of 0.5 out of the only cell, which leaves a divergence of exactly 0.5 until it's projected.
+const leak = `
+  {"width": 1, "height": 1, "frames": 1, "open_sides": ["right"], "solver": {SOLVER},
+   "sources": [{"x": 0.5, "y": 0.5, "radius": 9, "velocity": [0.5, 0]}]}
+  `
+
+test "the scene's solver settings count, unless an option replaces one" with scenarios {
+  (left_alone, failed) = ("1\t0\tconverged\t0.5\n", "1\t0\tFAILED\t0.5\n")
+  solved = "1\t1\tconverged\t0\n"
+  (solver, options, line) = each(
+    ("", "", solved),
+    (`"tolerance": 0.6`, "", left_alone),
+    (`"tolerance": 0.6`, "--max-iterations 5", left_alone),
+    (`"tolerance": 0.6`, "--tolerance 0.5", solved),
+    (`"tolerance": 0.5, "max_iterations": 0`, "", failed),
+    (`"max_iterations": 0`, "--tolerance 0.5", failed),
+    (`"max_iterations": 0`, "--tolerance 0.6", left_alone),
+    (`"max_iterations": 0`, "--max-iterations 5", solved),
+  )
+
+  with_tool(() => {
+    result = run_command("- out {options}", input: leak.replace("SOLVER", solver))
+    expect result.stdout == report_heading + line
+    expect result.exit_code == if line == failed { 1 } else { 0 }
   })
 }
 
@@ -73,6 +133,16 @@ test "bad input exits with 2, and a folder that can't be made with 3" with scena
       == CommandResult { exit_code: 2, stderr: "smoke: \"width\": must be 1 to 65535\n" }
     expect run_command("plume out --tolerance 0").exit_code == 2
     expect run_command("plume empty").exit_code == 3
+  })
+}
+
+test "a frame that can't be saved ends the take, and isn't reported" with scenarios {
+  with_tool(() => {
+    write_file("out/frame_0002.ppm/in_the_way", "")
+    result = run_command("plume out")
+    expect result.exit_code == 3
+    expect column(result.stdout, 0) == ["1"]
+    expect read_file_bytes("out/frame_0003.ppm") is none
   })
 }
 
