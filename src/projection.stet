@@ -38,15 +38,20 @@ spec fn rows_are_below(flow: Flow, space: Space, rows: Int, limit: F64) -> Bool 
   every y in 0..rows { cells_are_below(flow, space, y, space.width(), limit) }
 }
 
+// Whether the divergence of every fluid cell is below a limit.
+pub spec fn is_below(flow: Flow, space: Space, limit: F64) -> Bool {
+  rows_are_below(flow, space, space.height(), limit)
+}
+
 pub fn project(edit flow: Flow, space: Space, solver: Solver, quality: Quality) -> Report {
   require flow.fits(space)
 
   // A frame is marked as converged exactly when every fluid cell is below the tolerance.
-  claim result.is_converged == rows_are_below(flow, space, space.height(), quality.tolerance)
+  claim result.is_converged == is_below(flow, space, quality.tolerance)
 
   // The reported divergence is the worst one: it's below a limit exactly when they all are.
   claim every limit: Tolerance {
-    (result.worst_divergence < limit) == rows_are_below(flow, space, space.height(), limit)
+    (result.worst_divergence < limit) == is_below(flow, space, limit)
   }
 
   claim 0 <= result.iterations <= quality.max_iterations

@@ -4,7 +4,7 @@ import ./amount { Amount, saturate, scaled }
 import ./flow { Flow }
 import ./forces
 import ./grid { Grid }
-import ./projection { Report, Solver }
+import ./projection { Report, Solver, Tolerance, is_below }
 import ./scene { Scene }
 import ./space { Space }
 
@@ -19,6 +19,8 @@ pub type Simulation {
 }
 
 pub fn Simulation.new(take scene: Scene) -> Simulation {
+  claim identical(result.scene, scene)
+
   space = scene.space()
   clear = Grid.filled<Amount>(space.width(), space.height(), 0.0)
   solver = Solver.new(space)
@@ -36,6 +38,15 @@ pub fn Simulation.new(take scene: Scene) -> Simulation {
 pub fn Simulation.step(edit self) -> Report {
   // Density is never negative after any step.
   claim every amount in @density.values { amount >= 0.0 }
+
+  // The report is true of the flow that the step keeps, by the scene's own tolerance and limit.
+  claim result.is_converged == is_below(@flow, @space, @scene.solver.tolerance)
+  claim every limit: Tolerance {
+    (result.worst_divergence < limit) == is_below(@flow, @space, limit)
+  }
+
+  claim 0 <= result.iterations <= @scene.solver.max_iterations
+  claim identical(@scene, old @scene) and @space == old @space
 
   seconds = 1.0 / @scene.fps
   @frame += 1

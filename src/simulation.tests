@@ -1,4 +1,5 @@
 import ./obstacle { Obstacle }
+import ./projection { Quality }
 import ./scene { Air }
 import ./source { Source }
 
@@ -78,6 +79,19 @@ test "any sources and air keep the density in range" (sources: List<Source>, air
     report = simulation.step()
     expect report.is_converged == (report.worst_divergence < 0.0001)
     expect simulation.density.values.all(amount => 0.0 <= amount <= most)
+  }
+}
+
+test "the report is true of the flow that a step keeps, even while a fan blows" {
+  solver = Quality { tolerance: each(0.5, 1e-7), max_iterations: each(1, 200) }
+  fan = Source { ..puff, velocity: (40.0, -10.0), last_frame: none }
+  var simulation = Simulation.new(Scene { ..scene_of(fan), solver })
+  for _ in 0..3 {
+    report = simulation.step()
+    left = Grid.filled_by(16, 24, (x, y) => simulation.flow.divergence(x, y).abs())
+    expect left.values.max() == report.worst_divergence
+    expect report.is_converged == left.values.all(divergence => divergence < solver.tolerance)
+    if solver.max_iterations == 200 { expect report.is_converged }
   }
 }
 
