@@ -25,6 +25,16 @@ pub inline fn limited(estimate: F64, a: Amount, b: Amount, c: Amount, d: Amount)
   estimate.max_ignoring_nan(least).min_ignoring_nan(most)
 }
 
+// The amount that's a share of the way from one to another. It weighs each end separately, because
+// `from + (to - from) * share` can round to less when `from` grows.
+pub inline fn blend(from: Amount, to: Amount, share: Share) -> Amount {
+  claim min(from, to) <= result <= max(from, to)
+
+  (least, most) = (from.min_ignoring_nan(to), from.max_ignoring_nan(to))
+  (from * (1.0 - share) + to * share).max_ignoring_nan(least).min_ignoring_nan(most)
+}
+
+expect blend(2.0, 6.0, 0.25) == 3.0
 expect limited(-0.5, 0.0, 1.0, 2.0, 0.0) == 0.0
 expect limited(2.5, 0.0, 1.0, 2.0, 0.0) == 2.0
 expect limited(F64.nan(), 3.0, 1.0, 2.0, 3.0) == 1.0

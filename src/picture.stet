@@ -2,7 +2,7 @@
 import vectors { vec2 }
 import ./amount { Amount }
 import ./grid { Grid }
-import ./sampling { Place, amount_at }
+import ./sampling { Place, shown_at }
 import ./space { Length, Space }
 import ./tonemap { Look }
 
@@ -30,7 +30,7 @@ pub fn ppm(
       }
 
       pixel = if space.is_fluid(place.x, place.y) {
-        palette.shade(amount_at(space, density, place), amount_at(space, heat, place))
+        palette.shade(shown_at(space, density, place), shown_at(space, heat, place))
       } else {
         look.obstacle_pixel()
       }

@@ -34,7 +34,20 @@ test "an enlarged frame shades smoothly from one cell to the next" {
 test "adding smoke to a cell lightens no byte of the frame" (maze: Maze, added: u8) {
   var density = Grid.filled_by<Amount>(maze.width, maze.height, (x, y) => F64((x * y) % 3) / 4.0)
   heat = Grid.filled_by<Amount>(maze.width, maze.height, (x, y) => F64((x + y) % 4) / 3.0)
-  before = ppm(maze.space(), density, heat, look, 2)
+  scale = each(1, 2, 3)
+  before = ppm(maze.space(), density, heat, look, scale)
   density.values[density.values.size / 2] += F64(added) / 100.0
-  for at, byte in ppm(maze.space(), density, heat, look, 2) { expect byte <= before[at] }
+  for at, byte in ppm(maze.space(), density, heat, look, scale) { expect byte <= before[at] }
+}
+
+test "the least bit more smoke lightens no byte of an enlarged frame" {
+  // Rounding in the interpolation used to lighten each of these by one level.
+  (scale, left, right) = each((2, 0.06, 0.57), (3, 0.39, 0.03), (4, 0.02, 0.15))
+  (space, cold) = (Space.empty(2, 1, []), amounts(2, [0.0, 0.0]))
+  var density = amounts(2, [left, right])
+  for _ in 0..3 {
+    before = ppm(space, density, cold, Look {}, scale)
+    density.values[0] = density.values[0].nextafter(1.0)
+    for at, byte in ppm(space, density, cold, Look {}, scale) { expect byte <= before[at] }
+  }
 }

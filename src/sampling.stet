@@ -1,5 +1,5 @@
 // Reads smoke or heat between the centers of cells, without reading through a wall.
-import ./amount { Amount, limited }
+import ./amount { Amount, Share, blend, limited }
 import ./flow { Vector }
 import ./grid { Grid, mix, span_around }
 import ./space { Space }
@@ -7,20 +7,43 @@ import ./space { Space }
 // `point` is in cell (x, y), or on its outline.
 pub data Place { x: Int, y: Int, point: Vector }
 
+// The four amounts around a place, row by row, and how far it is from the first toward the others.
+data Patch { a: Amount, b: Amount, c: Amount, d: Amount, across: Share, down: Share }
+
+// What the flow carries away from a place.
 pub fn amount_at(space: Space, amounts: Grid<Amount>, place: Place) -> Amount {
   require amounts.width == space.width(), amounts.height == space.height()
   require amounts.contains(place.x, place.y)
 
   claim never panics
 
+  Patch { a, b, c, d, across, down } = patch_around(space, amounts, place)
+  limited(mix(mix(a, b, across), mix(c, d, across), down), a, b, c, d)
+}
+
+// What a picture shows at a place. This is `amount_at`, but rounded so that more in a cell never
+// shows as less. The flow keeps its own rounding, since changing a last bit there changes the take.
+pub fn shown_at(space: Space, amounts: Grid<Amount>, place: Place) -> Amount {
+  require amounts.width == space.width(), amounts.height == space.height()
+  require amounts.contains(place.x, place.y)
+
+  claim never panics
+
+  Patch { a, b, c, d, across, down } = patch_around(space, amounts, place)
+  blend(blend(a, b, across), blend(c, d, across), down)
+}
+
+inline fn patch_around(space: Space, amounts: Grid<Amount>, place: Place) -> Patch {
   across = span_around(place.point.x - 0.5, amounts.width)
   down = span_around(place.point.y - 0.5, amounts.height)
-  a = neighbor(space, amounts, place, across.low, down.low)
-  b = neighbor(space, amounts, place, across.high, down.low)
-  c = neighbor(space, amounts, place, across.low, down.high)
-  d = neighbor(space, amounts, place, across.high, down.high)
-  estimate = mix(mix(a, b, across.fraction), mix(c, d, across.fraction), down.fraction)
-  limited(estimate, a, b, c, d)
+  Patch {
+    a: neighbor(space, amounts, place, across.low, down.low),
+    b: neighbor(space, amounts, place, across.high, down.low),
+    c: neighbor(space, amounts, place, across.low, down.high),
+    d: neighbor(space, amounts, place, across.high, down.high),
+    across: across.fraction,
+    down: down.fraction,
+  }
 }
 
 // A neighbor that's solid, or that only touches the place's cell between two solids, has nothing to
