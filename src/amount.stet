@@ -34,6 +34,25 @@ pub inline fn blend(from: Amount, to: Amount, share: Share) -> Amount {
   (from * (1.0 - share) + to * share).max_ignoring_nan(least).min_ignoring_nan(most)
 }
 
+pub proof fn more_blends_to_more(
+  from: Amount,
+  to: Amount,
+  more_from: Amount,
+  more_to: Amount,
+  share: Share,
+) {
+  require from <= more_from, to <= more_to
+
+  claim blend(from, to, share) <= blend(more_from, more_to, share)
+
+  rest = 1.0 - share
+  prove 0.0 <= rest <= 1.0
+  prove 0.0 <= from * rest <= more_from * rest
+  prove 0.0 <= to * share <= more_to * share
+  prove from * rest + to * share <= more_from * rest + to * share
+  prove more_from * rest + to * share <= more_from * rest + more_to * share
+}
+
 expect blend(2.0, 6.0, 0.25) == 3.0
 expect limited(-0.5, 0.0, 1.0, 2.0, 0.0) == 0.0
 expect limited(2.5, 0.0, 1.0, 2.0, 0.0) == 2.0

@@ -1,5 +1,5 @@
 // Reads smoke or heat between the centers of cells, without reading through a wall.
-import ./amount { Amount, Share, blend, limited }
+import ./amount { Amount, Share, blend, limited, more_blends_to_more }
 import ./flow { Vector }
 import ./grid { Grid, mix, span_around }
 import ./space { Space }
@@ -31,6 +31,38 @@ pub fn shown_at(space: Space, amounts: Grid<Amount>, place: Place) -> Amount {
 
   Patch { a, b, c, d, across, down } = patch_around(space, amounts, place)
   blend(blend(a, b, across), blend(c, d, across), down)
+}
+
+// Whether two grids have the same cells, and none has less in the second than in the first.
+pub spec fn is_nowhere_more(thin: Grid<Amount>, dense: Grid<Amount>) -> Bool {
+  thin.width == dense.width
+    and thin.height == dense.height
+    and every at, amount in thin.values { amount <= dense.values[at] }
+}
+
+pub proof fn more_never_shows_as_less(
+  space: Space,
+  thin: Grid<Amount>,
+  dense: Grid<Amount>,
+  place: Place,
+) {
+  require thin.width == space.width(), thin.height == space.height()
+  require thin.contains(place.x, place.y), is_nowhere_more(thin, dense)
+
+  claim shown_at(space, thin, place) <= shown_at(space, dense, place)
+
+  less = patch_around(space, thin, place)
+  more = patch_around(space, dense, place)
+  prove less.a <= more.a and less.b <= more.b and less.c <= more.c and less.d <= more.d
+  more_blends_to_more(less.a, less.b, more.a, more.b, less.across)
+  more_blends_to_more(less.c, less.d, more.c, more.d, less.across)
+  more_blends_to_more(
+    blend(less.a, less.b, less.across),
+    blend(less.c, less.d, less.across),
+    blend(more.a, more.b, less.across),
+    blend(more.c, more.d, less.across),
+    less.down,
+  )
 }
 
 inline fn patch_around(space: Space, amounts: Grid<Amount>, place: Place) -> Patch {
