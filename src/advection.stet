@@ -5,6 +5,7 @@ import ./flow { Flow, Vector }
 import ./grid { Grid }
 import ./sampling { Place, amount_at }
 import ./space { Space }
+import ./walls { is_out_of_solids }
 
 // Where some air came from. `inside_share` is how much of it was on the grid. The rest came in by
 // an open side, and is clean, cold and still.
@@ -64,6 +65,8 @@ fn walk(space: Space, from: (Int, Int), to: (Int, Int)) -> (Int, Int) {
 
 // Returns the smoke or heat after the flow has carried it for a time. Solids hold none.
 pub fn carry(space: Space, flow: Flow, amounts: Grid<Amount>, seconds: F64) -> Grid<Amount> {
+  claim is_out_of_solids(result, space)
+
   Grid.filled_by<Amount>(space.width(), space.height(), (x, y) => {
     if not space.is_fluid(x, y) { return 0.0 }
     origin = trace_back(space, flow, vec2(F64(x) + 0.5, F64(y) + 0.5), seconds)
@@ -73,6 +76,8 @@ pub fn carry(space: Space, flow: Flow, amounts: Grid<Amount>, seconds: F64) -> G
 
 // Returns the flow after it has carried itself for a time.
 pub fn carry_flow(space: Space, flow: Flow, seconds: F64) -> Flow {
+  claim result.stops_at_walls(space)
+
   Flow.filled_by(
     space,
     face => {

@@ -20,6 +20,17 @@ pub fn Flow.fits(self, space: Space) -> Bool {
     and @down.height == space.height() + 1
 }
 
+// Whether no air crosses a face of a solid, or a side of the grid that's a wall.
+pub spec fn Flow.stops_at_walls(self, space: Space) -> Bool {
+  @fits(space)
+    and every y in 0..@right.height {
+      every x in 0..@right.width { space.is_left_face_open(x, y) or @right.at(x, y) == 0.0 }
+    }
+    and every y in 0..@down.height {
+      every x in 0..@down.width { space.is_top_face_open(x, y) or @down.at(x, y) == 0.0 }
+    }
+}
+
 pub fn Flow.still(space: Space) -> Flow { Flow.filled_by(space, _ => 0.0, _ => 0.0) }
 
 // Asks for the speed at the middle of each open face. Nothing crosses the others.
@@ -28,6 +39,8 @@ pub fn Flow.filled_by(
   right: pure fn(Vector) -> F64,
   down: pure fn(Vector) -> F64,
 ) -> Flow {
+  claim result.stops_at_walls(space)
+
   Flow {
     right: Grid.filled_by(space.width() + 1, space.height(), (x, y) => {
       if space.is_left_face_open(x, y) { right(vec2(F64(x), F64(y) + 0.5)) } else { 0.0 }

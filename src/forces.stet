@@ -15,6 +15,10 @@ pub fn add_buoyancy(
   air: Air,
   seconds: F64,
 ) {
+  proved require flow.stops_at_walls(space)
+
+  claim flow.stops_at_walls(space)
+
   pushes = Grid.filled_by(space.width(), space.height(), (x, y) => {
     vec2(0.0, (air.weight * density.at(x, y) - air.buoyancy * heat.at(x, y)) * seconds)
   })
@@ -29,6 +33,10 @@ const max_swirl_gain = 0.5
 // Vorticity confinement. Interpolation wears eddies down, so this spins each one back up, by
 // pushing the air around the place where it turns fastest.
 pub fn add_swirl(edit flow: Flow, space: Space, swirl: Amount, seconds: F64) {
+  proved require flow.stops_at_walls(space)
+
+  claim flow.stops_at_walls(space)
+
   (width, height) = (space.width(), space.height())
   gain = min(swirl * seconds, max_swirl_gain)
 
@@ -56,6 +64,10 @@ pub fn add_swirl(edit flow: Flow, space: Space, swirl: Amount, seconds: F64) {
 // Each open face speeds up by the mean of the pushes on its two sides. Nothing pushes the air
 // outside.
 fn push(edit flow: Flow, space: Space, pushes: Grid<Vector>) {
+  proved require flow.stops_at_walls(space)
+
+  claim flow.stops_at_walls(space)
+
   for y in 0..space.height() {
     for x in 0..space.width() {
       half = pushes.at(x, y) * 0.5

@@ -17,6 +17,11 @@ pub fn Grid.filled_by<T: Plain>(
   height: Extent,
   f: pure fn(Int, Int) -> T,
 ) -> Grid<T> {
+  claim result.width == width and result.height == height
+  claim every y in 0..height {
+    every x in 0..width { identical(result.at(x, y), f(x, y)) }
+  }
+
   values = parallel.filled_by(width * height, index => f(index % width, index / width))
   Grid { width, height, values }
 }
@@ -31,6 +36,13 @@ pub inline fn Grid.at<T: Plain>(self, x: Int, y: Int) -> T {
 
 pub fn Grid.set<T: Plain>(edit self, x: Int, y: Int, value: T) {
   require @contains(x, y)
+
+  claim @width == old @width and @height == old @height
+  claim every j in 0..@height {
+    every i in 0..@width {
+      identical(@at(i, j), if i == x and j == y { value } else { (old self).at(i, j) })
+    }
+  }
 
   @values[y * @width + x] = value
 }

@@ -55,6 +55,7 @@ pub fn project(edit flow: Flow, space: Space, solver: Solver, quality: Quality) 
   }
 
   claim 0 <= result.iterations <= quality.max_iterations
+  claim if (old flow).stops_at_walls(space) { flow.stops_at_walls(space) }
 
   finest = solver.levels[0]
   var wanted = finest.zeros()
@@ -151,6 +152,8 @@ simd fn add_scaled(edit totals: [F64], values: [F64], scale: F64) {
 
 // Speeds up the air at each open face, from the higher pressure toward the lower.
 fn push(edit flow: Flow, space: Space, finest: Level, pressure: [F64]) {
+  claim if (old flow).stops_at_walls(space) { flow.stops_at_walls(space) }
+
   for y in 0..=space.height() {
     for x in 0..=space.width() {
       here = pressure[finest.index(x, y)]

@@ -7,6 +7,7 @@ import ./grid { Grid }
 import ./projection { Report, Solver, Tolerance, is_below }
 import ./scene { Scene }
 import ./space { Space }
+import ./walls { is_out_of_solids }
 
 pub type Simulation {
   scene: Scene,
@@ -17,6 +18,9 @@ pub type Simulation {
   pub readonly density: Grid<Amount>,
   pub readonly heat: Grid<Amount>,
 }
+  // No air crosses a wall, and an obstacle holds no smoke or heat.
+  claim @flow.stops_at_walls(@space)
+  claim is_out_of_solids(@density, @space) and is_out_of_solids(@heat, @space)
 
 pub fn Simulation.new(take scene: Scene) -> Simulation {
   claim identical(result.scene, scene)
@@ -56,6 +60,9 @@ pub fn Simulation.step(edit self) -> Report {
   decay(edit @density, @scene.air.fading * seconds)
   decay(edit @heat, @scene.air.cooling * seconds)
   for index, source in @scene.sources {
+    invariant @flow.stops_at_walls(@space)
+    invariant is_out_of_solids(@density, @space) and is_out_of_solids(@heat, @space)
+
     if not source.is_on(@frame) { continue }
     seed = @scene.seed *% seed_spacing +% u64(index)
     source.emit(@space, edit @density, edit @heat, F64(@frame) * seconds, seed)
@@ -71,6 +78,9 @@ pub fn Simulation.step(edit self) -> Report {
 const seed_spacing: u64 = 0x9e37_79b9_7f4a_7c15
 
 fn decay(edit amounts: Grid<Amount>, exponent: F64) {
+  claim amounts.width == old amounts.width and amounts.height == old amounts.height
+  claim every at, amount in amounts.values { amount <= (old amounts).values[at] }
+
   kept = saturate((-exponent).exp())
   for edit amount in amounts.values { amount = scaled(amount, kept) }
 }

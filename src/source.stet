@@ -6,6 +6,7 @@ import ./amount { Amount, Share, saturate, scaled }
 import ./flow { Flow, Vector }
 import ./grid { Grid, mix }
 import ./space { Space }
+import ./walls { is_out_of_solids }
 
 pub type Finite = F64 where it.is_finite(), "must be a finite number"
 pub type Positive = F64 where it > 0.0 and it.is_finite(), "must be above 0"
@@ -64,7 +65,13 @@ pub fn Source.emit(
   seconds: F64,
   seed: u64,
 ) {
+  proved require is_out_of_solids(density, space) and is_out_of_solids(heat, space)
+
+  claim is_out_of_solids(density, space) and is_out_of_solids(heat, space)
+
   @each_place(space.width(), space.height(), (x, y) => {
+    invariant is_out_of_solids(density, space) and is_out_of_solids(heat, space)
+
     if not space.is_fluid(x, y) { return }
     center = vec2(F64(x) + 0.5, F64(y) + 0.5)
     share = saturate(@strength(center) * @flicker(center, seconds, seed))
@@ -75,14 +82,22 @@ pub fn Source.emit(
 
 // Brings the air in the disc to the source's velocity, if it has one.
 pub fn Source.blow(self, space: Space, edit flow: Flow) {
+  proved require flow.stops_at_walls(space)
+
+  claim flow.stops_at_walls(space)
+
   (right, down) = @velocity else return
   @each_place(flow.right.width, flow.right.height, (x, y) => {
+    invariant flow.stops_at_walls(space)
+
     if not space.is_left_face_open(x, y) { return }
     strength = @strength(vec2(F64(x), F64(y) + 0.5))
     flow.right.set(x, y, mix(flow.right.at(x, y), right, strength))
   })
 
   @each_place(flow.down.width, flow.down.height, (x, y) => {
+    invariant flow.stops_at_walls(space)
+
     if not space.is_top_face_open(x, y) { return }
     strength = @strength(vec2(F64(x) + 0.5, F64(y)))
     flow.down.set(x, y, mix(flow.down.at(x, y), down, strength))
