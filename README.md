@@ -55,6 +55,9 @@ second. A name with no default is required, and an unknown name is refused.
 | - `tolerance` | 0.0001 | The limit on divergence, as a share of a cell per second |
 | - `max_iterations` | 200 | The most that one frame may take |
 
+**A wall doesn't stop a source.** It fills every fluid cell that its disc overlaps, so one that reaches
+past the floor of a sealed jar smokes below the jar too. Move it away from the wall, or shrink it.
+
 On four cores, each example takes under 10 seconds. A grid needs about 110 bytes a cell, so one of
 4,096 by 4,096 takes 1.8 GB, and 12 seconds a frame. Raising `scale` is much cheaper.
 

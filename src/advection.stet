@@ -2,10 +2,10 @@
 import vectors { vec2 }
 import ./amount { Amount, Share, saturate, scaled }
 import ./flow { Flow, Vector }
-import ./grid { Grid }
+import ./grid { Extent, Grid }
 import ./sampling { Place, amount_at }
 import ./space { Space }
-import ./walls { is_out_of_solids }
+import ./walls { Room, is_at_most, is_out_of_solids, is_walled_off }
 
 // Where some air came from. `inside_share` is how much of it was on the grid. The rest came in by
 // an open side, and is clean, cold and still.
@@ -15,6 +15,9 @@ data Origin { place: Place, inside_share: Share }
 fn trace_back(space: Space, flow: Flow, from: Vector, seconds: F64) -> Origin {
   // Whatever the velocity, even infinite or NaN, the trace ends in a cell of the grid.
   claim 0 <= result.place.x <= space.width() - 1 and 0 <= result.place.y <= space.height() - 1
+  claim every room: Room {
+    if is_walled_off(room, space) and room.has(cell_at(space, from)) { result.place.is_in(room) }
+  }
 
   halfway = from - flow.at(from) * (0.5 * seconds)
   to = from - flow.at(halfway) * seconds
@@ -46,10 +49,17 @@ fn walk(space: Space, from: (Int, Int), to: (Int, Int)) -> (Int, Int) {
 
   claim space.solid.contains(result.0, result.1)
   claim if space.is_fluid(from.0, from.1) { space.is_fluid(result.0, result.1) }
+  claim every room: Room {
+    if is_walled_off(room, space) and room.has(from) { room.has(result) }
+  }
 
   var x = from.0, y = from.1, goal_x = to.0, goal_y = to.1
   (width, height) = ((goal_x - x).abs(), (goal_y - y).abs())
   while x != goal_x or y != goal_y {
+    invariant every room: Room {
+      if is_walled_off(room, space) and room.has(from) { room.has((x, y)) }
+    }
+
     is_behind_across = (goal_x - x).abs() * height >= (goal_y - y).abs() * width
     if x != goal_x and is_behind_across {
       next = x + (goal_x - x).sign()
@@ -67,11 +77,60 @@ fn walk(space: Space, from: (Int, Int), to: (Int, Int)) -> (Int, Int) {
 pub fn carry(space: Space, flow: Flow, amounts: Grid<Amount>, seconds: F64) -> Grid<Amount> {
   claim is_out_of_solids(result, space)
 
-  Grid.filled_by<Amount>(space.width(), space.height(), (x, y) => {
-    if not space.is_fluid(x, y) { return 0.0 }
-    origin = trace_back(space, flow, vec2(F64(x) + 0.5, F64(y) + 0.5), seconds)
-    scaled(amount_at(space, amounts, origin.place), origin.inside_share)
+  // No flow takes smoke through a wall: a room gets no thicker than its own thickest cell.
+  claim every room: Room, most: Amount {
+    if is_walled_off(room, space) and is_at_most(amounts, room, most) {
+      is_at_most(result, room, most)
+    }
+  }
+
+  carried = Grid.filled_by<Amount>(space.width(), space.height(), (x, y) => {
+    if space.is_fluid(x, y) { arriving(space, flow, amounts, x, y, seconds) } else { 0.0 }
   })
+
+  prove every y in 0..space.height() {
+    every x in 0..space.width() {
+      if space.is_fluid(x, y) {
+        carried.at(x, y) == arriving(space, flow, amounts, x, y, seconds)
+      }
+    }
+  }
+
+  carried
+}
+
+// What the flow brings to a fluid cell.
+fn arriving(
+  space: Space,
+  flow: Flow,
+  amounts: Grid<Amount>,
+  x: Int,
+  y: Int,
+  seconds: F64,
+) -> Amount {
+  require space.is_fluid(x, y)
+
+  claim every room: Room, most: Amount {
+    if is_walled_off(room, space) and is_at_most(amounts, room, most) and room.has((x, y)) {
+      result <= most
+    }
+  }
+
+  center = vec2(F64(x) + 0.5, F64(y) + 0.5)
+  proof center_is_in_cell(x, space.width())
+  proof center_is_in_cell(y, space.height())
+  origin = trace_back(space, flow, center, seconds)
+  scaled(amount_at(space, amounts, origin.place), origin.inside_share)
+}
+
+proof fn center_is_in_cell(cell: Int, size: Extent) {
+  require 0 <= cell < size
+
+  claim (F64(cell) + 0.5).to_int_clamped(0, size - 1) == cell
+
+  prove F64(cell) + 0.25 <= F64(cell) + 0.5 <= F64(cell) + 0.75
+  prove F64(cell) <= F64(cell) + 0.5 < F64(cell) + 1.0
+  prove F64(cell + 1) == F64(cell) + 1.0
 }
 
 // Returns the flow after it has carried itself for a time.

@@ -73,6 +73,26 @@ test "no wind carries smoke out of its room, or makes it thicker" (maze: Maze) {
   }
 }
 
+test "the wind in one room never stirs another as it carries itself" (maze: Maze) {
+  space = maze.space()
+  room = room_around(space, maze.width / 2, maze.height / 2)
+  gust = gusts(space, each(0.6, 3.0, 40.0))
+  flow = Flow.filled_by(
+    space,
+    face => if room.has(cell_at(space, face)) { gust.right_at(face) } else { 0.0 },
+    face => if room.has(cell_at(space, face)) { gust.down_at(face) } else { 0.0 },
+  )
+
+  carried = carry_flow(space, flow, 1.0)
+  for y in 0..maze.height {
+    for x in 0..maze.width {
+      if room.has((x, y)) { continue }
+      expect carried.right.at(x, y) == 0.0 and carried.right.at(x + 1, y) == 0.0
+      expect carried.down.at(x, y) == 0.0 and carried.down.at(x, y + 1) == 0.0
+    }
+  }
+}
+
 test "a wind doesn't jump a thin wall" {
   var space = Space.empty(9, 9, [])
   for y in 0..9 { space.solid.set(4, y, true) }

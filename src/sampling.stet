@@ -1,11 +1,18 @@
 // Reads smoke or heat between the centers of cells, without reading through a wall.
 import ./amount { Amount, Share, blend, limited, more_blends_to_more }
 import ./flow { Vector }
-import ./grid { Grid, mix, span_around }
+import ./grid { Extent, Grid, mix, span_around }
 import ./space { Space }
+import ./walls { Room, is_at_most, is_walled_off }
 
 // `point` is in cell (x, y), or on its outline.
 pub data Place { x: Int, y: Int, point: Vector }
+
+pub spec fn Place.is_in(self, room: Room) -> Bool {
+  room.has((@x, @y))
+    and F64(@x) <= @point.x <= F64(@x) + 1.0
+    and F64(@y) <= @point.y <= F64(@y) + 1.0
+}
 
 // The four amounts around a place, row by row, and how far it is from the first toward the others.
 data Patch { a: Amount, b: Amount, c: Amount, d: Amount, across: Share, down: Share }
@@ -16,6 +23,20 @@ pub fn amount_at(space: Space, amounts: Grid<Amount>, place: Place) -> Amount {
   require amounts.contains(place.x, place.y)
 
   claim never panics
+  claim every room: Room, most: Amount {
+    if is_walled_off(room, space) and is_at_most(amounts, room, most) and place.is_in(room) {
+      result <= most
+    }
+  }
+
+  prove every room: Room, most: Amount {
+    if is_walled_off(room, space) and is_at_most(amounts, room, most) and place.is_in(room) {
+      patch = patch_around(space, amounts, place)
+      patch.a <= most and patch.b <= most and patch.c <= most and patch.d <= most
+    }
+  } by {
+    patch_is_from_the_room(space, amounts, place, room, most)
+  }
 
   Patch { a, b, c, d, across, down } = patch_around(space, amounts, place)
   limited(mix(mix(a, b, across), mix(c, d, across), down), a, b, c, d)
@@ -83,4 +104,39 @@ inline fn patch_around(space: Space, amounts: Grid<Amount>, place: Place) -> Pat
 inline fn neighbor(space: Space, amounts: Grid<Amount>, place: Place, x: Int, y: Int) -> Amount {
   is_joined = space.is_fluid(x, y) and (space.is_fluid(place.x, y) or space.is_fluid(x, place.y))
   if is_joined { amounts.at(x, y) } else { amounts.at(place.x, place.y) }
+}
+
+proof fn patch_is_from_the_room(
+  space: Space,
+  amounts: Grid<Amount>,
+  place: Place,
+  room: Room,
+  most: Amount,
+) {
+  require amounts.width == space.width(), amounts.height == space.height()
+  require is_walled_off(room, space), is_at_most(amounts, room, most), place.is_in(room)
+
+  spec patch = patch_around(space, amounts, place)
+  claim patch.a <= most and patch.b <= most and patch.c <= most and patch.d <= most
+
+  span_is_near(place.point.x, place.x, amounts.width)
+  span_is_near(place.point.y, place.y, amounts.height)
+  prove every x in place.x - 1..=place.x + 1 {
+    every y in place.y - 1..=place.y + 1 { neighbor(space, amounts, place, x, y) <= most }
+  } by {
+    prove if space.is_fluid(x, place.y) { room.has((x, place.y)) }
+    prove if space.is_fluid(place.x, y) { room.has((place.x, y)) }
+    prove if space.is_fluid(x, y) and space.is_fluid(x, place.y) { room.has((x, y)) }
+    prove if space.is_fluid(x, y) and space.is_fluid(place.x, y) { room.has((x, y)) }
+  }
+}
+
+// A point in a cell lies between that cell's center and the next one's, on one side or the other.
+proof fn span_is_near(position: F64, cell: Int, size: Extent) {
+  require 0 <= cell < size, F64(cell) <= position <= F64(cell) + 1.0
+
+  spec span = span_around(position - 0.5, size)
+  claim cell - 1 <= span.low <= cell <= span.high <= cell + 1
+
+  prove F64(cell) - 0.75 <= position - 0.5 <= F64(cell) + 0.75
 }

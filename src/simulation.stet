@@ -7,7 +7,7 @@ import ./grid { Grid }
 import ./projection { Report, Solver, Tolerance, is_below }
 import ./scene { Scene }
 import ./space { Space }
-import ./walls { is_out_of_solids }
+import ./walls { is_out_of_solids, topping_up_keeps_walls, walls_hold }
 
 pub type Simulation {
   scene: Scene,
@@ -52,6 +52,10 @@ pub fn Simulation.step(edit self) -> Report {
   claim 0 <= result.iterations <= @scene.solver.max_iterations
   claim identical(@scene, old @scene) and @space == old @space
 
+  // No smoke or heat gets through an obstacle.
+  claim walls_hold(@space, @scene.sources, @frame, :density, old @density, @density)
+  claim walls_hold(@space, @scene.sources, @frame, :heat, old @heat, @heat)
+
   seconds = 1.0 / @scene.fps
   @frame += 1
   @density = advection.carry(@space, @flow, @density, seconds)
@@ -62,10 +66,33 @@ pub fn Simulation.step(edit self) -> Report {
   for index, source in @scene.sources {
     invariant @flow.stops_at_walls(@space)
     invariant is_out_of_solids(@density, @space) and is_out_of_solids(@heat, @space)
+    invariant walls_hold(@space, @scene.sources, @frame, :density, old @density, @density)
+    invariant walls_hold(@space, @scene.sources, @frame, :heat, old @heat, @heat)
 
     if not source.is_on(@frame) { continue }
     seed = @scene.seed *% seed_spacing +% u64(index)
+    spec (density, heat) = (@density, @heat)
     source.emit(@space, edit @density, edit @heat, F64(@frame) * seconds, seed)
+    proof topping_up_keeps_walls(
+      @space,
+      @scene.sources,
+      @frame,
+      index,
+      :density,
+      old @density,
+      density,
+      @density,
+    )
+    proof topping_up_keeps_walls(
+      @space,
+      @scene.sources,
+      @frame,
+      index,
+      :heat,
+      old @heat,
+      heat,
+      @heat,
+    )
     source.blow(@space, edit @flow)
   }
 

@@ -110,3 +110,34 @@ test "nothing passes a slanted wall that's one cell thick" {
     }
   }
 }
+
+// The inside of the jar is the cells from (4, 4) to (11, 11), and its floor is row 12.
+fn jar_with(source: Source) -> Scene {
+  lid: List<Text> = ["#".repeat(10)]
+  mask = lid + List.filled_by(8, _ => "#" + ".".repeat(8) + "#") + lid
+  Scene {
+    ..scene_of(source),
+    obstacles: [Obstacle { mask, x: 3, y: 3, width: none, height: none }],
+  }
+}
+
+fn is_outside_jar(x: Int, y: Int) -> Bool { not (4 <= x <= 11 and 4 <= y <= 11) }
+
+test "a sealed jar keeps the smoke of a source whose disc stops at its floor" {
+  jet = Source { x: 8.0, y: 10.0, radius: 3.0, velocity: (0.0, each(-3000.0, 0.0, 3000.0)) }
+  simulation = finished(jar_with(jet))
+  expect simulation.density.at(8, 11) > 0.0
+  for y in 0..24 {
+    for x in 0..16 {
+      if not is_outside_jar(x, y) { continue }
+      expect simulation.density.at(x, y) == 0.0 and simulation.heat.at(x, y) == 0.0
+    }
+  }
+}
+
+test "a source whose disc reaches past the floor of a sealed jar smokes below it too" {
+  simulation = finished(Scene { ..jar_with(Source { x: 8.0, y: 10.5, radius: 3.0 }), frames: 1 })
+  expect simulation.density.at(8, 11) > 0.0
+  expect simulation.density.at(8, 12) == 0.0
+  expect simulation.density.at(8, 13) > 0.0
+}

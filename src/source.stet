@@ -35,6 +35,25 @@ fn Source.strength(self, point: Vector) -> Share {
   saturate(2.0 - 2.0 * gap.length() / @radius)
 }
 
+// Whether the disc reaches a cell. It does so even if there's a wall in between.
+pub spec fn Source.covers(self, x: Int, y: Int) -> Bool {
+  @strength(vec2(F64(x) + 0.5, F64(y) + 0.5)) > 0.0
+}
+
+// Whether each cell that has gained is one that the disc covers, and has at most `level`.
+pub spec fn Source.only_tops_up(
+  self,
+  level: Amount,
+  before: Grid<Amount>,
+  after: Grid<Amount>,
+) -> Bool {
+  after.width == before.width and after.height == before.height and every y in 0..after.height {
+    every x in 0..after.width {
+      after.at(x, y) <= before.at(x, y) or (@covers(x, y) and after.at(x, y) <= level)
+    }
+  }
+}
+
 // Passes each place in the grid that the disc might reach.
 fn Source.each_place(self, width: Int, height: Int, visit: fn(Int, Int)) {
   reach = @radius + 2.0
@@ -68,13 +87,20 @@ pub fn Source.emit(
   proved require is_out_of_solids(density, space) and is_out_of_solids(heat, space)
 
   claim is_out_of_solids(density, space) and is_out_of_solids(heat, space)
+  claim @only_tops_up(@density, old density, density) and @only_tops_up(@heat, old heat, heat)
 
   @each_place(space.width(), space.height(), (x, y) => {
     invariant is_out_of_solids(density, space) and is_out_of_solids(heat, space)
+    invariant @only_tops_up(@density, old density, density) and @only_tops_up(@heat, old heat, heat)
 
     if not space.is_fluid(x, y) { return }
     center = vec2(F64(x) + 0.5, F64(y) + 0.5)
     share = saturate(@strength(center) * @flicker(center, seconds, seed))
+    prove @covers(x, y) or share == 0.0
+    prove if share == 0.0 {
+      scaled(@density, share) == 0.0 and scaled(@heat, share) == 0.0
+    }
+
     density.set(x, y, max(density.at(x, y), scaled(@density, share)))
     heat.set(x, y, max(heat.at(x, y), scaled(@heat, share)))
   })

@@ -25,6 +25,24 @@ test "a steady source fades evenly toward its rim" {
   }
 }
 
+test "a source fills just the cells that its disc overlaps" (x: u8, y: u8, size: u8) {
+  // The center is in eighths of a cell, from 8 cells before the room to 8 after it.
+  (center_x, center_y, radius) = (Int(x) - 64, Int(y) - 64, Int(size) + 1)
+  source = Source {
+    ..steady,
+    x: F64(center_x) / 8.0,
+    y: F64(center_y) / 8.0,
+    radius: F64(radius) / 8.0,
+  }
+
+  for at, amount in emitted(source, room()).values {
+    (left, top) = (8 * (at % 16), 8 * (at / 16))
+    across = center_x - center_x.clamp(left, left + 8)
+    down = center_y - center_y.clamp(top, top + 8)
+    expect (amount > 0.0) == (across * across + down * down < radius * radius)
+  }
+}
+
 test "a source tops a cell up, and never takes from it" {
   var density = Grid.filled<Amount>(16, 16, 2.5)
   var heat = copy density

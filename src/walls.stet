@@ -1,6 +1,7 @@
 // What it means for smoke or heat to keep out of obstacles. Only claims use these.
 import ./amount { Amount }
 import ./grid { Grid }
+import ./source { Frame, Source }
 import ./space { Space }
 
 // Whether there's an amount for each cell of the space, and the solid ones have none.
@@ -10,4 +11,78 @@ pub spec fn is_out_of_solids(amounts: Grid<Amount>, space: Space) -> Bool {
     and every y in 0..space.height() {
       every x in 0..space.width() { not space.solid.at(x, y) or amounts.at(x, y) == 0.0 }
     }
+}
+
+// Some fluid cells, as (x, y).
+pub type Room = Set<(Int, Int)>
+
+// Whether no fluid cell outside the room shares a face with it. A side of the grid may be open.
+pub spec fn is_walled_off(room: Room, space: Space) -> Bool {
+  every (x, y) in room {
+    space.is_fluid(x, y)
+      and (room.has((x - 1, y)) or not space.is_fluid(x - 1, y))
+      and (room.has((x + 1, y)) or not space.is_fluid(x + 1, y))
+      and (room.has((x, y - 1)) or not space.is_fluid(x, y - 1))
+      and (room.has((x, y + 1)) or not space.is_fluid(x, y + 1))
+  }
+}
+
+// Whether no cell of the room has more than `most`. With a `most` of 0, the room is clear.
+pub spec fn is_at_most(amounts: Grid<Amount>, room: Room, most: Amount) -> Bool {
+  every (x, y) in room { amounts.contains(x, y) and amounts.at(x, y) <= most }
+}
+
+pub type Layer = density | heat
+
+spec fn Layer.level(self, source: Source) -> Amount {
+  match self {
+    :density => source.density
+    :heat => source.heat
+  }
+}
+
+// Whether a source is on, has more than `most` to give, and covers some of a room.
+spec fn feeds(source: Source, frame: Frame, layer: Layer, room: Room, most: Amount) -> Bool {
+  source.is_on(frame) and layer.level(source) > most and any (x, y) in room { source.covers(x, y) }
+}
+
+// Whether each room that's walled off, and that no source feeds, has no more in any cell than its
+// fullest one had before. So a clear room stays clear, whatever is outside it.
+pub spec fn walls_hold(
+  space: Space,
+  sources: [Source],
+  frame: Frame,
+  layer: Layer,
+  before: Grid<Amount>,
+  after: Grid<Amount>,
+) -> Bool {
+  every room: Room, most: Amount {
+    is_unfed = every source in sources { not feeds(source, frame, layer, room, most) }
+    if is_walled_off(room, space) and is_unfed and is_at_most(before, room, most) {
+      is_at_most(after, room, most)
+    }
+  }
+}
+
+pub proof fn topping_up_keeps_walls(
+  space: Space,
+  sources: [Source],
+  frame: Frame,
+  index: Int,
+  layer: Layer,
+  first: Grid<Amount>,
+  before: Grid<Amount>,
+  after: Grid<Amount>,
+) {
+  require 0 <= index < sources.size, sources[index].is_on(frame)
+  require sources[index].only_tops_up(layer.level(sources[index]), before, after)
+  require walls_hold(space, sources, frame, layer, first, before)
+
+  claim walls_hold(space, sources, frame, layer, first, after)
+
+  prove every room: Room, most: Amount {
+    if not feeds(sources[index], frame, layer, room, most) and is_at_most(before, room, most) {
+      is_at_most(after, room, most)
+    }
+  }
 }
