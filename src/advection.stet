@@ -5,7 +5,7 @@ import ./flow { Flow, Vector }
 import ./grid { Extent, Grid }
 import ./sampling { Place, amount_at }
 import ./space { Space }
-import ./walls { Room, is_at_most, is_out_of_solids, is_walled_off }
+import ./walls { Cells, is_at_most, is_out_of_solids, is_walled_off }
 
 // Where some air came from. `inside_share` is how much of it was on the grid. The rest came in by
 // an open side, and is clean, cold and still.
@@ -15,7 +15,7 @@ data Origin { place: Place, inside_share: Share }
 fn trace_back(space: Space, flow: Flow, from: Vector, seconds: F64) -> Origin {
   // Whatever the velocity, even infinite or NaN, the trace ends in a cell of the grid.
   claim 0 <= result.place.x <= space.width() - 1 and 0 <= result.place.y <= space.height() - 1
-  claim every room: Room {
+  claim every room: Cells {
     if is_walled_off(room, space) and room.has(cell_at(space, from)) { result.place.is_in(room) }
   }
 
@@ -49,14 +49,14 @@ fn walk(space: Space, from: (Int, Int), to: (Int, Int)) -> (Int, Int) {
 
   claim space.solid.contains(result.0, result.1)
   claim if space.is_fluid(from.0, from.1) { space.is_fluid(result.0, result.1) }
-  claim every room: Room {
+  claim every room: Cells {
     if is_walled_off(room, space) and room.has(from) { room.has(result) }
   }
 
   var x = from.0, y = from.1, goal_x = to.0, goal_y = to.1
   (width, height) = ((goal_x - x).abs(), (goal_y - y).abs())
   while x != goal_x or y != goal_y {
-    invariant every room: Room {
+    invariant every room: Cells {
       if is_walled_off(room, space) and room.has(from) { room.has((x, y)) }
     }
 
@@ -78,7 +78,7 @@ pub fn carry(space: Space, flow: Flow, amounts: Grid<Amount>, seconds: F64) -> G
   claim is_out_of_solids(result, space)
 
   // No flow takes smoke through a wall: a room gets no thicker than its own thickest cell.
-  claim every room: Room, most: Amount {
+  claim every room: Cells, most: Amount {
     if is_walled_off(room, space) and is_at_most(amounts, room, most) {
       is_at_most(result, room, most)
     }
@@ -110,7 +110,7 @@ fn arriving(
 ) -> Amount {
   require space.is_fluid(x, y)
 
-  claim every room: Room, most: Amount {
+  claim every room: Cells, most: Amount {
     if is_walled_off(room, space) and is_at_most(amounts, room, most) and room.has((x, y)) {
       result <= most
     }

@@ -1,4 +1,4 @@
-import ./samples { Maze, gusts }
+import ./samples { Maze, gusts, room_around }
 import ./space { Side }
 
 fn wind(space: Space, right: F64, down: F64) -> Flow {
@@ -46,18 +46,6 @@ test "an even haze in a sealed maze stays even" (maze: Maze) {
   })
 
   expect carry(space, gusts(space, 5.0), haze, 1.0) == haze
-}
-
-// The cells that can be reached from one of them, by crossing faces.
-fn room_around(space: Space, x: Int, y: Int) -> Set<(Int, Int)> {
-  var room = Set<(Int, Int)>(), waiting: List<(Int, Int)> = [(x, y)]
-  while waiting.pop() is some((i, j)) {
-    if room.has((i, j)) or not space.is_fluid(i, j) { continue }
-    room.add((i, j))
-    waiting.extend([(i - 1, j), (i + 1, j), (i, j - 1), (i, j + 1)])
-  }
-
-  room
 }
 
 test "no wind carries smoke out of its room, or makes it thicker" (maze: Maze) {

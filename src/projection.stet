@@ -12,14 +12,29 @@ pub type Iterations = Int where it >= 0
 pub data Quality is Json { tolerance: Tolerance = 0.0001, max_iterations: Iterations = 200 }
 pub data Report { worst_divergence: F64, iterations: Int, is_converged: Bool }
 
-// What depends only on the space, and so serves every frame. Each sealed room is a list of indexes
-// into the finest level.
-pub type Solver { levels: List<Level>, sealed_rooms: List<List<Int>> }
+// What depends only on the space, and so serves every frame. Each room is a list of indexes into
+// the finest level.
+pub type Solver {
+  levels: List<Level>,
+  sealed_rooms: List<List<Int>>,
+  neighboring_rooms: List<List<Int>>,  // all the rooms, or none if there's only one
+}
 
 pub fn Solver.new(space: Space) -> Solver {
-  levels = multigrid.levels_of(space)
-  sealed_rooms = space.sealed_rooms().map(room => room.map(((x, y)) => levels[0].index(x, y)))
-  Solver { levels, sealed_rooms }
+  var solver = Solver {
+    levels: multigrid.levels_of(space),
+    sealed_rooms: [],
+    neighboring_rooms: [],
+  }
+
+  rooms = space.rooms()
+  for room in rooms {
+    indexes = room.cells.map(((x, y)) => solver.levels[0].index(x, y))
+    if room.is_sealed { solver.sealed_rooms.push(indexes) }
+    if rooms.size > 1 { solver.neighboring_rooms.push(indexes) }
+  }
+
+  solver
 }
 
 // The size of a cell's divergence: the air that leaves by its right and bottom faces, less what
@@ -115,6 +130,7 @@ fn solve(
   finest = solver.levels[0]
   var pressure = finest.zeros(), direction = finest.zeros(), outflow = finest.zeros()
   var iterations = 0, last_agreement = 0.0
+  is_calm = solver.neighboring_rooms.map(room => room.all(at => missing[at] == 0.0))
   balance(edit missing, solver.sealed_rooms)
   while iterations < max_iterations and largest(missing) > target {
     estimate = multigrid.estimate_pressure(solver.levels, missing)
@@ -130,6 +146,13 @@ fn solve(
     balance(edit missing, solver.sealed_rooms)
     last_agreement = agreement
     iterations += 1
+  }
+
+  // A room that needed nothing gets no pressure. A coarse cell can span a wall, so the search
+  // leaves a trace of the next room's there, which swirl would spin up into a wind.
+  for index, room in solver.neighboring_rooms {
+    if not is_calm[index] { continue }
+    for at in room { pressure[at] = 0.0 }
   }
 
   (pressure, iterations)

@@ -20,6 +20,25 @@ pub fn Maze.space(self) -> Space {
   space
 }
 
+pub fn Maze.mask(self) -> List<Text> {
+  space = @space()
+  List.filled_by(@height, y => {
+    List.filled_by(@width, x => if space.is_fluid(x, y) { "." } else { "#" }).join("")
+  })
+}
+
+// The cells that can be reached from one of them, by crossing faces.
+pub fn room_around(space: Space, x: Int, y: Int) -> Set<(Int, Int)> {
+  var room = Set<(Int, Int)>(), waiting: List<(Int, Int)> = [(x, y)]
+  while waiting.pop() is some((i, j)) {
+    if room.has((i, j)) or not space.is_fluid(i, j) { continue }
+    room.add((i, j))
+    waiting.extend([(i - 1, j), (i + 1, j), (i, j - 1), (i, j + 1)])
+  }
+
+  room
+}
+
 // A flow with no pattern, and with speeds up to `top_speed`.
 pub fn gusts(space: Space, top_speed: F64) -> Flow {
   Flow.filled_by(

@@ -3,12 +3,12 @@ import ./amount { Amount, Share, blend, limited, more_blends_to_more }
 import ./flow { Vector }
 import ./grid { Extent, Grid, mix, span_around }
 import ./space { Space }
-import ./walls { Room, is_at_most, is_walled_off }
+import ./walls { Cells, is_at_most, is_walled_off }
 
 // `point` is in cell (x, y), or on its outline.
 pub data Place { x: Int, y: Int, point: Vector }
 
-pub spec fn Place.is_in(self, room: Room) -> Bool {
+pub spec fn Place.is_in(self, room: Cells) -> Bool {
   room.has((@x, @y))
     and F64(@x) <= @point.x <= F64(@x) + 1.0
     and F64(@y) <= @point.y <= F64(@y) + 1.0
@@ -23,13 +23,13 @@ pub fn amount_at(space: Space, amounts: Grid<Amount>, place: Place) -> Amount {
   require amounts.contains(place.x, place.y)
 
   claim never panics
-  claim every room: Room, most: Amount {
+  claim every room: Cells, most: Amount {
     if is_walled_off(room, space) and is_at_most(amounts, room, most) and place.is_in(room) {
       result <= most
     }
   }
 
-  prove every room: Room, most: Amount {
+  prove every room: Cells, most: Amount {
     if is_walled_off(room, space) and is_at_most(amounts, room, most) and place.is_in(room) {
       patch = patch_around(space, amounts, place)
       patch.a <= most and patch.b <= most and patch.c <= most and patch.d <= most
@@ -110,7 +110,7 @@ proof fn patch_is_from_the_room(
   space: Space,
   amounts: Grid<Amount>,
   place: Place,
-  room: Room,
+  room: Cells,
   most: Amount,
 ) {
   require amounts.width == space.width(), amounts.height == space.height()

@@ -1,5 +1,6 @@
 import ./obstacle { Obstacle }
 import ./projection { Quality }
+import ./samples { Maze, room_around }
 import ./scene { Air }
 import ./source { Source }
 
@@ -105,8 +106,7 @@ test "nothing passes a slanted wall that's one cell thick" {
   for y in 0..16 {
     for x in y..16 {
       expect simulation.density.at(x, y) == 0.0 and simulation.heat.at(x, y) == 0.0
-      expect simulation.flow.right.at(x, y).abs() < 0.01
-        and simulation.flow.down.at(x, y).abs() < 0.01
+      expect simulation.flow.right.at(x, y) == 0.0 and simulation.flow.down.at(x, y) == 0.0
     }
   }
 }
@@ -140,4 +140,42 @@ test "a source whose disc reaches past the floor of a sealed jar smokes below it
   expect simulation.density.at(8, 11) > 0.0
   expect simulation.density.at(8, 12) == 0.0
   expect simulation.density.at(8, 13) > 0.0
+}
+
+test "a fire under a sealed jar leaves the air in it still" {
+  // The solver used to leave a breath in this jar, which swirl spun up to 20 cells a second.
+  var scene = jar_with(Source { x: 8.0, y: 19.0, radius: 3.0 })
+  scene.obstacles[0] = Obstacle { ..scene.obstacles[0], x: 2, y: 2 }
+  flow = finished(scene).flow
+  for y in 3..=10 {
+    for x in 3..=10 {
+      expect flow.right.at(x, y) == 0.0 and flow.down.at(x, y) == 0.0
+    }
+  }
+}
+
+test "a jet in one room of a maze leaves the others clear and still" (maze: Maze) {
+  (x, y) = (maze.width / 2, maze.height / 2)
+  jet = Source { x: F64(x) + 0.5, y: F64(y) + 0.5, radius: 0.1, velocity: (90.0, -40.0) }
+  var simulation = Simulation.new(Scene {
+    ..scene_of(jet),
+    width: maze.width,
+    height: maze.height,
+    open_sides: maze.open_sides,
+    obstacles: [Obstacle { mask: maze.mask(), width: none, height: none }],
+    solver: Quality { max_iterations: each(1, 200) },
+  })
+
+  for _ in 0..3 { _ = simulation.step() }
+  Simulation { space, flow, density, heat, .. } = simulation
+  expect (density.at(x, y) > 0.0) == space.is_fluid(x, y)
+  room = room_around(space, x, y)
+  for j in 0..maze.height {
+    for i in 0..maze.width {
+      if room.has((i, j)) { continue }
+      expect density.at(i, j) == 0.0 and heat.at(i, j) == 0.0
+      expect flow.right.at(i, j) == 0.0 and flow.right.at(i + 1, j) == 0.0
+      expect flow.down.at(i, j) == 0.0 and flow.down.at(i, j + 1) == 0.0
+    }
+  }
 }

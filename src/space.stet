@@ -38,45 +38,47 @@ pub fn Space.is_left_face_open(self, x: Int, y: Int) -> Bool { @is_air(x - 1, y)
 // Whether air may cross the top face of this cell. y may be one past the last row.
 pub fn Space.is_top_face_open(self, x: Int, y: Int) -> Bool { @is_air(x, y - 1) and @is_air(x, y) }
 
-// The cells of each group that's joined by open faces, but has no way to the outside.
-pub fn Space.sealed_rooms(self) -> List<List<(Int, Int)>> {
-  var rooms = List<List<(Int, Int)>>(), is_seen = copy @solid
+// A group of fluid cells that's joined by open faces. It's sealed if it has no way to the outside.
+pub data Room { cells: List<(Int, Int)>, is_sealed: Bool }
+
+pub fn Space.rooms(self) -> List<Room> {
+  var rooms = List<Room>(), is_seen = copy @solid
   for y in 0..@height() {
     for x in 0..@width() {
-      if is_seen.at(x, y) { continue }
-      if @explore(x, y, edit is_seen) is some(room) { rooms.push(room) }
+      if not is_seen.at(x, y) { rooms.push(@explore(x, y, edit is_seen)) }
     }
   }
 
   rooms
 }
 
-// Marks the whole room around a cell as seen, and returns its cells if it's sealed.
-fn Space.explore(self, x: Int, y: Int, edit is_seen: Grid<Bool>) -> List<(Int, Int)>? {
-  var room: List<(Int, Int)> = [(x, y)], done = 0, is_sealed = true
+// Finds the room around a cell, and marks all of it as seen.
+fn Space.explore(self, x: Int, y: Int, edit is_seen: Grid<Bool>) -> Room {
+  var cells: List<(Int, Int)> = [(x, y)], done = 0, is_sealed = true
   is_seen.set(x, y, true)
-  while room.get(done) is some((i, j)) {
+  while cells.get(done) is some((i, j)) {
     for (next_x, next_y) in [(i - 1, j), (i + 1, j), (i, j - 1), (i, j + 1)] {
       if not is_seen.contains(next_x, next_y) {
         if @is_air(next_x, next_y) { is_sealed = false }
       } else if not is_seen.at(next_x, next_y) {
         is_seen.set(next_x, next_y, true)
-        room.push((next_x, next_y))
+        cells.push((next_x, next_y))
       }
     }
 
     done += 1
   }
 
-  if is_sealed { room } else { none }
+  Room { cells, is_sealed }
 }
 
 test "a room is sealed unless it reaches an open side" {
   var space = Space.empty(4, 1, [])
   space.solid.set(2, 0, true)
-  expect space.sealed_rooms() == [[(0, 0), (1, 0)], [(3, 0)]]
-  expect Space { ..space, open_sides: [:left] }.sealed_rooms() == [[(3, 0)]]
-  expect Space { ..space, open_sides: [:top] }.sealed_rooms().is_empty()
+  expect space.rooms().map(room => room.cells) == [[(0, 0), (1, 0)], [(3, 0)]]
+  expect space.rooms().map(room => room.is_sealed) == [true, true]
+  expect Space { ..space, open_sides: [:left] }.rooms().map(room => room.is_sealed) == [false, true]
+  expect Space { ..space, open_sides: [:top] }.rooms().map(room => room.is_sealed) == [false, false]
 }
 
 test "air crosses only the sides that are open" {

@@ -13,11 +13,11 @@ pub spec fn is_out_of_solids(amounts: Grid<Amount>, space: Space) -> Bool {
     }
 }
 
-// Some fluid cells, as (x, y).
-pub type Room = Set<(Int, Int)>
+// Each is an (x, y).
+pub type Cells = Set<(Int, Int)>
 
 // Whether no fluid cell outside the room shares a face with it. A side of the grid may be open.
-pub spec fn is_walled_off(room: Room, space: Space) -> Bool {
+pub spec fn is_walled_off(room: Cells, space: Space) -> Bool {
   every (x, y) in room {
     space.is_fluid(x, y)
       and (room.has((x - 1, y)) or not space.is_fluid(x - 1, y))
@@ -28,7 +28,7 @@ pub spec fn is_walled_off(room: Room, space: Space) -> Bool {
 }
 
 // Whether no cell of the room has more than `most`. With a `most` of 0, the room is clear.
-pub spec fn is_at_most(amounts: Grid<Amount>, room: Room, most: Amount) -> Bool {
+pub spec fn is_at_most(amounts: Grid<Amount>, room: Cells, most: Amount) -> Bool {
   every (x, y) in room { amounts.contains(x, y) and amounts.at(x, y) <= most }
 }
 
@@ -42,7 +42,7 @@ spec fn Layer.level(self, source: Source) -> Amount {
 }
 
 // Whether a source is on, has more than `most` to give, and covers some of a room.
-spec fn feeds(source: Source, frame: Frame, layer: Layer, room: Room, most: Amount) -> Bool {
+spec fn feeds(source: Source, frame: Frame, layer: Layer, room: Cells, most: Amount) -> Bool {
   source.is_on(frame) and layer.level(source) > most and any (x, y) in room { source.covers(x, y) }
 }
 
@@ -56,7 +56,7 @@ pub spec fn walls_hold(
   before: Grid<Amount>,
   after: Grid<Amount>,
 ) -> Bool {
-  every room: Room, most: Amount {
+  every room: Cells, most: Amount {
     is_unfed = every source in sources { not feeds(source, frame, layer, room, most) }
     if is_walled_off(room, space) and is_unfed and is_at_most(before, room, most) {
       is_at_most(after, room, most)
@@ -80,7 +80,7 @@ pub proof fn topping_up_keeps_walls(
 
   claim walls_hold(space, sources, frame, layer, first, after)
 
-  prove every room: Room, most: Amount {
+  prove every room: Cells, most: Amount {
     if not feeds(sources[index], frame, layer, room, most) and is_at_most(before, room, most) {
       is_at_most(after, room, most)
     }
