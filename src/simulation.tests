@@ -2,7 +2,7 @@ import ./obstacle { Obstacle }
 import ./projection { Quality }
 import ./samples { Maze, room_around }
 import ./scene { Air }
-import ./source { Source }
+import ./source { Positive, Source }
 
 const puff = Source { x: 8.0, y: 12.0, radius: 3.0, last_frame: 1 }
 
@@ -47,6 +47,57 @@ test "with no forces, smoke stays put and decays at the scene's rates" {
   expect simulation.heat.at(8, 12).is_near((-3.0).exp(), 1e-12)
 }
 
+test "a step advects, decays, emits, adds the scene's forces and projects, in that order" {
+  air = Air { buoyancy: 70.0, weight: 9.0, swirl: 3.0, cooling: 2.0, fading: 0.5 }
+  jet = Source { x: 6.0, y: 18.0, radius: 3.0, density: 2.0, velocity: (20.0, -5.0) }
+  scene = Scene { ..scene_of(jet, air), fps: 8.0, frames: 3, sources: [jet, jet] }
+  var simulation = finished(scene)
+  Simulation { space, flow: last_flow, .. } = copy simulation
+
+  var density = advection.carry(space, last_flow, simulation.density, 0.125)
+  var heat = advection.carry(space, last_flow, simulation.heat, 0.125)
+  var flow = advection.carry_flow(space, last_flow, 0.125)
+  decay(edit density, 0.5 / 8.0)
+  decay(edit heat, 2.0 / 8.0)
+  for seed in 0..2 {
+    jet.emit(space, edit density, edit heat, 0.5, u64(seed))
+    jet.blow(space, edit flow)
+  }
+
+  forces.add_swirl(edit flow, space, 3.0, 0.125)
+  forces.add_buoyancy(edit flow, space, density, heat, air, 0.125)
+  report = projection.project(edit flow, space, Solver.new(space), scene.solver)
+
+  expect simulation.step() == report
+  expect simulation.density == density and simulation.heat == heat and simulation.flow == flow
+}
+
+test "more swirl leaves a livelier flow, up to half of the frame rate" {
+  energies = [0.0, 4.0, 12.0, 500.0].map(swirl => {
+    flow = finished(scene_of(puff, Air { swirl })).flow
+    (flow.right.values + flow.down.values).sum(speed => speed * speed)
+  })
+
+  expect energies[0] < energies[1] < energies[2] and energies[2] == energies[3]
+}
+
+// Doubling is exact in floats, so the frames have to be the same to the last bit.
+test "every rate is per second: twice the pace at twice the frame rate gives the same frames" {
+  jet = Source { x: 6.0, y: 18.0, radius: 3.0, velocity: (20.0, -5.0), turbulence: 0.0 }
+  air = Air { buoyancy: 70.0, weight: 9.0, swirl: 3.0, cooling: 2.0, fading: 0.5 }
+  slow = Scene { ..scene_of(jet, air), fps: 10.0, solver: Quality { tolerance: 0.001 } }
+  fast = Scene {
+    ..slow,
+    fps: 20.0,
+    sources: [Source { ..jet, velocity: (40.0, -10.0) }],
+    air: Air { buoyancy: 280.0, weight: 36.0, swirl: 6.0, cooling: 4.0, fading: 1.0 },
+    solver: Quality { tolerance: 0.002 },
+  }
+
+  (first, second) = (finished(slow), finished(fast))
+  expect first.density == second.density and first.heat == second.heat
+}
+
 test "there's no smoke before a source's first frame" {
   var simulation = Simulation.new(scene_of(Source { ..puff, first_frame: 3, last_frame: 3 }))
   for frame in 1..=4 {
@@ -73,8 +124,13 @@ test "strong swirl doesn't blow up a sealed room, at any frame rate" {
   expect flow.down.values.all(speed => speed.abs() / fps < 24.0)
 }
 
-test "any sources and air keep the density in range" (sources: List<Source>, air: Air) {
-  var simulation = Simulation.new(Scene { width: 5, height: 4, frames: 3, sources, air })
+test "any sources, air and frame rate keep the density in range" (
+  sources: List<Source>,
+  air: Air,
+  rate: Positive?,
+) {
+  fps = rate else 24.0
+  var simulation = Simulation.new(Scene { width: 5, height: 4, frames: 3, fps, sources, air })
   most = sources.map(source => source.density).max() else 0.0
   for _ in 0..3 {
     report = simulation.step()
