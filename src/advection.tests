@@ -24,6 +24,32 @@ test "half a cell's move shares a puff between two cells" {
   expect moved.values == [0.0, 0.0, 0.5, 0.5, 0.0, 0.0]
 }
 
+test "a slanted wind shares a puff among four cells, by how much of each it covers" {
+  space = Space.empty(3, 3, Side.all)
+  moved = carry(space, wind(space, 0.25, 0.5), puff(space, 1, 1), 1.0)
+  expect moved.values == [0.0, 0.0, 0.0, 0.0, 0.375, 0.125, 0.0, 0.375, 0.125]
+}
+
+test "a trace goes back at the speed that the air had halfway" {
+  space = Space.empty(9, 9, Side.all)
+  spreading = Flow.filled_by(space, point => point.x, point => 0.5 * point.y)
+
+  // Halfway back is (6, 3.5), where the velocity is (6, 1.75).
+  origin = trace_back(space, spreading, vec2(8.0, 4.0), 0.5)
+  expect origin.place == Place { x: 5, y: 3, point: vec2(5.0, 3.125) }
+}
+
+test "a trace isn't stopped by solids that are off its line" {
+  (from, to) = each(((1, 2), (9, 4)), ((9, 4), (1, 2)), ((3, 9), (6, 1)), ((2, 1), (8, 7)))
+  (right, down) = (to.0 - from.0, to.1 - from.1)
+  var space = Space.empty(11, 11, [])
+  space.solid = Grid.filled_by(11, 11, (x, y) => {
+    ((x - from.0) * down - (y - from.1) * right).abs() > max(right.abs(), down.abs())
+  })
+
+  expect walk(space, from, to) == to
+}
+
 test "the air that blows in by an open side is clean" {
   (wide, tall) = (Space.empty(4, 1, Side.all), Space.empty(1, 4, Side.all))
   (row, column) = (Grid.filled<Amount>(4, 1, 1.0), Grid.filled<Amount>(1, 4, 1.0))
@@ -33,10 +59,21 @@ test "the air that blows in by an open side is clean" {
   expect carry(tall, wind(tall, 0.0, -1.5), column, 1.0).values == [1.0, 1.0, 0.5, 0.0]
 }
 
+test "the air that blows in by an open side is still" {
+  (wide, tall) = (Space.empty(3, 1, Side.all), Space.empty(1, 3, Side.all))
+  expect carry_flow(wide, wind(wide, 1.0, 0.0), 0.75).right.values == [0.25, 0.75, 1.0, 1.0]
+  expect carry_flow(wide, wind(wide, -1.0, 0.0), 0.75).right.values == [-1.0, -1.0, -0.75, -0.25]
+  expect carry_flow(tall, wind(tall, 0.0, 1.0), 0.75).down.values == [0.25, 0.75, 1.0, 1.0]
+  expect carry_flow(tall, wind(tall, 0.0, -1.0), 0.75).down.values == [-1.0, -1.0, -0.75, -0.25]
+}
+
 test "the flow carries itself" {
   space = Space.empty(8, 8, Side.all)
   shear = Flow.filled_by(space, _ => 2.0, point => point.x / 8.0)
   expect carry_flow(space, shear, 1.0).down.at(5, 4) == shear.down.at(3, 4)
+  expect carry_flow(space, shear, 0.5).down.at(5, 4) == shear.down.at(4, 4)
+  upright = Flow.filled_by(space, point => point.y / 8.0, _ => 2.0)
+  expect carry_flow(space, upright, 0.5).right.at(4, 5) == upright.right.at(4, 4)
 }
 
 test "an even haze in a sealed maze stays even" (maze: Maze) {

@@ -1,3 +1,5 @@
+import ./samples { Maze, gusts }
+
 test "buoyancy pushes a cell's top and bottom faces, unless they're walls" {
   space = Space.empty(1, 2, [:top])
   var flow = Flow.still(space)
@@ -31,4 +33,46 @@ test "swirl leaves an even wind alone" {
   var flow = copy wind
   add_swirl(edit flow, space, 6.0, 1.0)
   expect flow == wind
+}
+
+test "swirl adds its share of an eddy's spin, up to a half in one step" {
+  // Each cell has a quarter of the spin of 4, and gives half its diagonal push to a face.
+  space = Space.empty(2, 2, [])
+  eddy = Flow.filled_by(space, point => 2.0 * (1.0 - point.y), point => 2.0 * (point.x - 1.0))
+  (swirl, share) = each((0.0, 0.0), (1.0, 0.25), (2.0, 0.5), (99.0, 0.5))
+  var flow = copy eddy
+  add_swirl(edit flow, space, Amount(swirl), 0.25)
+  for at, speed in flow.right.values + flow.down.values {
+    before = (eddy.right.values + eddy.down.values)[at]
+    expect speed.is_near(before * (1.0 + share * F64(0.5).sqrt()), 1e-12)
+  }
+}
+
+test "swirl does the same in a mirror, so it favors no side of a wall" (maze: Maze) {
+  space = Maze { ..maze, open_sides: [], percent_solid: maze.percent_solid / 3 }.space()
+  (width, height) = (maze.width, maze.height)
+  is_across = each(true, false)
+  turn = if is_across { vec2(-1.0, 1.0) } else { vec2(1.0, -1.0) }
+  var mirror = copy space
+  mirror.solid = Grid.filled_by(width, height, (x, y) => {
+    if is_across { space.solid.at(width - 1 - x, y) } else { space.solid.at(x, height - 1 - y) }
+  })
+
+  far = if is_across { vec2(F64(width), 0.0) } else { vec2(0.0, F64(height)) }
+  var flow = gusts(space, 5.0)
+  var image = reflected(flow, mirror, far, turn)
+  add_swirl(edit flow, space, 2.0, 0.1)
+  add_swirl(edit image, mirror, 2.0, 0.1)
+  wanted = reflected(flow, mirror, far, turn)
+  for at, speed in image.right.values { expect (speed - wanted.right.values[at]).abs() < 1e-9 }
+  for at, speed in image.down.values { expect (speed - wanted.down.values[at]).abs() < 1e-9 }
+}
+
+// The flow in a mirror that shows each point at `far + point * turn`.
+fn reflected(flow: Flow, mirror: Space, far: Vector, turn: Vector) -> Flow {
+  Flow.filled_by(
+    mirror,
+    point => turn.x * flow.right_at(far + point * turn),
+    point => turn.y * flow.down_at(far + point * turn),
+  )
 }
