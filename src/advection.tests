@@ -59,6 +59,13 @@ test "the air that blows in by an open side is clean" {
   expect carry(tall, wind(tall, 0.0, -1.5), column, 1.0).values == [1.0, 1.0, 0.5, 0.0]
 }
 
+test "clean air blows in evenly along the whole of a side" {
+  (width, height, right, down) = each((1, 4, 0.25, 0.0), (4, 1, 0.0, 0.25))
+  (space, sign) = (Space.empty(width, height, Side.all), each(-1.0, 1.0))
+  haze = Grid.filled<Amount>(width, height, 1.0)
+  expect carry(space, wind(space, sign * right, sign * down), haze, 1.0).values == [0.75; 4]
+}
+
 test "the air that blows in by an open side is still" {
   (wide, tall) = (Space.empty(3, 1, Side.all), Space.empty(1, 3, Side.all))
   expect carry_flow(wide, wind(wide, 1.0, 0.0), 0.75).right.values == [0.25, 0.75, 1.0, 1.0]

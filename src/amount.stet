@@ -18,7 +18,9 @@ pub inline fn scaled(amount: Amount, share: Share) -> Amount {
 pub inline fn limited(estimate: F64, a: Amount, b: Amount, c: Amount, d: Amount) -> Amount {
   claim result >= a or result >= b or result >= c or result >= d
   claim result <= a or result <= b or result <= c or result <= d
-  claim if a <= estimate <= d { result == estimate }
+  claim if [a, b, c, d].any(x => x <= estimate) and [a, b, c, d].any(x => x >= estimate) {
+    result == estimate
+  }
 
   least = min(min(a, b), min(c, d))
   most = max(max(a, b), max(c, d))

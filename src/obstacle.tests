@@ -30,6 +30,13 @@ test "a mask is stretched to its size" {
   expect drawn([Obstacle { ..corner, width: 4, height: 3 }]) == "#### #### ##.."
 }
 
+test "a mask reaches the far end of a long grid, whether it's wide or tall" {
+  (width, height) = each((9, 1), (1, 9))
+  var space = Space.empty(width, height, [])
+  Obstacle { ..corner, x: i32(width - 1), y: i32(height - 1) }.place_in(edit space)
+  expect space.solid.values == List.filled(8, false) + [true]
+}
+
 test "a thin wall survives shrinking" {
   wall = Obstacle { mask: [".......#........"], width: 4, height: 3 }
   expect drawn([wall]) == ".#.. .#.. .#.."

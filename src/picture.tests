@@ -31,6 +31,33 @@ test "an enlarged frame shades smoothly from one cell to the next" {
   for x in 2..=6 { expect pixels[3 * x] < pixels[3 * (x - 1)] }
 }
 
+test "the gradient runs evenly from the top row of pixels to the bottom one" {
+  clear = amounts(1, [0.0])
+  ramp = Look { top: colors.rgb(0, 0, 0), bottom: colors.rgb(255, 255, 255) }
+  rows = [0, 188, 255].flat_map(level => List.filled(9, u8(level)))
+  expect ppm(Space.empty(1, 1, []), clear, clear, ramp, 3) == concat(["P6\n3 3\n255\n", rows])
+}
+
+test "an enlarged frame shows the smoke and heat that lie between four cells" {
+  // The density is (x + 2y) / 4 from the first center, and the heat is what it lacks of 1.
+  (density, heat) = (amounts(2, [0.0, 0.25, 0.5, 0.75]), amounts(2, [1.0, 0.75, 0.5, 0.25]))
+  file = ppm(Space.empty(2, 2, []), density, heat, look, 2)
+  pixels = file.strip_prefix("P6\n4 4\n255\n") else panic("the header is wrong")
+  (x, y) = (each(0..4), each(0..4))
+  offsets = [0.0, 0.25, 0.75, 1.0]
+  level = (offsets[x] + 2.0 * offsets[y]) / 4.0
+  expect pixels[3 * (4 * y + x)..][..3] == look.palette(F32(y) / 3.0).shade(level, 1.0 - level)
+}
+
+test "an enlarged frame shows no smoke or heat through a wall" {
+  var space = Space.empty(2, 2, [])
+  space.solid.values = [false, true, true, false]
+  (clear, full) = (amounts(2, [0.0, 0.0, 0.0, 0.0]), amounts(2, [0.0, 0.0, 0.0, 9.0]))
+  upper_half = "P6\n8 8\n255\n".size + 3 * 8 * 4
+  expect ppm(space, full, full, look, 4)[..upper_half]
+    == ppm(space, clear, clear, look, 4)[..upper_half]
+}
+
 test "adding smoke to a cell lightens no byte of the frame" (maze: Maze, added: u8) {
   var density = Grid.filled_by<Amount>(maze.width, maze.height, (x, y) => F64((x * y) % 3) / 4.0)
   heat = Grid.filled_by<Amount>(maze.width, maze.height, (x, y) => F64((x + y) % 4) / 3.0)

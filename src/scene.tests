@@ -10,6 +10,21 @@ test "a scene needs only a grid, a length and sources" {
     == Scene { width: 4, height: 3, frames: 2, sources: [Source { x: 1.0, y: 2.5, radius: 3.0 }] }
 }
 
+test "the defaults are the ones in README.md" {
+  spelled_out = `
+    {"width": 4, "height": 3, "frames": 2, "fps": 24, "scale": 1, "seed": 0,
+     "open_sides": ["left", "right", "top"], "obstacles": [],
+     "sources": [{"x": 1, "y": 2, "radius": 3, "density": 1, "heat": 1, "turbulence": 0.7,
+                  "first_frame": 1}],
+     "air": {"buoyancy": 100, "weight": 4, "swirl": 6, "cooling": 0.6, "fading": 0.1},
+     "look": {"smoke": "#222026", "top": "#8fb4dc", "bottom": "#f6e3c8", "glow": "#ff8a2b",
+              "obstacle": "#6b4a3a", "opacity": 2.5, "glow_strength": 1},
+     "solver": {"tolerance": 0.0001, "max_iterations": 200}}
+    `
+
+  expect parse(with_fields(`"sources": [{"x": 1, "y": 2, "radius": 3}]`)) == parse(spelled_out)
+}
+
 fn source_complaint(fields: Str) -> Text {
   complaint(with_fields(`"sources": [{"x": 1, "y": 1, ` + fields + "}]"))
 }
@@ -25,6 +40,7 @@ test "a mistake is named by where it is" {
 
 test "a source that makes no sense is refused" {
   expect source_complaint(`"radius": 1, "density": -1`) == `"sources[0].density": can't be negative`
+  expect source_complaint(`"radius": 0`) == `"sources[0].radius": must be above 0`
   expect source_complaint(`"radius": 1e999`) == `"sources[0].radius": is out of range`
   expect source_complaint(`"radius": 1, "first_frame": 2, "last_frame": 1`)
     == `"sources[0]": last_frame can't be before first_frame`
@@ -40,4 +56,6 @@ test "the look's colors are written as in CSS, and have to be opaque" {
 test "a frame's size is limited" {
   expect complaint(with_fields(`"sources": [], "scale": 16383`)) == "accepted"
   expect complaint(with_fields(`"sources": [], "scale": 16384`)).contains("over 65535 pixels")
+  expect complaint(`{"width": 3, "height": 1, "frames": 1, "sources": [], "scale": 21845}`)
+    == "accepted"
 }

@@ -56,6 +56,12 @@ test "a tiny source fills its own cell" {
   expect density.at(0, 2) == 2.0 and density.values.count(amount => amount > 0.0) == 1
 }
 
+test "a source reaches the far end of a long grid, whether it's wide or tall" {
+  (width, height) = each((9, 1), (1, 9))
+  source = Source { ..steady, x: F64(width) - 0.5, y: F64(height) - 0.5, radius: 0.1 }
+  expect emitted(source, Space.empty(width, height, [])).values.last() == 2.0
+}
+
 test "turbulence changes with the seed and the time, and with nothing else" {
   source = Source { ..steady, turbulence: 0.5 }
   first = emitted(source, room(), 1.0, 7)
@@ -63,6 +69,25 @@ test "turbulence changes with the seed and the time, and with nothing else" {
   expect first != emitted(source, room(), 1.0, 8)
   expect first != emitted(source, room(), 1.2, 7)
   for at, full in emitted(steady, room()).values { expect 0.5 * full <= first.values[at] <= full }
+}
+
+test "puffs are as wide as the source, and vary along both axes" {
+  small = Source { ..steady, turbulence: 1.0 }
+  large = Source { ..small, radius: 8.0 }
+  flicker = small.flicker(vec2(7.0, 9.0), 1.0, 7)
+  expect large.flicker(vec2(14.0, 18.0), 1.0, 7) == flicker
+  expect small.flicker(vec2(8.0, 9.0), 1.0, 7) != flicker
+  expect small.flicker(vec2(7.0, 10.0), 1.0, 7) != flicker
+}
+
+test "a fan's wind fades evenly toward its rim, out to the grid's far sides" {
+  space = Space.empty(4, 4, Side.all)
+  var flow = Flow.still(space)
+  Source { ..steady, x: 2.0, y: 2.0, radius: 2.0, velocity: (2.0, 2.0) }.blow(space, edit flow)
+  expect [0, 1, 2, 3, 4].map(x => flow.right.at(x, 1)) == [1.0, 2.0, 2.0, 2.0, 1.0]
+  (across, along) = (each(0..=4), each(0..4))
+  expect flow.right.at(across, along) == flow.right.at(across, 3 - along)
+  expect flow.right.at(across, along) == flow.down.at(along, across)
 }
 
 test "a source puts nothing into a solid" (source: Source) {

@@ -22,6 +22,20 @@ test "solid smoke has the smoke's color, and great heat has the glow's" {
   expect Look {}.palette(0.5).shade(each(0.0, 50.0), great) == pixel_of(Look {}.glow)
 }
 
+test "the glow rises with the fourth power of the heat times its strength" {
+  look = Look { top: gray(0), glow: gray(255), glow_strength: 4.0 }
+
+  // In linear light, these are 1 - exp(-x^4) for an x of 0.25, 0.5 and 1.
+  expect [0.0625, 0.125, 0.25].map(heat => look.palette(0.0).shade(0.0, heat)[0]) == [13, 70, 208]
+}
+
+test "smoke is too pale only if a channel is above that of either end of the gradient" {
+  (top, bottom) = each((gray(100), gray(200)), (gray(200), gray(100)))
+  expect not Look { top, bottom, smoke: gray(100) }.is_smoke_too_pale()
+  smoke = each(colors.rgb(101, 0, 0), colors.rgb(0, 101, 0), colors.rgb(0, 0, 101))
+  expect Look { top, bottom, smoke }.is_smoke_too_pale()
+}
+
 test "each unit of smoke passes the same share of light" {
   palette = Look { smoke: gray(0), top: gray(200), opacity: F64(2).ln() }.palette(0.0)
   expect [1.0, 2.0, 3.0].map(density => palette.shade(density, 0.0)[0]) == [100, 50, 25]
