@@ -47,6 +47,11 @@ fn report_line(frame: Int, report: Report) -> Text {
 
 // Returns how many frames failed to converge. A frame is reported once its picture is saved.
 fn render(shot: Scene, folder: Path) -> Int {
+  // Nothing but the scene decides a take.
+  claim never uses Random
+  claim never uses Clock
+  claim never uses Env
+
   io.make_folders(folder)
   io.write_stdout(report_heading)
   var smoke = Simulation.new(shot), failures = 0

@@ -72,7 +72,7 @@ pub fn ppm(
   heat: Grid<Amount>,
   look: Look,
   scale: Length,
-) -> List<u8> {
+) -> List<u8> uses nothing {
   spec shown = View { space, density, heat, look, scale }
   claim result.size == shown.header().size + 3 * shown.width() * shown.height()
   claim every at, byte in result {

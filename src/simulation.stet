@@ -22,7 +22,7 @@ pub type Simulation {
   claim @flow.stops_at_walls(@space)
   claim is_out_of_solids(@density, @space) and is_out_of_solids(@heat, @space)
 
-pub fn Simulation.new(take scene: Scene) -> Simulation {
+pub fn Simulation.new(take scene: Scene) -> Simulation uses nothing {
   claim identical(result.scene, scene)
 
   space = scene.space()
@@ -39,7 +39,7 @@ pub fn Simulation.new(take scene: Scene) -> Simulation {
   }
 }
 
-pub fn Simulation.step(edit self) -> Report {
+pub fn Simulation.step(edit self) -> Report uses nothing {
   // Density is never negative after any step.
   claim every amount in @density.values { amount >= 0.0 }
 

@@ -1,5 +1,5 @@
 #!/bin/sh
-# Runs the built program, $PROGRAM, twice on one scene. It starts in an empty folder.
+# Runs the built program, $PROGRAM, twice on each of two scenes. It starts in an empty folder.
 set -eu
 
 cat > scene.json <<'END'
@@ -21,3 +21,15 @@ fi
 "$PROGRAM" - second < scene.json > second.tsv
 cmp first.tsv second.tsv
 diff -r first second
+
+# Nor does the number of cores matter, on a grid that's large enough to be shared among them.
+cat > large.json <<'END'
+{"width": 300, "height": 200, "frames": 8, "scale": 2,
+ "sources": [{"x": 150, "y": 150, "radius": 40, "velocity": [50, -300]}],
+ "obstacles": [{"x": 120, "y": 60, "width": 60, "height": 30, "mask": ["###", "#.#", "###"]}]}
+END
+
+STET_CORES=1 "$PROGRAM" large.json one_core > one_core.tsv
+"$PROGRAM" large.json all_cores > all_cores.tsv
+cmp one_core.tsv all_cores.tsv
+diff -r one_core all_cores
