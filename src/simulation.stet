@@ -7,7 +7,7 @@ import ./grid { Grid }
 import ./projection { Report, Solver, Tolerance, is_below }
 import ./scene { Scene }
 import ./space { Space }
-import ./walls { is_out_of_solids, topping_up_keeps_walls, walls_hold }
+import ./walls { is_out_of_solids, walls_hold }
 
 pub type Simulation {
   scene: Scene,
@@ -23,7 +23,8 @@ pub type Simulation {
   claim is_out_of_solids(@density, @space) and is_out_of_solids(@heat, @space)
 
 pub fn Simulation.new(take scene: Scene) -> Simulation uses nothing {
-  claim identical(result.scene, scene)
+  claim identical(result.scene, scene) and result.frame == 0
+  claim every amount in result.density.values + result.heat.values { amount == 0.0 }
 
   space = scene.space()
   clear = Grid.filled<Amount>(space.width(), space.height(), 0.0)
@@ -50,7 +51,7 @@ pub fn Simulation.step(edit self) -> Report uses nothing {
   }
 
   claim 0 <= result.iterations <= @scene.solver.max_iterations
-  claim identical(@scene, old @scene) and @space == old @space
+  claim identical(@scene, old @scene) and @space == old @space and @frame == old @frame + 1
 
   // No smoke or heat gets through an obstacle.
   claim walls_hold(@space, @scene.sources, @frame, :density, old @density, @density)
@@ -71,28 +72,7 @@ pub fn Simulation.step(edit self) -> Report uses nothing {
 
     if not source.is_on(@frame) { continue }
     seed = @scene.seed *% seed_spacing +% u64(index)
-    spec (density, heat) = (@density, @heat)
     source.emit(@space, edit @density, edit @heat, F64(@frame) * seconds, seed)
-    proof topping_up_keeps_walls(
-      @space,
-      @scene.sources,
-      @frame,
-      index,
-      :density,
-      old @density,
-      density,
-      @density,
-    )
-    proof topping_up_keeps_walls(
-      @space,
-      @scene.sources,
-      @frame,
-      index,
-      :heat,
-      old @heat,
-      heat,
-      @heat,
-    )
     source.blow(@space, edit @flow)
   }
 

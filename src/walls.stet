@@ -64,20 +64,25 @@ pub spec fn walls_hold(
   }
 }
 
+// The step relies on this for each source, without naming it.
 pub proof fn topping_up_keeps_walls(
   space: Space,
   sources: [Source],
   frame: Frame,
   index: Int,
   layer: Layer,
+  level: Amount,
   first: Grid<Amount>,
   before: Grid<Amount>,
   after: Grid<Amount>,
 ) {
   require 0 <= index < sources.size, sources[index].is_on(frame)
-  require sources[index].only_tops_up(layer.level(sources[index]), before, after)
+  require level == layer.level(sources[index])
+  require sources[index].only_tops_up(level, before, after)
   require walls_hold(space, sources, frame, layer, first, before)
 
+  about walls_hold(space, sources, frame, layer, first, before),
+    sources[index].only_tops_up(level, before, after)
   claim walls_hold(space, sources, frame, layer, first, after)
 
   prove every room: Cells, most: Amount {
