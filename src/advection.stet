@@ -88,11 +88,16 @@ pub fn carry(space: Space, flow: Flow, amounts: Grid<Amount>, seconds: F64) -> G
     if space.is_fluid(x, y) { arriving(space, flow, amounts, x, y, seconds) } else { 0.0 }
   })
 
-  prove every y in 0..space.height() {
-    every x in 0..space.width() {
-      if space.is_fluid(x, y) {
-        carried.at(x, y) == arriving(space, flow, amounts, x, y, seconds)
-      }
+  // Without these steps, the search finds the proof only some of the time.
+  prove every room: Cells, most: Amount {
+    if is_walled_off(room, space) and is_at_most(amounts, room, most) {
+      every (x, y) in room { carried.at(x, y) <= most }
+    }
+  } by {
+    prove every (x, y) in room { carried.at(x, y) <= most } by {
+      prove space.is_fluid(x, y) and room.has((x, y))
+      prove carried.at(x, y) == arriving(space, flow, amounts, x, y, seconds)
+      prove arriving(space, flow, amounts, x, y, seconds) <= most
     }
   }
 
