@@ -56,10 +56,6 @@ fn walk(space: Space, from: (Int, Int), to: (Int, Int)) -> (Int, Int) {
   var x = from.0, y = from.1, goal_x = to.0, goal_y = to.1
   (width, height) = ((goal_x - x).abs(), (goal_y - y).abs())
   while x != goal_x or y != goal_y {
-    invariant every room: Cells {
-      if is_walled_off(room, space) and room.has(from) { room.has((x, y)) }
-    }
-
     is_behind_across = (goal_x - x).abs() * height >= (goal_y - y).abs() * width
     if x != goal_x and is_behind_across {
       next = x + (goal_x - x).sign()
@@ -132,10 +128,6 @@ proof fn center_is_in_cell(cell: Int, size: Extent) {
   require 0 <= cell < size
 
   claim (F64(cell) + 0.5).to_int_clamped(0, size - 1) == cell
-
-  prove F64(cell) + 0.25 <= F64(cell) + 0.5 <= F64(cell) + 0.75
-  prove F64(cell) <= F64(cell) + 0.5 < F64(cell) + 1.0
-  prove F64(cell + 1) == F64(cell) + 1.0
 }
 
 // Returns the flow after it has carried itself for a time.

@@ -42,11 +42,7 @@ fn View.draw_row(self, y: Int, edit row: [u8]) {
   claim every at in 0..row.size { row[at] == @row_byte(y, at) }
 
   palette = @palette(y)
-  for x in 0..@width() {
-    invariant every at in 0..3 * x { row[at] == @row_byte(y, at) }
-
-    row[3 * x..3 * x + 3].copy_from(@pixel(palette, x, y))
-  }
+  for x in 0..@width() { row[3 * x..3 * x + 3].copy_from(@pixel(palette, x, y)) }
 }
 
 fn View.draw(self, edit bytes: [u8]) {
@@ -59,10 +55,8 @@ fn View.draw(self, edit bytes: [u8]) {
     invariant every at in 0..start { bytes[at] == @byte(at) }
 
     y = start / row_size
-    prove start == y * row_size
     @draw_row(y, edit row)
     prove every at in start..start + row_size { at / row_size == y and at % row_size == at - start }
-    prove every at in start..start + row_size { row[at - start] == @byte(at) }
   })
 }
 
@@ -135,7 +129,6 @@ pub proof fn more_smoke_never_lightens_a_frame(
 
   less = View { space, density: thin, heat, look, scale }
   more = View { space, density: dense, heat, look, scale }
-  prove less.header() == more.header()
   prove every at in 0..3 * less.width() * less.height() { more.byte(at) <= less.byte(at) } by {
     no_byte_is_lighter(less, more, at)
   }

@@ -77,6 +77,8 @@ pub proof fn more_never_shows_as_less(
   prove less.a <= more.a and less.b <= more.b and less.c <= more.c and less.d <= more.d
   more_blends_to_more(less.a, less.b, more.a, more.b, less.across)
   more_blends_to_more(less.c, less.d, more.c, more.d, less.across)
+
+  // The two rows are then blended in the same way.
   more_blends_to_more(
     blend(less.a, less.b, less.across),
     blend(less.c, less.d, less.across),
@@ -126,7 +128,11 @@ proof fn patch_is_from_the_room(
   } by {
     prove if space.is_fluid(x, place.y) { room.has((x, place.y)) }
     prove if space.is_fluid(place.x, y) { room.has((place.x, y)) }
+
+    // A diagonal neighbor is in the room if either way around the corner is clear.
     prove if space.is_fluid(x, y) and space.is_fluid(x, place.y) { room.has((x, y)) }
+
+    // This is the other way around.
     prove if space.is_fluid(x, y) and space.is_fluid(place.x, y) { room.has((x, y)) }
   }
 }

@@ -122,8 +122,6 @@ pub fn Source.blow(self, space: Space, edit flow: Flow) {
   })
 
   @each_place(flow.down.width, flow.down.height, (x, y) => {
-    invariant flow.stops_at_walls(space)
-
     if not space.is_top_face_open(x, y) { return }
     strength = @strength(vec2(F64(x) + 0.5, F64(y)))
     flow.down.set(x, y, mix(flow.down.at(x, y), down, strength))
