@@ -57,7 +57,11 @@ test "a tolerance that floats can't reach leaves a good flow" (maze: Maze) {
 }
 
 test "rounding in a sealed room doesn't derail the search" {
-  space = Maze { width: 11, height: 6, open_sides: [], percent_solid: 15, seed: 16 }.space()
+  // The second runs away unless the room is balanced again after each iteration.
+  space = each(
+    Maze { width: 11, height: 6, open_sides: [], percent_solid: 15, seed: 16 },
+    Maze { width: 11, height: 7, open_sides: [], percent_solid: 6, seed: 3 },
+  ).space()
   (_, report) = projected(gusts(space, 100.0), space, Quality { tolerance: 1e-300 })
   expect report.worst_divergence < 1e-9
 }
