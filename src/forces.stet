@@ -72,6 +72,9 @@ fn push(edit flow: Flow, space: Space, pushes: Grid<Vector>) {
     for x in 0..space.width() {
       half = pushes.at(x, y) * 0.5
       for side in 0..=1 {
+        // Without this, the proof needs the longer search.
+        invariant flow.stops_at_walls(space)
+
         if space.is_left_face_open(x + side, y) { grid.add(edit flow.right, x + side, y, half.x) }
         if space.is_top_face_open(x, y + side) { grid.add(edit flow.down, x, y + side, half.y) }
       }

@@ -23,6 +23,8 @@ pub inline fn Space.is_fluid(self, x: Int, y: Int) -> Bool {
   @solid.contains(x, y) and not @solid.at(x, y)
 }
 
+spec fn Space.is_solid(self, x: Int, y: Int) -> Bool { @solid.contains(x, y) and @solid.at(x, y) }
+
 // Like `is_fluid`, but the air beyond an open side counts too.
 inline fn Space.is_air(self, x: Int, y: Int) -> Bool {
   if x < 0 { return @is_open(:left) }
@@ -33,10 +35,24 @@ inline fn Space.is_air(self, x: Int, y: Int) -> Bool {
 }
 
 // Whether air may cross the left face of this cell. x may be one past the last column.
-pub fn Space.is_left_face_open(self, x: Int, y: Int) -> Bool { @is_air(x - 1, y) and @is_air(x, y) }
+pub fn Space.is_left_face_open(self, x: Int, y: Int) -> Bool {
+  claim if @is_solid(x - 1, y) or @is_solid(x, y) { not result }
+  claim if (x == 0 and not @is_open(:left)) or (x == @width() and not @is_open(:right)) {
+    not result
+  }
+
+  @is_air(x - 1, y) and @is_air(x, y)
+}
 
 // Whether air may cross the top face of this cell. y may be one past the last row.
-pub fn Space.is_top_face_open(self, x: Int, y: Int) -> Bool { @is_air(x, y - 1) and @is_air(x, y) }
+pub fn Space.is_top_face_open(self, x: Int, y: Int) -> Bool {
+  claim if @is_solid(x, y - 1) or @is_solid(x, y) { not result }
+  claim if 0 <= x < @width() {
+    if (y == 0 and not @is_open(:top)) or (y == @height() and not @is_open(:bottom)) { not result }
+  }
+
+  @is_air(x, y - 1) and @is_air(x, y)
+}
 
 // A group of fluid cells that's joined by open faces. It's sealed if it has no way to the outside.
 pub data Room { cells: List<(Int, Int)>, is_sealed: Bool }
