@@ -7,6 +7,9 @@
   the smoke's color, and leaves the channel alone if the background is already darker.
 - **Does heat count as density?** The rule above is taken to compare two densities at the same place
   and the same heat. Heat glows, so a hotter pixel may be lighter.
+- **Should a wall stop a source?** SPEC.md doesn't say. Today it doesn't: a disc that reaches past
+  the floor of a sealed jar smokes on both sides. Rule 5 is taken to be about what the air carries.
+  To stop it, a source would have to choose a side, even when its center is in a solid or off the grid.
 
 ## Rules that must always hold
 1. A frame is called converged only if the divergence of every fluid cell is below my tolerance.
@@ -21,7 +24,8 @@
 - A step advects, decays, emits, adds forces and projects, in that order, and then its frame is drawn.
 - The air that comes in by an open side is clean, cold and still.
 - A source is at full strength in its inner half, and fades toward its rim. It may be partly or wholly
-  off the grid. It fills every fluid cell that it covers, even on both sides of a wall.
+  off the grid.
+- A source's `velocity` blows on both sides of a wall that its disc spans.
 - A source's turbulence depends on its position in the list, as well as on the seed.
 - A cell is solid if any `#` overlaps it. The part of a mask that's off the grid is dropped.
 - `swirl` has no more effect above half of `fps`, which keeps long steps stable.

@@ -58,25 +58,40 @@ second. A name with no default is required, and an unknown name is refused.
 **A wall doesn't stop a source.** It fills every fluid cell that its disc overlaps, so one that reaches
 past the floor of a sealed jar smokes below the jar too. Move it away from the wall, or shrink it.
 
-On four cores, each example takes under 10 seconds. A grid needs about 110 bytes a cell, so one of
-4,096 by 4,096 takes 1.8 GB, and 12 seconds a frame. Raising `scale` is much cheaper.
+On four cores, each example takes under 10 seconds. A grid needs about 110 bytes a cell, or 120 if
+walls divide it into rooms, so one of 4,096 by 4,096 takes 1.8 to 2 GB, and 12 seconds a frame.
+Raising `scale` is much cheaper.
 
 ## What's proved
 
-- The divergence is measured after every projection. It's proved that the result is the worst of any
-  fluid cell, that the verdict is "converged" exactly when they're all below the tolerance, and that
-  the count of iterations is within its limit. That the solver gets there, and that the report
-  prints what was measured, are only tested.
-- For any velocity, even an infinite or NaN one, a trace ends in a cell of the grid, and a sample
-  reads only indexes from 0 to size minus 1 on each axis.
-- Density is never negative after a step.
-- With the same colors and heat, a stronger density never gives a lighter value in any channel. Each
-  channel is a byte by its type. Enlarging the cells to pixels, and writing the PPM, are only tested.
+Each proof is about the calls that return. That a whole step or picture never panics is only tested.
+
+- **The verdict.** A step's report is true of the flow that the step keeps. It gives the worst
+  divergence of any fluid cell, says "converged" exactly when they're all below the tolerance, and
+  counts no more iterations than the limit. That the solver gets there, that the tolerance and limit
+  are the ones in your scene or options, and that the printed line is the step's, are only tested.
+- **Samples.** For any velocity, even an infinite or NaN one, a trace ends in a cell of the grid, and
+  a sample reads only indexes from 0 to size minus 1 on each axis.
+- **Density** is never negative after a step.
+- **Smoke never lightens.** With the same colors, obstacles and heat, more smoke in any cells raises
+  no byte of the PPM, at any scale. Each channel is a byte by its type. That smoke shows at all, and
+  that the saved file is the picture of that step's smoke and heat, are only tested.
+- **Walls.** After every step, a solid cell has no smoke or heat, and the air's speed is 0 across its
+  faces and across a side that isn't open. In a room that's walled off, a step leaves no cell with
+  more smoke or heat than the room's fullest had, unless a stronger source is on and covers some of
+  the room. So a clear room stays clear, whatever the wind. Which cells a mask makes solid, and which
+  a source covers, are only tested.
+
+The compiler also checks that stepping and drawing use nothing from outside, such as the clock or
+fresh random numbers. The limits on a scene's values are checked as it's read.
 
 ## What's only tested
 
-- Smoke and wind stay out of obstacles, and don't cross a wall that's one cell thick.
-- The same scene gives the same frames.
-- Smoke moves with the air, sources keep to their places and times, the forces push the right way,
-  and long steps are stable.
-- Masks, colors, the reading of a scene, and the exit codes.
+- The same scene gives the same frames, on one core or several.
+- A room with no source of its own stays perfectly still, whatever blows outside it. Rooms whose air
+  is moving share one search for the pressure, so what one does can change the error that's left in
+  another, and in time its eddies.
+- An enlarged picture shows no smoke or heat through a wall.
+- Smoke moves with the air, sources keep to their places and times, the forces follow the scene's
+  `air` and `fps`, and long steps are stable.
+- Masks, colors, the reading of a scene and its defaults, and the exit codes.
