@@ -131,3 +131,15 @@ test "a wind doesn't jump a thin wall" {
   flow = Flow.filled_by(space, _ => 6.0, point => if point.x < 4.0 { 1.0 } else { 0.0 })
   expect carry_flow(space, flow, 1.0).down.at(each(5..9), each(0..=9)) == 0.0
 }
+
+test "the wind behind a thin wall doesn't move the smoke in front of it" {
+  // Air leaves the wall so fast that half a step back is on its other side.
+  var space = Space.empty(5, 3, [])
+  for y in 0..3 { space.solid.set(2, y, true) }
+  moved = [0.0, -1.0, 1.0].map(behind => {
+    flow = Flow.filled_by(space, _ => 8.0, point => if point.x < 2.0 { behind } else { 0.0 })
+    carry(space, flow, puff(space, 3, 1), 1.0)
+  })
+
+  expect moved[1] == moved[0] and moved[2] == moved[0]
+}
