@@ -1,4 +1,4 @@
-import ./samples { Maze, gusts, room_around }
+import ./samples { Maze, gusts, room_around, spliced }
 import ./space { Side }
 
 fn wind(space: Space, right: F64, down: F64) -> Flow {
@@ -142,4 +142,17 @@ test "the wind behind a thin wall doesn't move the smoke in front of it" {
   })
 
   expect moved[1] == moved[0] and moved[2] == moved[0]
+}
+
+test "each room's air carries its smoke and itself, whatever blows in the others" (maze: Maze) {
+  space = maze.space()
+  smoke = Grid.filled_by<Amount>(maze.width, maze.height, (x, y) => F64(x + 13 * y))
+  (own, other) = (gusts(space, each(0.6, 3.0, 40.0)), gusts(space, each(-7.0, F64.infinity())))
+  (own_smoke, own_flow) = (carry(space, own, smoke, 1.0), carry_flow(space, own, 1.0))
+  for room in space.rooms().map(found => Set.of(found.cells)) {
+    flow = spliced(room, own, other)
+    carried = carry(space, flow, smoke, 1.0)
+    for (x, y) in room { expect carried.at(x, y) == own_smoke.at(x, y) }
+    expect spliced(room, carry_flow(space, flow, 1.0), own_flow) == own_flow
+  }
 }

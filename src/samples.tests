@@ -47,3 +47,16 @@ pub fn gusts(space: Space, top_speed: F64) -> Flow {
     point => top_speed * (point.y * 31.7 + point.y * point.x * 3.1 + point.x).cos(),
   )
 }
+
+// The flow that's `inside` on each face of the room's cells, and `outside` on the other faces.
+pub fn spliced(room: Set<(Int, Int)>, inside: Flow, outside: Flow) -> Flow {
+  var flow = copy outside
+  for (x, y) in room {
+    for side in 0..=1 {
+      flow.right.set(x + side, y, inside.right.at(x + side, y))
+      flow.down.set(x, y + side, inside.down.at(x, y + side))
+    }
+  }
+
+  flow
+}
