@@ -11,7 +11,8 @@ import ./walls { Cells, is_at_most, is_out_of_solids, is_walled_off }
 // an open side, and is clean, cold and still.
 data Origin { place: Place, inside_share: Share }
 
-// Follows the flow backward, at the speed that it has halfway along.
+// Follows the flow backward, at the speed that it has halfway along. A wall stops the way to that
+// point too, or the trace would take its speed from the wind on the other side.
 fn trace_back(space: Space, flow: Flow, from: Vector, seconds: F64) -> Origin {
   // Whatever the velocity, even infinite or NaN, the trace ends in a cell of the grid.
   claim 0 <= result.place.x <= space.width() - 1 and 0 <= result.place.y <= space.height() - 1
@@ -19,10 +20,10 @@ fn trace_back(space: Space, flow: Flow, from: Vector, seconds: F64) -> Origin {
     if is_walled_off(room, space) and room.has(cell_at(space, from)) { result.place.is_in(room) }
   }
 
-  halfway = from - flow.at(from) * (0.5 * seconds)
-  to = from - flow.at(halfway) * seconds
-  (x, y) = walk(space, cell_at(space, from), cell_at(space, to))
-  point = vec2(F64(x) + saturate(to.x - F64(x)), F64(y) + saturate(to.y - F64(y)))
+  halfway = reach(space, from, from - flow.at(from) * (0.5 * seconds))
+  to = from - flow.at(halfway.point) * seconds
+  place = reach(space, from, to)
+  (x, y) = (place.x, place.y)
 
   var beyond = 0.0
   if x == 0 and space.is_open(:left) { beyond = max(beyond, min(from.x, 0.5) - to.x) }
@@ -35,7 +36,18 @@ fn trace_back(space: Space, flow: Flow, from: Vector, seconds: F64) -> Origin {
     beyond = max(beyond, to.y - max(from.y, F64(y) + 0.5))
   }
 
-  Origin { place: Place { x, y, point }, inside_share: saturate(1.0 - beyond) }
+  Origin { place, inside_share: saturate(1.0 - beyond) }
+}
+
+// As near to a point as the walls and the grid's sides allow.
+fn reach(space: Space, from: Vector, to: Vector) -> Place {
+  claim space.solid.contains(result.x, result.y)
+  claim every room: Cells {
+    if is_walled_off(room, space) and room.has(cell_at(space, from)) { result.is_in(room) }
+  }
+
+  (x, y) = walk(space, cell_at(space, from), cell_at(space, to))
+  Place { x, y, point: vec2(F64(x) + saturate(to.x - F64(x)), F64(y) + saturate(to.y - F64(y))) }
 }
 
 inline fn cell_at(space: Space, point: Vector) -> (Int, Int) {

@@ -70,7 +70,10 @@ pub inline fn span_around(position: F64, size: Extent) -> Span {
   Span { low, high: min(low + 1, size - 1), fraction }
 }
 
-pub inline fn mix(from: F64, to: F64, fraction: F64) -> F64 { from + (to - from) * fraction }
+// A fraction of 0 takes nothing from `to`, which may be behind a wall, and have overflowed.
+pub inline fn mix(from: F64, to: F64, fraction: F64) -> F64 {
+  if fraction == 0.0 { from } else { from + (to - from) * fraction }
+}
 
 // Interpolates between the four nearest values. Each value is at its own whole coordinates.
 pub fn sample(grid: Grid<F64>, x: F64, y: F64) -> F64 {

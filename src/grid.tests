@@ -11,6 +11,11 @@ test "a sample between cells is interpolated" {
   expect sample(ramp(), 1.25, 0.5) == 6.25
 }
 
+test "a sample that's exactly on a value takes nothing from the next, even if that has overflowed" {
+  wild = each(F64.infinity(), F64.nan())
+  expect sample(Grid { width: 2, height: 2, values: [7.0, wild, wild, wild] }, 0.0, 0.0) == 7.0
+}
+
 test "a sample off the grid takes the nearest edge" {
   far = each(3.0, 1e300, F64.infinity())
   expect sample(ramp(), far, far) == 12.0
