@@ -235,3 +235,15 @@ test "a jet in one room of a maze leaves the others clear and still" (maze: Maze
     }
   }
 }
+
+test "a fire in one sealed room doesn't change the smoke in the next" {
+  wall = Obstacle { mask: ["#"], x: 8, width: none, height: 24 }
+  fire = Source { x: 4.0, y: 20.0, radius: 2.0 }
+  scene = Scene { ..scene_of(fire), open_sides: [], obstacles: [wall] }
+  alone = finished(scene).density
+  beside = finished(Scene { ..scene, sources: [fire, Source { ..fire, x: 13.0 }] }).density
+  expect beside.at(13, 20) > 0.0
+  for y in 0..24 {
+    for x in 0..8 { expect beside.at(x, y) == alone.at(x, y) }
+  }
+}
