@@ -1,8 +1,8 @@
 import ./obstacle { Obstacle }
 import ./projection { Quality }
-import ./samples { Maze, room_around }
+import ./samples { Maze, room_around, spliced }
 import ./scene { Air }
-import ./source { Positive, Source }
+import ./source { Finite, Positive, Source }
 
 const puff = Source { x: 8.0, y: 12.0, radius: 3.0, last_frame: 1 }
 
@@ -210,19 +210,23 @@ test "a fire under a sealed jar leaves the air in it still" {
   }
 }
 
+// A source that reaches only one cell and its faces.
+fn jet_in(x: Int, y: Int, speed: Finite) -> Source {
+  Source { x: F64(x) + 0.5, y: F64(y) + 0.5, radius: 0.1, velocity: (speed, -40.0) }
+}
+
+fn run_in(maze: Maze, sources: List<Source>, solver: Quality) -> Simulation {
+  Maze { width, height, open_sides, .. } = maze
+  obstacles: List<Obstacle> = [Obstacle { mask: maze.mask(), width: none, height: none }]
+  var simulation =
+    Simulation.new(Scene { width, height, frames: 3, open_sides, sources, obstacles, solver })
+  for _ in 0..3 { _ = simulation.step() }
+  simulation
+}
+
 test "a jet in one room of a maze leaves the others clear and still" (maze: Maze) {
   (x, y) = (maze.width / 2, maze.height / 2)
-  jet = Source { x: F64(x) + 0.5, y: F64(y) + 0.5, radius: 0.1, velocity: (90.0, -40.0) }
-  var simulation = Simulation.new(Scene {
-    ..scene_of(jet),
-    width: maze.width,
-    height: maze.height,
-    open_sides: maze.open_sides,
-    obstacles: [Obstacle { mask: maze.mask(), width: none, height: none }],
-    solver: Quality { max_iterations: each(1, 200) },
-  })
-
-  for _ in 0..3 { _ = simulation.step() }
+  simulation = run_in(maze, [jet_in(x, y, 90.0)], Quality { max_iterations: each(1, 200) })
   Simulation { space, flow, density, heat, .. } = simulation
   expect (density.at(x, y) > 0.0) == space.is_fluid(x, y)
   room = room_around(space, x, y)
@@ -245,5 +249,29 @@ test "a fire in one sealed room doesn't change the smoke in the next" {
   expect beside.at(13, 20) > 0.0
   for y in 0..24 {
     for x in 0..8 { expect beside.at(x, y) == alone.at(x, y) }
+  }
+}
+
+test "a room's take is the same to the last bit, whatever goes on in the others" (maze: Maze) {
+  rooms = maze.space().rooms()
+  room = Set.of((rooms.max_by(found => found.cells.size) else return).cells)
+  solver = Quality { max_iterations: each(1, 200) }
+  speed = each(-700.0, 1e15, F64.max_value())
+  var own = List<Source>(), others = List<Source>()
+  for y in 0..maze.height {
+    for x in 0..maze.width {
+      if not room.has((x, y)) {
+        others.push(jet_in(x, y, speed))
+      } else if (x + y) % 3 == 0 {
+        own.push(jet_in(x, y, 90.0))
+      }
+    }
+  }
+
+  (alone, beside) = (run_in(maze, own, solver), run_in(maze, own + others, solver))
+  expect spliced(room, beside.flow, alone.flow) == alone.flow
+  for (x, y) in room {
+    expect beside.density.at(x, y) == alone.density.at(x, y)
+    expect beside.heat.at(x, y) == alone.heat.at(x, y)
   }
 }
