@@ -17,7 +17,8 @@
 2. However wild the velocity is, a back-traced sample reads cells from 0 to size minus 1 on each axis.
 3. Density is never negative.
 4. Every channel of a frame is a byte, and more smoke never makes any channel lighter.
-5. Neither air nor smoke gets into or through an obstacle.
+5. Neither air nor smoke gets into or through an obstacle, so what goes on in one room never changes
+   another.
 6. The same scene always gives the same frames.
 
 ## Other rules

@@ -14,6 +14,7 @@ The frames are named frame_0001.ppm and so on. A script can pass its scene on st
 The report goes to standard output, with tabs between its columns: `frame`, `iterations`, `status`
 and `worst_divergence`. The status is `converged` if every fluid cell's divergence is below the
 tolerance, and otherwise `FAILED`. If frames fail, allow more iterations or loosen the tolerance.
+If walls divide the grid into rooms, each is solved alone, and `iterations` is the most that any took.
 
 The exit code is 0 if every frame converged, 1 if any failed (they're all still saved), 2 for a bad
 scene or option, and 3 if a frame or the report couldn't be written.
@@ -53,14 +54,15 @@ second. A name with no default is required, and an unknown name is refused.
 | - `opacity`, `glow_strength` | 2.5, 1 | How strongly density and heat show |
 | `solver` | `{}` | An object with: |
 | - `tolerance` | 0.0001 | The limit on divergence, as a share of a cell per second |
-| - `max_iterations` | 200 | The most that one frame may take |
+| - `max_iterations` | 200 | The most that a room may take in one frame |
 
 **A wall doesn't stop a source.** It fills every fluid cell that its disc overlaps, so one that reaches
 past the floor of a sealed jar smokes below the jar too. Move it away from the wall, or shrink it.
 
-On four cores, each example takes under 10 seconds. A grid needs about 110 bytes a cell, or 120 if
-walls divide it into rooms, so one of 4,096 by 4,096 takes 1.8 to 2 GB, and 12 seconds a frame.
-Raising `scale` is much cheaper.
+On four cores, each example takes under 10 seconds. A grid needs about 115 bytes a cell, or 125 if
+it's sealed, so one of 4,096 by 4,096 takes about 2 GB, and 12 seconds a frame. Raising `scale` is
+much cheaper. Solving a room whose air is moving takes time for the whole rectangle around it, so
+hundreds of long, slanted rooms are slow.
 
 ## What's proved
 
@@ -88,9 +90,8 @@ fresh random numbers. The limits on a scene's values are checked as it's read.
 ## What's only tested
 
 - The same scene gives the same frames, on one core or several.
-- A room with no source of its own stays perfectly still, whatever blows outside it. Rooms whose air
-  is moving share one search for the pressure, so what one does can change the error that's left in
-  another, and in time its eddies.
+- A room's smoke, heat and air are the same to the last bit, whatever goes on in the other rooms. So
+  one that no source reaches stays perfectly still.
 - An enlarged picture shows no smoke or heat through a wall.
 - Smoke moves with the air, sources keep to their places and times, the forces follow the scene's
   `air` and `fps`, and long steps are stable.

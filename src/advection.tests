@@ -1,4 +1,4 @@
-import ./samples { Maze, gusts, room_around, spliced }
+import ./samples { Maze, gusts, room_around, rooms_of, spliced }
 import ./space { Side }
 
 fn wind(space: Space, right: F64, down: F64) -> Flow {
@@ -149,7 +149,7 @@ test "each room's air carries its smoke and itself, whatever blows in the others
   smoke = Grid.filled_by<Amount>(maze.width, maze.height, (x, y) => F64(x + 13 * y))
   (own, other) = (gusts(space, each(0.6, 3.0, 40.0)), gusts(space, each(-7.0, F64.infinity())))
   (own_smoke, own_flow) = (carry(space, own, smoke, 1.0), carry_flow(space, own, 1.0))
-  for room in space.rooms().map(found => Set.of(found.cells)) {
+  for room in rooms_of(space) {
     flow = spliced(room, own, other)
     carried = carry(space, flow, smoke, 1.0)
     for (x, y) in room { expect carried.at(x, y) == own_smoke.at(x, y) }

@@ -60,6 +60,11 @@ pub fn Flow.divergence(self, x: Int, y: Int) -> F64 {
   (@right.at(x + 1, y) - @right.at(x, y)) + (@down.at(x, y + 1) - @down.at(x, y))
 }
 
+// The speeds across a cell's four faces.
+pub fn Flow.speeds_around(self, x: Int, y: Int) -> [F64; 4] {
+  [@right.at(x, y), @right.at(x + 1, y), @down.at(x, y), @down.at(x, y + 1)]
+}
+
 test "a linear flow is sampled exactly, and has the same divergence everywhere" {
   space = Space.empty(4, 4, [:left, :right, :top, :bottom])
   flow = Flow.filled_by(space, point => 2.0 * point.x + point.y, point => point.x - 5.0 * point.y)

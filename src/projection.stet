@@ -4,38 +4,15 @@ import math
 import ./flow { Flow }
 import ./grid
 import ./multigrid { Level }
-import ./space { Space }
+import ./space { Cutout, Room, Space }
 
 pub type Tolerance = F64 where it > 0.0 and it.is_finite(), "must be above 0"
 pub type Iterations = Int where it >= 0
 
 pub data Quality is Json { tolerance: Tolerance = 0.0001, max_iterations: Iterations = 200 }
+
+// `iterations` is the most that any room took.
 pub data Report { worst_divergence: F64, iterations: Int, is_converged: Bool }
-
-// What depends only on the space, and so serves every frame. Each room is a list of indexes into
-// the finest level.
-pub type Solver {
-  levels: List<Level>,
-  sealed_rooms: List<List<Int>>,
-  neighboring_rooms: List<List<Int>>,  // all the rooms, or none if there's only one
-}
-
-pub fn Solver.new(space: Space) -> Solver {
-  var solver = Solver {
-    levels: multigrid.levels_of(space),
-    sealed_rooms: [],
-    neighboring_rooms: [],
-  }
-
-  rooms = space.rooms()
-  for room in rooms {
-    indexes = room.cells.map(((x, y)) => solver.levels[0].index(x, y))
-    if room.is_sealed { solver.sealed_rooms.push(indexes) }
-    if rooms.size > 1 { solver.neighboring_rooms.push(indexes) }
-  }
-
-  solver
-}
 
 // The size of a cell's divergence: the air that leaves by its right and bottom faces, less what
 // enters by its left and top ones.
@@ -58,7 +35,7 @@ pub spec fn is_below(flow: Flow, space: Space, limit: F64) -> Bool {
   rows_are_below(flow, space, space.height(), limit)
 }
 
-pub fn project(edit flow: Flow, space: Space, solver: Solver, quality: Quality) -> Report {
+pub fn project(edit flow: Flow, space: Space, rooms: [Room], quality: Quality) -> Report {
   require flow.fits(space)
 
   // A frame is marked as converged exactly when every fluid cell is below the tolerance.
@@ -72,22 +49,54 @@ pub fn project(edit flow: Flow, space: Space, solver: Solver, quality: Quality) 
   claim 0 <= result.iterations <= quality.max_iterations
   claim if (old flow).stops_at_walls(space) { flow.stops_at_walls(space) }
 
-  finest = solver.levels[0]
-  var wanted = finest.zeros()
-  for y in 0..space.height() {
-    for x in 0..space.width() { wanted[finest.index(x, y)] = -flow.divergence(x, y) }
+  // Each room has a search of its own. In a shared one, each would set the error that's left in the
+  // others, and the flow would grow that into other eddies.
+  var iterations = 0
+  for room in rooms {
+    iterations = max(iterations, project_room(edit flow, space, room, quality))
   }
-
-  // Aim a little under the tolerance, since applying the pressure rounds again. Don't aim below the
-  // velocity's own rounding, though: more iterations couldn't improve the flow.
-  rounding = 16.0 * F64.epsilon() * max(largest(flow.right.values), largest(flow.down.values))
-  target = max(0.9 * quality.tolerance, rounding)
-  (pressure, iterations) = solve(solver, wanted, target, quality.max_iterations)
-  push(edit flow, space, finest, pressure)
 
   // The verdict comes from the flow itself, and not from the solver's running account of it.
   worst = worst_divergence(flow, space)
   Report { worst_divergence: worst, iterations, is_converged: worst < quality.tolerance }
+}
+
+// Returns how many iterations it took.
+fn project_room(edit flow: Flow, space: Space, room: Room, quality: Quality) -> Int {
+  require flow.fits(space)
+
+  claim flow.fits(space)
+  claim 0 <= result <= quality.max_iterations
+  claim if (old flow).stops_at_walls(space) { flow.stops_at_walls(space) }
+
+  // Aim a little under the tolerance, since applying the pressure rounds again.
+  aim = 0.9 * quality.tolerance
+  if room.cells.all(((x, y)) => flow.divergence(x, y).abs() <= aim) { return 0 }
+
+  // The levels aren't kept between frames, since rooms' rectangles can overlap many times over.
+  cutout = space.cut_out(room)
+  levels = multigrid.levels_of(cutout.space)
+  finest = levels[0]
+  var wanted = finest.zeros(), fastest = 0.0
+  for j in 0..cutout.space.height() {
+    for i in 0..cutout.space.width() {
+      if not cutout.space.is_fluid(i, j) { continue }
+      (x, y) = (cutout.left + i, cutout.top + j)
+      wanted[finest.index(i, j)] = -flow.divergence(x, y)
+      fastest = max(fastest, largest(flow.speeds_around(x, y)))
+    }
+  }
+
+  // Don't aim below the velocity's own rounding: more iterations couldn't improve the flow.
+  target = max(aim, 16.0 * F64.epsilon() * fastest)
+  var sealed = List<Int>()
+  if room.is_sealed {
+    sealed = room.cells.map(((x, y)) => finest.index(x - cutout.left, y - cutout.top))
+  }
+
+  (pressure, iterations) = solve(levels, sealed, wanted, target, quality.max_iterations)
+  push(edit flow, space, cutout, finest, pressure)
+  iterations
 }
 
 // This is NaN if any fluid cell's divergence is.
@@ -120,20 +129,21 @@ fn largest(values: [F64]) -> F64 {
 }
 
 // Conjugate gradients, with a multigrid estimate as the preconditioner. `missing` is the outflow
-// that each cell still needs. Returns the pressure, and how many iterations it took.
+// that each cell still needs. `sealed` has the index of each cell of a sealed room, and is empty
+// for an open one. Returns the pressure, and how many iterations it took.
 fn solve(
-  solver: Solver,
+  levels: [Level],
+  sealed: [Int],
   take missing: List<F64>,
   target: F64,
   max_iterations: Iterations,
 ) -> (List<F64>, Int) {
-  finest = solver.levels[0]
+  finest = levels[0]
   var pressure = finest.zeros(), direction = finest.zeros(), outflow = finest.zeros()
   var iterations = 0, last_agreement = 0.0
-  is_calm = solver.neighboring_rooms.map(room => room.all(at => missing[at] == 0.0))
-  balance(edit missing, solver.sealed_rooms)
+  balance(edit missing, sealed)
   while iterations < max_iterations and largest(missing) > target {
-    estimate = multigrid.estimate_pressure(solver.levels, missing)
+    estimate = multigrid.estimate_pressure(levels, missing)
     agreement = math.dot(estimate, missing)
     kept = if iterations == 0 { 0.0 } else { agreement / last_agreement }
     for at, edit value in direction { value = estimate[at] + kept * value }
@@ -143,16 +153,9 @@ fn solve(
 
     add_scaled(edit pressure, direction, distance)
     add_scaled(edit missing, outflow, -distance)
-    balance(edit missing, solver.sealed_rooms)
+    balance(edit missing, sealed)
     last_agreement = agreement
     iterations += 1
-  }
-
-  // A room that needed nothing gets no pressure. A coarse cell can span a wall, so the search
-  // leaves a trace of the next room's there, which swirl would spin up into a wind.
-  for index, room in solver.neighboring_rooms {
-    if not is_calm[index] { continue }
-    for at in room { pressure[at] = 0.0 }
   }
 
   (pressure, iterations)
@@ -160,11 +163,10 @@ fn solve(
 
 // No pressure can push air out of a sealed room, so the outflows that it needs have to add up to 0.
 // Rounding upsets that, and a search that chased the difference would run away.
-fn balance(edit missing: [F64], sealed_rooms: [List<Int>]) {
-  for room in sealed_rooms {
-    mean = math.sum_of(room, at => missing[at]) / F64(room.size)
-    for at in room { missing[at] -= mean }
-  }
+fn balance(edit missing: [F64], sealed: [Int]) {
+  if sealed.is_empty() { return }
+  mean = math.sum_of(sealed, at => missing[at]) / F64(sealed.size)
+  for at in sealed { missing[at] -= mean }
 }
 
 simd fn add_scaled(edit totals: [F64], values: [F64], scale: F64) {
@@ -173,19 +175,22 @@ simd fn add_scaled(edit totals: [F64], values: [F64], scale: F64) {
   for at, edit total in totals { total += values[at] * scale }
 }
 
-// Speeds up the air at each open face, from the higher pressure toward the lower.
-fn push(edit flow: Flow, space: Space, finest: Level, pressure: [F64]) {
+// Speeds up the air at each open face, from the higher pressure toward the lower. There's none
+// outside the room, so this adds nothing to another room's faces.
+fn push(edit flow: Flow, space: Space, cutout: Cutout, finest: Level, pressure: [F64]) {
+  claim if (old flow).fits(space) { flow.fits(space) }
   claim if (old flow).stops_at_walls(space) { flow.stops_at_walls(space) }
 
-  for y in 0..=space.height() {
-    for x in 0..=space.width() {
-      here = pressure[finest.index(x, y)]
-      if y < space.height() and space.is_left_face_open(x, y) {
-        grid.add(edit flow.right, x, y, pressure[finest.index(x - 1, y)] - here)
+  for j in 0..=cutout.space.height() {
+    for i in 0..=cutout.space.width() {
+      (x, y) = (cutout.left + i, cutout.top + j)
+      here = pressure[finest.index(i, j)]
+      if j < cutout.space.height() and space.is_left_face_open(x, y) {
+        grid.add(edit flow.right, x, y, pressure[finest.index(i - 1, j)] - here)
       }
 
-      if x < space.width() and space.is_top_face_open(x, y) {
-        grid.add(edit flow.down, x, y, pressure[finest.index(x, y - 1)] - here)
+      if i < cutout.space.width() and space.is_top_face_open(x, y) {
+        grid.add(edit flow.down, x, y, pressure[finest.index(i, j - 1)] - here)
       }
     }
   }

@@ -1,7 +1,7 @@
-import ./samples { Maze, gusts }
+import ./samples { Maze, gusts, rooms_of, spliced }
 
 fn projected(take flow: Flow, space: Space, quality: Quality) -> (Flow, Report) {
-  report = project(edit flow, space, Solver.new(space), quality)
+  report = project(edit flow, space, space.rooms(), quality)
   (flow, report)
 }
 
@@ -101,4 +101,19 @@ test "a larger grid takes few more iterations" {
   space = Space.empty(size, size, [:top])
   (_, report) = projected(gusts(space, 100.0), space, Quality {})
   expect report.is_converged and report.iterations <= 10
+}
+
+test "each room gets the whole limit, and the report counts the one that took most" (maze: Maze) {
+  space = maze.space()
+  quality = Quality { max_iterations: each(2, 200) }
+  gust = gusts(space, 100.0)
+  (flow, report) = projected(gust, space, quality)
+  var most = 0
+  for room in rooms_of(space) {
+    (alone, own) = projected(spliced(room, gust, Flow.still(space)), space, quality)
+    expect spliced(room, alone, flow) == flow
+    most = max(most, own.iterations)
+  }
+
+  expect report.iterations == most
 }

@@ -39,6 +39,10 @@ pub fn room_around(space: Space, x: Int, y: Int) -> Set<(Int, Int)> {
   room
 }
 
+pub fn rooms_of(space: Space) -> List<Set<(Int, Int)>> {
+  space.rooms().map(room => room_around(space, room.cells[0].0, room.cells[0].1))
+}
+
 // A flow with no pattern, and with speeds up to `top_speed`.
 pub fn gusts(space: Space, top_speed: F64) -> Flow {
   Flow.filled_by(

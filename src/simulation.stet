@@ -4,15 +4,15 @@ import ./amount { Amount, saturate, scaled }
 import ./flow { Flow }
 import ./forces
 import ./grid { Grid }
-import ./projection { Report, Solver, Tolerance, is_below }
+import ./projection { Report, Tolerance, is_below }
 import ./scene { Scene }
-import ./space { Space }
+import ./space { Room, Space }
 import ./walls { is_out_of_solids, walls_hold }
 
 pub type Simulation {
   scene: Scene,
   pub readonly space: Space,
-  solver: Solver,
+  rooms: List<Room>,
   pub readonly frame: Size,  // how many steps have been taken
   flow: Flow,
   pub readonly density: Grid<Amount>,
@@ -28,10 +28,9 @@ pub fn Simulation.new(take scene: Scene) -> Simulation uses nothing {
 
   space = scene.space()
   clear = Grid.filled<Amount>(space.width(), space.height(), 0.0)
-  solver = Solver.new(space)
   Simulation {
     scene,
-    solver,
+    rooms: space.rooms(),
     frame: 0,
     flow: Flow.still(space),
     space,
@@ -78,7 +77,7 @@ pub fn Simulation.step(edit self) -> Report uses nothing {
 
   forces.add_swirl(edit @flow, @space, @scene.air.swirl, seconds)
   forces.add_buoyancy(edit @flow, @space, @density, @heat, @scene.air, seconds)
-  projection.project(edit @flow, @space, @solver, @scene.solver)
+  projection.project(edit @flow, @space, @rooms, @scene.solver)
 }
 
 // Each source has its own seed, and neighboring seeds of the scene don't share any.

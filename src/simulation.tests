@@ -1,6 +1,6 @@
 import ./obstacle { Obstacle }
 import ./projection { Quality }
-import ./samples { Maze, room_around, spliced }
+import ./samples { Maze, room_around, rooms_of, spliced }
 import ./scene { Air }
 import ./source { Finite, Positive, Source }
 
@@ -66,7 +66,7 @@ test "a step advects, decays, emits, adds the scene's forces and projects, in th
 
   forces.add_swirl(edit flow, space, 3.0, 0.125)
   forces.add_buoyancy(edit flow, space, density, heat, air, 0.125)
-  report = projection.project(edit flow, space, Solver.new(space), scene.solver)
+  report = projection.project(edit flow, space, space.rooms(), scene.solver)
 
   expect simulation.step() == report
   expect simulation.density == density and simulation.heat == heat and simulation.flow == flow
@@ -253,8 +253,8 @@ test "a fire in one sealed room doesn't change the smoke in the next" {
 }
 
 test "a room's take is the same to the last bit, whatever goes on in the others" (maze: Maze) {
-  rooms = maze.space().rooms()
-  room = Set.of((rooms.max_by(found => found.cells.size) else return).cells)
+  rooms = rooms_of(maze.space())
+  room = rooms.max_by(cells => cells.size) else return
   solver = Quality { max_iterations: each(1, 200) }
   speed = each(-700.0, 1e15, F64.max_value())
   var own = List<Source>(), others = List<Source>()

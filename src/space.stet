@@ -55,7 +55,8 @@ pub fn Space.is_top_face_open(self, x: Int, y: Int) -> Bool {
 }
 
 // A group of fluid cells that's joined by open faces. It's sealed if it has no way to the outside.
-pub data Room { cells: List<(Int, Int)>, is_sealed: Bool }
+// Each cell is an (x, y), in small numbers since a take keeps one for every fluid cell.
+pub data Room { cells: List<(u16, u16)>, is_sealed: Bool }
 
 pub fn Space.rooms(self) -> List<Room> {
   var rooms = List<Room>(), is_seen = copy @solid
@@ -70,15 +71,16 @@ pub fn Space.rooms(self) -> List<Room> {
 
 // Finds the room around a cell, and marks all of it as seen.
 fn Space.explore(self, x: Int, y: Int, edit is_seen: Grid<Bool>) -> Room {
-  var cells: List<(Int, Int)> = [(x, y)], done = 0, is_sealed = true
+  var cells: List<(u16, u16)> = [(u16(x), u16(y))], done = 0, is_sealed = true
   is_seen.set(x, y, true)
-  while cells.get(done) is some((i, j)) {
+  while cells.get(done) is some(cell) {
+    (i, j) = (Int(cell.0), Int(cell.1))
     for (next_x, next_y) in [(i - 1, j), (i + 1, j), (i, j - 1), (i, j + 1)] {
       if not is_seen.contains(next_x, next_y) {
         if @is_air(next_x, next_y) { is_sealed = false }
       } else if not is_seen.at(next_x, next_y) {
         is_seen.set(next_x, next_y, true)
-        cells.push((next_x, next_y))
+        cells.push((u16(next_x), u16(next_y)))
       }
     }
 
@@ -86,6 +88,40 @@ fn Space.explore(self, x: Int, y: Int, edit is_seen: Grid<Bool>) -> Room {
   }
 
   Room { cells, is_sealed }
+}
+
+// The smallest rectangle around a room, whose top left is cell (`left`, `top`) of the whole space.
+// All else in it is solid, including any other room.
+pub data Cutout { left: Int, top: Int, space: Space }
+
+pub fn Space.cut_out(self, room: Room) -> Cutout {
+  var left = Int(@width()), top = Int(@height()), right = 0, bottom = 0
+  for (x, y) in room.cells {
+    left = min(left, Int(x))
+    top = min(top, Int(y))
+    right = max(right, Int(x) + 1)
+    bottom = max(bottom, Int(y) + 1)
+  }
+
+  var solid = Grid.filled(right - left, bottom - top, true)
+  for (x, y) in room.cells { solid.set(x - left, y - top, false) }
+  open_sides = @open_sides.filter(side => match side {
+    :left => left == 0
+    :right => right == @width()
+    :top => top == 0
+    :bottom => bottom == @height()
+  })
+
+  Cutout { left, top, space: Space { solid, open_sides } }
+}
+
+test "a cutout has just its room, and just the open sides that the room reaches" {
+  var space = Space.empty(4, 4, Side.all)
+  space.solid.values = ["####", "#...", "#.##", "#.#."].join("").bytes.map(cell => cell == '#')
+  Cutout { left, top, space: cut } = space.cut_out(space.rooms()[0])
+  expect (left, top, cut.width(), cut.height()) == (1, 1, 3, 3)
+  expect cut.solid.values == ["...", ".##", ".##"].join("").bytes.map(cell => cell == '#')
+  expect cut.open_sides == [:right, :bottom]
 }
 
 test "a room is sealed unless it reaches an open side" {
