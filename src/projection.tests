@@ -56,6 +56,15 @@ test "a tolerance that floats can't reach leaves a good flow" (maze: Maze) {
   expect report.iterations < 200
 }
 
+test "the search stops once only rounding is left" (maze: Maze) {
+  space = maze.space()
+  iterations = [1e-20, 1e-300].map(tolerance => {
+    projected(gusts(space, 100.0), space, Quality { tolerance }).1.iterations
+  })
+
+  expect iterations[0] == iterations[1]
+}
+
 test "rounding in a sealed room doesn't derail the search" {
   // The second runs away unless the room is balanced again after each iteration.
   space = each(

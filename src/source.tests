@@ -80,6 +80,18 @@ test "puffs are as wide as the source, and vary along both axes" {
   expect small.flicker(vec2(7.0, 10.0), 1.0, 7) != flicker
 }
 
+test "a turbulent source gives a few puffs a second" {
+  source = Source { ..steady, turbulence: 1.0 }
+  seed = u64(each(0..4))
+  is_thick = List.filled_by(2400, at => source.flicker(vec2(7.0, 9.0), F64(at) / 24.0, seed) > 0.5)
+  var puffs = 0
+  for at in 1..is_thick.size {
+    if is_thick[at] and not is_thick[at - 1] { puffs += 1 }
+  }
+
+  expect 200 <= puffs <= 500  // in 100 seconds
+}
+
 test "a fan's wind fades evenly toward its rim, out to the grid's far sides" {
   space = Space.empty(4, 4, Side.all)
   var flow = Flow.still(space)
