@@ -10,6 +10,13 @@
 - **Should a wall stop a source?** SPEC.md doesn't say. Today it doesn't: a disc that reaches past
   the floor of a sealed jar smokes on both sides. Rule 5 is taken to be about what the air carries.
   To stop it, a source would have to choose a side, even when its center is in a solid or off the grid.
+  It could fill only what's joined to its center within the disc, but then one wide disc could no
+  longer put haze or wind in several rooms.
+- **Should a take remove the end of an earlier, longer one?** Today it removes nothing, so a video
+  that's made from the folder ends with the old take's frames. It could remove them, or warn.
+- **Should enlarging a mask keep its gaps open?** Today a cell is solid if any `#` overlaps it. That
+  keeps a thin wall when a mask shrinks, but `###.###` stretched over 8 or 10 cells has no gap left.
+  An enlarged mask could go by the character under each cell's center, which keeps every gap.
 
 ## Rules that must always hold
 1. A frame is called converged only if the divergence of every fluid cell is below my tolerance.
@@ -28,14 +35,14 @@
   off the grid.
 - A source's `velocity` blows on both sides of a wall that its disc spans.
 - A source's turbulence depends on its position in the list, as well as on the seed.
-- A cell is solid if any `#` overlaps it. The part of a mask that's off the grid is dropped.
+- The part of a mask that's off the grid is dropped.
 - `swirl` has no more effect above half of `fps`, which keeps long steps stable.
-- The solver stops early once only rounding is left, so a tolerance near 1e-13 may fail with
-  iterations to spare.
+- The solver stops early once only rounding is left, so a very small tolerance may fail with
+  iterations to spare. That starts near 1e-12, or 1e-11 on a grid that's 1,000 cells wide.
 - If absurd forces overflow the velocity, the frames are marked as failed, with a divergence of NaN
   or Infinity.
 - A smoke color that's paler than either end of the gradient, in any channel, gets a warning.
 - A color can't be transparent.
-- A take replaces the frames that have its names, and removes nothing, so the later frames of a longer
-  take stay in the folder. A take of 10,000 frames or more has more digits in all of its names.
+- A take replaces the frames that have its names. A take of 10,000 frames or more has more digits in
+  all of its names.
 - A frame is saved whole before it's reported, but isn't synced to the disk, since it can be made again.

@@ -17,7 +17,9 @@ tolerance, and otherwise `FAILED`. If frames fail, allow more iterations or loos
 If walls divide the grid into rooms, each is solved alone, and `iterations` is the most that any took.
 
 The exit code is 0 if every frame converged, 1 if any failed (they're all still saved), 2 for a bad
-scene or option, and 3 if a frame or the report couldn't be written.
+scene or option, 3 if a frame or the report couldn't be written, and 102 if memory was refused.
+
+A take removes nothing from its folder, so **the end of an earlier, longer take stays there.**
 
 ## The scene
 
@@ -41,7 +43,7 @@ second. A name with no default is required, and an unknown name is refused.
 | `obstacles` | `[]` | A list of solids, each with: |
 | - `mask` | | Rows of text, such as `["###", "#.#"]`, where `#` is solid |
 | - `x`, `y` | 0, 0 | Its top left cell |
-| - `width`, `height` | the mask's | The cells that it's stretched over |
+| - `width`, `height` | the mask's | The cells that it's stretched over. Use whole multiples, or a gap of one `.` may close |
 | `air` | `{}` | An object with: |
 | - `buoyancy` | 100 | Upward acceleration for each unit of heat |
 | - `weight` | 4 | Downward acceleration for each unit of density |
@@ -81,8 +83,8 @@ Each proof is about the calls that return. That a whole step or picture never pa
 - **Walls.** After every step, a solid cell has no smoke or heat, and the air's speed is 0 across its
   faces and across a side that isn't open. In a room that's walled off, a step leaves no cell with
   more smoke or heat than the room's fullest had, unless a stronger source is on and covers some of
-  the room. So a clear room stays clear, whatever the wind. Which cells a mask makes solid, and which
-  a source covers, are only tested.
+  the room. So a clear room stays clear, whatever the wind. Which cells a mask makes solid, that the
+  open sides are your scene's, when a source is on and which cells it covers are only tested.
 
 The compiler also checks that stepping and drawing use nothing from outside, such as the clock or
 fresh random numbers. The limits on a scene's values are checked as it's read.
