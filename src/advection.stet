@@ -83,6 +83,8 @@ fn walk(space: Space, from: (Int, Int), to: (Int, Int)) -> (Int, Int) {
 
 // Returns the smoke or heat after the flow has carried it for a time. Solids hold none.
 pub fn carry(space: Space, flow: Flow, amounts: Grid<Amount>, seconds: F64) -> Grid<Amount> {
+  require amounts.width == space.width(), amounts.height == space.height()
+
   claim is_out_of_solids(result, space)
 
   // No flow takes smoke through a wall: a room gets no thicker than its own thickest cell.
@@ -121,6 +123,7 @@ fn arriving(
   y: Int,
   seconds: F64,
 ) -> Amount {
+  require amounts.width == space.width(), amounts.height == space.height()
   require space.is_fluid(x, y)
 
   claim every room: Cells, most: Amount {
