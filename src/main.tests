@@ -117,6 +117,59 @@ test "a tighter tolerance is met, by more iterations" with scenarios {
   })
 }
 
+test "the sky stays clear behind a wall that a source's disc spans" with scenarios {
+  input = `
+    {"width": 5, "height": 1, "frames": 1, "open_sides": [],
+     "sources": [{"x": 1.5, "y": 0.5, "radius": 3, "density": 50, "heat": 0, "turbulence": 0}],
+     "obstacles": [{"x": 2, "mask": ["#"]}],
+     "look": {"smoke": "#414243", "obstacle": "#313233", "top": "#78797a", "bottom": "#78797a"}}
+    `
+
+  with_tool(() => {
+    expect run_command("- out", input: input).exit_code == 0
+    expect read_file_bytes("out/frame_0001.ppm") == copy "P6\n5 1\n255\nABCABC123xyzxyz".bytes
+  })
+}
+
+// The report of one frame in a sealed grid. With no solver, it shows what the source did to the
+// air.
+fn unsolved(width: Int, height: Int, source: Str, obstacle: Str) -> CommandResult {
+  input = `
+    {"width": WIDTH, "height": HEIGHT, "frames": 1, "open_sides": [], "air": {"swirl": 0},
+     "sources": [{"turbulence": 0, SOURCE}], "obstacles": [{OBSTACLE}]}
+    `
+
+  sized = input.replace("WIDTH", "{width}").replace("HEIGHT", "{height}")
+  run_command(
+    "- out --max-iterations 0",
+    input: sized.replace("SOURCE", source).replace("OBSTACLE", obstacle),
+  )
+}
+
+test "a fire lifts no air behind a wall" with scenarios {
+  with_tool(() => {
+    expect unsolved(1, 4, `"x": 0.5, "y": 0.5, "radius": 8`, `"y": 1, "mask": ["#"]`)
+      == CommandResult { stdout: report_heading + "1\t0\tconverged\t0\n" }
+  })
+}
+
+test "a fan blows on its own side of a wall, and round it only within its disc" with scenarios {
+  (wall, fan, divergence) = each(
+    ("##", `"y": 1.5, "radius": 16, "velocity": [1, 3]`, 1),
+    ("##", `"y": 1.75, "radius": 16, "velocity": [1, -1]`, 2),
+    ("##", `"y": -2, "radius": 16, "velocity": [1, 3]`, 1),
+    ("#######.", `"y": 0.5, "radius": 4, "velocity": [1, 3]`, 1),
+    ("#######.", `"y": 0.5, "radius": 16, "velocity": [1, 3]`, 4),
+  )
+
+  with_tool(() => {
+    source = `"x": 1, "density": 0, "heat": 0, ` + fan
+    result = unsolved(wall.size, 4, source, `"y": 1, "mask": ["` + wall + `"]`)
+    expect result.stdout == report_heading + "1\t0\tFAILED\t{divergence}\n"
+    expect result.exit_code == 1
+  })
+}
+
 test "smoke that's paler than the background gets a warning" with scenarios {
   with_tool(() => {
     color = each("#420000", "#004300", "#000044")

@@ -191,11 +191,14 @@ test "a sealed jar keeps the smoke of a source whose disc stops at its floor" {
   }
 }
 
-test "a source whose disc reaches past the floor of a sealed jar smokes below it too" {
-  simulation = finished(Scene { ..jar_with(Source { x: 8.0, y: 10.5, radius: 3.0 }), frames: 1 })
-  expect simulation.density.at(8, 11) > 0.0
-  expect simulation.density.at(8, 12) == 0.0
-  expect simulation.density.at(8, 13) > 0.0
+test "a jar's floor stops a source whose disc reaches past it, even if the jar has no lid" {
+  var scene = Scene { ..jar_with(Source { x: 8.0, y: 10.5, radius: 3.0 }), frames: 1 }
+  if each(false, true) { scene.obstacles[0].mask[0] = "#........#" }
+  Simulation { density, heat, .. } = finished(scene)
+  expect density.at(8, 11) > 0.0
+  for y in 12..24 {
+    for x in 0..16 { expect density.at(x, y) == 0.0 and heat.at(x, y) == 0.0 }
+  }
 }
 
 test "a fire under a sealed jar leaves the air in it still" {
