@@ -1,3 +1,5 @@
+import random
+import ./samples { Maze, room_around, rooms_of, spliced }
 import ./space { Side }
 
 fn emitted(source: Source, space: Space, seconds: F64 = 0.0, seed: u64 = 0) -> Grid<Amount> {
@@ -118,4 +120,87 @@ test "only a source with a velocity blows" {
   Source { ..steady, velocity: (5.0, -7.0) }.blow(room(), edit flow)
   expect flow.at(vec2(8.0, 8.0)) == vec2(5.0, -7.0)
   expect flow.at(vec2(2.0, 8.0)) == vec2(1.0, 1.0)
+}
+
+// A source's place and size in quarters of a cell, so that ties are common and the model is exact.
+data Disc { x: Int, y: Int, radius: Int }
+
+// Some of the centers are off the grid.
+fn discs_in(maze: Maze) -> List<Disc> {
+  var rng = random.new(maze.seed +% 1)
+  List.filled_by(12, _ => Disc {
+    x: rng.below(4 * maze.width + 17) - 8,
+    y: rng.below(4 * maze.height + 17) - 8,
+    radius: 1 + rng.below(24),
+  })
+}
+
+fn Disc.source(self) -> Source {
+  Source { x: F64(@x) / 4.0, y: F64(@y) / 4.0, radius: F64(@radius) / 4.0, velocity: (5.0, -7.0) }
+}
+
+// A slow model of the cells that a source reaches.
+fn Disc.reached(self, space: Space) -> Set<(Int, Int)> {
+  var within = copy space, by_distance = List<(Int, Int, Int)>()
+  for y in 0..space.height() {
+    for x in 0..space.width() {
+      (across, down) = (@x - @x.clamp(4 * x, 4 * x + 4), @y - @y.clamp(4 * y, 4 * y + 4))
+      if across.pow(2) + down.pow(2) >= @radius.pow(2) { within.solid.set(x, y, true) }
+      if not within.is_fluid(x, y) { continue }
+      by_distance.push(((4 * x + 2 - @x).pow(2) + (4 * y + 2 - @y).pow(2), y, x))
+    }
+  }
+
+  (_, top, left) = by_distance.min() else return Set()
+  room_around(within, left, top)
+}
+
+fn breeze(space: Space) -> Flow { Flow.filled_by(space, _ => 1.0, _ => 1.0) }
+
+// What one frame of a source does to clear air that's in a breeze.
+data Effect { density: Grid<Amount>, heat: Grid<Amount>, flow: Flow }
+
+fn effect_of(source: Source, space: Space) -> Effect {
+  clear = Grid.filled<Amount>(space.width(), space.height(), 0.0)
+  var effect = Effect { density: clear, heat: clear, flow: breeze(space) }
+  source.emit(space, edit effect.density, edit effect.heat, 1.0, 7)
+  source.blow(space, edit effect.flow)
+  effect
+}
+
+test "a source acts as in open air on the cells that it reaches, and on no others" (maze: Maze) {
+  space = maze.space()
+  for disc in discs_in(maze) {
+    reached = disc.reached(space)
+    found = effect_of(disc.source(), space)
+    free = effect_of(disc.source(), Space.empty(maze.width, maze.height, Side.all))
+    for y in 0..maze.height {
+      for x in 0..maze.width {
+        expect (found.density.at(x, y) > 0.0) == reached.has((x, y))
+        expect found.density.at(x, y)
+          == if reached.has((x, y)) { free.density.at(x, y) } else { 0.0 }
+        expect found.heat.at(x, y) == if reached.has((x, y)) { free.heat.at(x, y) } else { 0.0 }
+      }
+    }
+
+    blown = Flow.filled_by(space, at => free.flow.right_at(at), at => free.flow.down_at(at))
+    expect found.flow == spliced(reached, blown, breeze(space))
+  }
+}
+
+test "no source puts smoke, heat or wind into more than one room" (maze: Maze, wild: Source) {
+  space = maze.space()
+  (rooms, before) = (rooms_of(space), breeze(space))
+  for source in discs_in(maze).map(disc => disc.source()) + [wild] {
+    Effect { density, heat, flow } = effect_of(source, space)
+    changed = rooms.count(room => {
+      room.any(((x, y)) => {
+        density.at(x, y) > 0.0
+          or heat.at(x, y) > 0.0
+          or flow.speeds_around(x, y) != before.speeds_around(x, y)
+      })
+    })
+
+    expect changed <= 1
+  }
 }
