@@ -7,11 +7,6 @@
   the smoke's color, and leaves the channel alone if the background is already darker.
 - **Does heat count as density?** The rule above is taken to compare two densities at the same place
   and the same heat. Heat glows, so a hotter pixel may be lighter.
-- **Should a wall stop a source?** SPEC.md doesn't say. Today it doesn't: a disc that reaches past
-  the floor of a sealed jar smokes on both sides. Rule 5 is taken to be about what the air carries.
-  To stop it, a source would have to choose a side, even when its center is in a solid or off the grid.
-  It could fill only what's joined to its center within the disc, but then one wide disc could no
-  longer put haze or wind in several rooms.
 - **Should a take remove the end of an earlier, longer one?** Today it removes nothing, so a video
   that's made from the folder ends with the old take's frames. It could remove them, or warn.
 - **Should enlarging a mask keep its gaps open?** Today a cell is solid if any `#` overlaps it. That
@@ -27,13 +22,17 @@
 5. Neither air nor smoke gets into or through an obstacle, so what goes on in one room never changes
    another.
 6. The same scene always gives the same frames.
+7. A source never puts smoke, heat or wind into more than one room.
 
 ## Other rules
 - A step advects, decays, emits, adds forces and projects, in that order, and then its frame is drawn.
 - The air that comes in by an open side is clean, cold and still.
 - A source is at full strength in its inner half, and fades toward its rim. It may be partly or wholly
   off the grid.
-- A source's `velocity` blows on both sides of a wall that its disc spans.
+- A source starts from the fluid cell whose center is nearest to its own, of those that its disc
+  overlaps. A tie goes to the uppermost, and then the leftmost. If it overlaps none, it does nothing.
+- It reaches the cells that are joined to that one across faces, through fluid cells that the disc
+  overlaps. Only those get its smoke and heat, and only their faces get its `velocity`.
 - A source's turbulence depends on its position in the list, as well as on the seed.
 - The part of a mask that's off the grid is dropped.
 - `swirl` has no more effect above half of `fps`, which keeps long steps stable.

@@ -122,6 +122,19 @@ test "only a source with a velocity blows" {
   expect flow.at(vec2(2.0, 8.0)) == vec2(1.0, 1.0)
 }
 
+test "a source that's very far off the grid still starts from the nearest cell" {
+  space = Space.empty(3, 3, [])
+  far = Source { ..steady, radius: 1e20 }
+  expect Source { ..far, x: 1e18, y: 1.5 }.start(space) == (2, 1)
+  expect Source { ..far, x: 2.5, y: -1e18 }.start(space) == (2, 0)
+}
+
+test "a fan whose disc misses the grid doesn't blow through an open side" {
+  var flow = Flow.still(room())
+  Source { ..steady, x: -1.25, radius: 1.0, velocity: (5.0, 0.0) }.blow(room(), edit flow)
+  expect flow == Flow.still(room())
+}
+
 // A source's place and size in quarters of a cell, so that ties are common and the model is exact.
 data Disc { x: Int, y: Int, radius: Int }
 
