@@ -83,9 +83,12 @@ Each proof is about the calls that return. That a whole step or picture never pa
   that the saved file is the picture of that step's smoke and heat, are only tested.
 - **Walls.** After every step, a solid cell has no smoke or heat, and the air's speed is 0 across its
   faces and across a side that isn't open. In a room that's walled off, a step leaves no cell with
-  more smoke or heat than the room's fullest had, unless a stronger source is on and covers some of
+  more smoke or heat than the room's fullest had, unless a stronger source is on and starts in
   the room. So a clear room stays clear, whatever the wind. Which cells a mask makes solid, that the
-  open sides are your scene's, when a source is on and which cells it covers are only tested.
+  open sides are your scene's and when a source is on are only tested.
+- **A source keeps to one room.** It adds smoke or heat, and sets the air's speed, only in the room
+  of the cell that it starts from. Which cell that is, and which cells of the room it reaches, such
+  as none under an open jar's floor, are only tested.
 
 The compiler also checks that stepping and drawing use nothing from outside, such as the clock or
 fresh random numbers. The limits on a scene's values are checked as it's read.

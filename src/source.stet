@@ -6,7 +6,7 @@ import ./amount { Amount, Share, saturate, scaled }
 import ./flow { Flow, Vector }
 import ./grid { Extent, Grid, mix }
 import ./space { Space }
-import ./walls { is_out_of_solids }
+import ./walls { Cells, is_out_of_solids, is_walled_off }
 
 pub type Finite = F64 where it.is_finite(), "must be a finite number"
 pub type Positive = F64 where it > 0.0 and it.is_finite(), "must be above 0"
@@ -40,16 +40,39 @@ fn center_of(x: Int, y: Int) -> Vector { vec2(F64(x) + 0.5, F64(y) + 0.5) }
 // Whether the disc overlaps a cell, even if there's a wall in between.
 pub fn Source.covers(self, x: Int, y: Int) -> Bool { @strength(center_of(x, y)) > 0.0 }
 
-// Whether each cell that has gained is one that the disc covers, and has at most `level`.
+pub spec fn Source.starts_in(self, space: Space, room: Cells) -> Bool {
+  @start(space) is some(cell) and room.has(cell)
+}
+
+// Whether a cell is in the disc, and no wall shuts it off from the source's start.
+pub spec fn Source.may_fill(self, space: Space, x: Int, y: Int) -> Bool {
+  space.is_fluid(x, y) and @covers(x, y) and every room: Cells {
+    if is_walled_off(room, space) and room.has((x, y)) { @starts_in(space, room) }
+  }
+}
+
+// Whether each cell that has gained is one that the source may fill, and has at most `level`.
 pub spec fn Source.only_tops_up(
   self,
+  space: Space,
   level: Amount,
   before: Grid<Amount>,
   after: Grid<Amount>,
 ) -> Bool {
   after.width == before.width and after.height == before.height and every y in 0..after.height {
     every x in 0..after.width {
-      after.at(x, y) <= before.at(x, y) or (@covers(x, y) and after.at(x, y) <= level)
+      after.at(x, y) <= before.at(x, y) or (@may_fill(space, x, y) and after.at(x, y) <= level)
+    }
+  }
+}
+
+// Whether the air is as it was at each face of every room but the one that the source starts in.
+spec fn Source.only_blows_own_room(self, space: Space, before: Flow, after: Flow) -> Bool {
+  before.fits(space) and after.fits(space) and every room: Cells {
+    if is_walled_off(room, space) and not @starts_in(space, room) {
+      every (x, y) in room {
+        identical(after.speeds_around(x, y), before.speeds_around(x, y))
+      }
     }
   }
 }
@@ -68,14 +91,18 @@ fn Source.each_place(self, width: Extent, height: Extent, visit: fn(Int, Int)) {
   }
 }
 
-// It asks which side of the line between them the source is on, since the two distances themselves
-// would round to the same number for a source that's far off the grid.
+// Whether `point` is nearer to the source than `other` is. It asks which side of their midpoint the
+// source is on, since from far off the grid, the two distances would round to the same number.
 fn Source.is_nearer(self, point: Vector, other: Vector) -> Bool {
   (point - other).dot(vec2(@x, @y) - (point + other) * 0.5) > 0.0
 }
 
 // The nearest fluid cell that the disc overlaps. A tie goes to the uppermost, then the leftmost.
-pub fn Source.start(self, space: Space) -> (Int, Int)? {
+fn Source.start(self, space: Space) -> (Int, Int)? {
+  claim never panics
+  claim terminates
+  claim if result is some((x, y)) { space.is_fluid(x, y) and @covers(x, y) }
+
   var nearest: (Int, Int)? = none
   @each_place(space.width(), space.height(), (x, y) => {
     if nearest is some((i, j)) and not @is_nearer(center_of(x, y), center_of(i, j)) { return }
@@ -86,24 +113,44 @@ pub fn Source.start(self, space: Space) -> (Int, Int)? {
 }
 
 // The cells that a source acts on. They're marked in a rectangle whose top left is (`left`, `top`).
-data Reach { left: Int, top: Int, marks: Grid<Bool> }
+data Reach { left: Size, top: Size, marks: Grid<Bool> }
 
 fn Reach.has(self, x: Int, y: Int) -> Bool {
-  @marks.contains(x - @left, y - @top) and @marks.at(x - @left, y - @top)
+  @left <= x < @left + @marks.width
+    and @top <= y < @top + @marks.height
+    and @marks.at(x - @left, y - @top)
+}
+
+fn Reach.add(edit self, x: Int, y: Int) {
+  claim every i: Int, j: Int { @has(i, j) == ((old self).has(i, j) or (i == x and j == y)) }
+
+  @marks.set(x - @left, y - @top, true)
 }
 
 // Spreads from the start across faces, through the fluid cells that the disc overlaps.
 fn Source.reach(self, space: Space) -> Reach? {
+  claim if result is some(found) {
+    every x: Int, y: Int {
+      if found.has(x, y) { @may_fill(space, x, y) }
+    }
+  }
+
   start = try @start(space)
   ((left, right), (top, bottom)) = (@span(@x, space.width()), @span(@y, space.height()))
   var reach = Reach { left, top, marks: Grid.filled(right - left, bottom - top, false) }
   var waiting: List<(Int, Int)> = [start]
-  reach.marks.set(start.0 - left, start.1 - top, true)
+  reach.add(start.0, start.1)
   while waiting.pop() is some((i, j)) {
+    invariant every (x, y) in waiting { @may_fill(space, x, y) }
+    invariant every x: Int, y: Int {
+      if reach.has(x, y) { @may_fill(space, x, y) }
+    }
+
     for (x, y) in [(i, j - 1), (i, j + 1), (i - 1, j), (i + 1, j)] {
       if not reach.marks.contains(x - left, y - top) or reach.has(x, y) { continue }
       if not space.is_fluid(x, y) or not @covers(x, y) { continue }
-      reach.marks.set(x - left, y - top, true)
+      prove @may_fill(space, x, y)
+      reach.add(x, y)
       waiting.push((x, y))
     }
   }
@@ -134,21 +181,18 @@ pub fn Source.emit(
   proved require is_out_of_solids(density, space) and is_out_of_solids(heat, space)
 
   claim is_out_of_solids(density, space) and is_out_of_solids(heat, space)
-  claim @only_tops_up(@density, old density, density) and @only_tops_up(@heat, old heat, heat)
+  claim @only_tops_up(space, @density, old density, density)
+    and @only_tops_up(space, @heat, old heat, heat)
 
   reach = @reach(space) else return
   @each_place(space.width(), space.height(), (x, y) => {
     invariant is_out_of_solids(density, space) and is_out_of_solids(heat, space)
-    invariant @only_tops_up(@density, old density, density) and @only_tops_up(@heat, old heat, heat)
+    invariant @only_tops_up(space, @density, old density, density)
+      and @only_tops_up(space, @heat, old heat, heat)
 
     if not reach.has(x, y) { return }
     center = center_of(x, y)
     share = saturate(@strength(center) * @flicker(center, seconds, seed))
-    prove @covers(x, y) or share == 0.0
-    prove if share == 0.0 {
-      scaled(@density, share) == 0.0 and scaled(@heat, share) == 0.0
-    }
-
     density.set(x, y, max(density.at(x, y), scaled(@density, share)))
     heat.set(x, y, max(heat.at(x, y), scaled(@heat, share)))
   })
@@ -159,11 +203,13 @@ pub fn Source.blow(self, space: Space, edit flow: Flow) {
   proved require flow.stops_at_walls(space)
 
   claim flow.stops_at_walls(space)
+  claim @only_blows_own_room(space, old flow, flow)
 
   (right, down) = @velocity else return
   reach = @reach(space) else return
   @each_place(flow.right.width, flow.right.height, (x, y) => {
     invariant flow.stops_at_walls(space)
+    invariant @only_blows_own_room(space, old flow, flow)
 
     if not space.is_left_face_open(x, y) { return }
     if not reach.has(x - 1, y) and not reach.has(x, y) { return }
@@ -172,6 +218,9 @@ pub fn Source.blow(self, space: Space, edit flow: Flow) {
   })
 
   @each_place(flow.down.width, flow.down.height, (x, y) => {
+    invariant flow.stops_at_walls(space)
+    invariant @only_blows_own_room(space, old flow, flow)
+
     if not space.is_top_face_open(x, y) { return }
     if not reach.has(x, y - 1) and not reach.has(x, y) { return }
     strength = @strength(vec2(F64(x) + 0.5, F64(y)))

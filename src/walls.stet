@@ -41,9 +41,19 @@ spec fn Layer.level(self, source: Source) -> Amount {
   }
 }
 
-// Whether a source is on, has more than `most` to give, and covers some of a room.
-spec fn feeds(source: Source, frame: Frame, layer: Layer, room: Cells, most: Amount) -> Bool {
-  source.is_on(frame) and layer.level(source) > most and any (x, y) in room { source.covers(x, y) }
+// Whether a source is on, has more than `most` to give, and both covers and starts in a room.
+spec fn feeds(
+  source: Source,
+  space: Space,
+  frame: Frame,
+  layer: Layer,
+  room: Cells,
+  most: Amount,
+) -> Bool {
+  source.is_on(frame)
+    and layer.level(source) > most
+    and source.starts_in(space, room)
+    and any (x, y) in room { source.covers(x, y) }
 }
 
 // Whether each room that's walled off, and that no source feeds, has no more in any cell than its
@@ -57,7 +67,7 @@ pub spec fn walls_hold(
   after: Grid<Amount>,
 ) -> Bool {
   every room: Cells, most: Amount {
-    is_unfed = every source in sources { not feeds(source, frame, layer, room, most) }
+    is_unfed = every source in sources { not feeds(source, space, frame, layer, room, most) }
     if is_walled_off(room, space) and is_unfed and is_at_most(before, room, most) {
       is_at_most(after, room, most)
     }
@@ -78,16 +88,26 @@ pub proof fn topping_up_keeps_walls(
 ) {
   require 0 <= index < sources.size, sources[index].is_on(frame)
   require level == layer.level(sources[index])
-  require sources[index].only_tops_up(level, before, after)
+  require sources[index].only_tops_up(space, level, before, after)
   require walls_hold(space, sources, frame, layer, first, before)
 
   about walls_hold(space, sources, frame, layer, first, before),
-    sources[index].only_tops_up(level, before, after)
+    sources[index].only_tops_up(space, level, before, after)
   claim walls_hold(space, sources, frame, layer, first, after)
 
   prove every room: Cells, most: Amount {
-    if not feeds(sources[index], frame, layer, room, most) and is_at_most(before, room, most) {
+    if not feeds(sources[index], space, frame, layer, room, most)
+        and is_walled_off(room, space)
+        and is_at_most(before, room, most) {
       is_at_most(after, room, most)
+    }
+  } by {
+    prove every (x, y) in room { after.contains(x, y) and after.at(x, y) <= most } by {
+      prove before.contains(x, y) and before.at(x, y) <= most and room.has((x, y))
+      prove after.at(x, y) <= before.at(x, y)
+        or (sources[index].may_fill(space, x, y) and after.at(x, y) <= level)
+      prove if sources[index].may_fill(space, x, y) { sources[index].starts_in(space, room) }
+      prove if sources[index].may_fill(space, x, y) { level <= most }
     }
   }
 }
