@@ -170,6 +170,14 @@ test "a fan blows on its own side of a wall, and round it only within its disc" 
   })
 }
 
+test "a fan blows in the gap of an enlarged mask" with scenarios {
+  with_tool(() => {
+    fan = `"x": 4, "y": 0.5, "radius": 16, "density": 0, "heat": 0, "velocity": [2, 0]`
+    result = unsolved(8, 1, fan, `"width": 8, "mask": ["###.###"]`)
+    expect result.stdout == report_heading + "1\t0\tFAILED\t2\n" and result.exit_code == 1
+  })
+}
+
 test "smoke that's paler than the background gets a warning" with scenarios {
   with_tool(() => {
     color = each("#420000", "#004300", "#000044")

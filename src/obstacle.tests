@@ -47,3 +47,20 @@ test "a mask has to be a rectangle of # and ." {
   expect not is_drawing([]) and not is_drawing([""])
   expect not is_drawing(["#.", "#"]) and not is_drawing(["#x"])
 }
+
+// Draws one row of a mask, stretched over some cells.
+fn stretched(row: Str, width: Length) -> Text {
+  var space = Space.empty(width, 1, [])
+  Obstacle { mask: [row], width, height: none }.place_in(edit space)
+  space.solid.values.map(is_solid => if is_solid { "#" } else { "." }).join("")
+}
+
+test "an enlarged mask keeps its gap" {
+  expect stretched("###.###", 8) == "###..###"
+  expect stretched("###.###", 10) == "####..####"
+  expect stretched("###.###", 12) == "#####..#####"
+}
+
+test "a cell whose center is between two characters is solid if either is" {
+  expect stretched("#..#", 6) == "##..##"
+}
