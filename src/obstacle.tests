@@ -1,3 +1,5 @@
+import ./samples { Maze, Small }
+
 // Draws a grid of 4 by 3 cells.
 fn drawn(obstacles: [Obstacle]) -> Text {
   var space = Space.empty(4, 3, []), rows = List<Text>()
@@ -63,4 +65,64 @@ test "an enlarged mask keeps its gap" {
 
 test "a cell whose center is between two characters is solid if either is" {
   expect stretched("#..#", 6) == "##..##"
+}
+
+fn resized(maze: Maze, width: Length, height: Length) -> Space {
+  var space = Space.empty(width, height, maze.open_sides)
+  Obstacle { mask: maze.mask(), width, height }.place_in(edit space)
+  space
+}
+
+// A slow model of one axis. A cell is `2 * characters` units long, and a character `2 * cells`.
+fn goes_by(cell: Int, cells: Int, character: Int, characters: Int) -> Bool {
+  (start, end) = (2 * cells * character, 2 * cells * (character + 1))
+  center = characters * (2 * cell + 1)
+  if cells >= characters { return start <= center <= end }
+  start < center + characters and center - characters < end
+}
+
+test "a cell is solid just if it goes by a #, at any size" (maze: Maze, wide: Small, tall: Small) {
+  (width, height) = (wide * each(1, 2), tall * each(1, 3))
+  (mask, space) = (maze.mask(), resized(maze, width, height))
+  for y in 0..height {
+    for x in 0..width {
+      var is_solid = false
+      for j, row in mask {
+        if not goes_by(y, height, j, maze.height) { continue }
+        for i, character in row.bytes {
+          if character == '#' and goes_by(x, width, i, maze.width) { is_solid = true }
+        }
+      }
+
+      expect space.solid.at(x, y) == is_solid
+    }
+  }
+}
+
+test "enlarging a mask neither closes a way nor opens one" (
+  maze: Maze,
+  wider: Small,
+  taller: Small,
+) {
+  (width, height) = (maze.width + wider - 1, maze.height + taller - 1)
+  (small, large) = (maze.space(), resized(maze, width, height))
+  large_rooms = large.rooms()
+  expect large_rooms.size == small.rooms().size
+
+  // The middles of a room's characters all land in one room, which has no other's.
+  var matched = Set<Int>()
+  for room in small.rooms() {
+    middles = room.cells.map(((x, y)) => {
+      (
+        u16((2 * Int(x) + 1) * width / (2 * maze.width)),
+        u16((2 * Int(y) + 1) * height / (2 * maze.height)),
+      )
+    })
+
+    found = large_rooms.find_where(other => middles.all(cell => other.cells.has(cell)))
+    expect found is some(at) and large_rooms[at].is_sealed == room.is_sealed
+    matched.add(found else panic("it was just found"))
+  }
+
+  expect matched.size == large_rooms.size
 }
