@@ -9,9 +9,6 @@
   and the same heat. Heat glows, so a hotter pixel may be lighter.
 - **Should a take remove the end of an earlier, longer one?** Today it removes nothing, so a video
   that's made from the folder ends with the old take's frames. It could remove them, or warn.
-- **Should enlarging a mask keep its gaps open?** Today a cell is solid if any `#` overlaps it. That
-  keeps a thin wall when a mask shrinks, but `###.###` stretched over 8 or 10 cells has no gap left.
-  An enlarged mask could go by the character under each cell's center, which keeps every gap.
 
 ## Rules that must always hold
 1. A frame is called converged only if the divergence of every fluid cell is below my tolerance.
@@ -23,6 +20,7 @@
    another.
 6. The same scene always gives the same frames.
 7. A source never puts smoke, heat or wind into more than one room.
+8. Enlarging a mask neither closes a way through it nor opens one.
 
 ## Other rules
 - A step advects, decays, emits, adds forces and projects, in that order, and then its frame is drawn.
@@ -34,6 +32,9 @@
 - It reaches the cells that are joined to that one across faces, through fluid cells that the disc
   overlaps. Only those get its smoke and heat, and only their faces get its `velocity`.
 - A source's turbulence depends on its position in the list, as well as on the seed.
+- Along an axis where a mask keeps its size or grows, a cell goes by the character under its center,
+  or by both if that's on the line between two. Where it shrinks, a cell goes by every character that
+  it overlaps. A cell is solid if any that it goes by is `#`.
 - The part of a mask that's off the grid is dropped.
 - `swirl` has no more effect above half of `fps`, which keeps long steps stable.
 - The solver stops early once only rounding is left, so a very small tolerance may fail with

@@ -43,7 +43,7 @@ second. A name with no default is required, and an unknown name is refused.
 | `obstacles` | `[]` | A list of solids, each with: |
 | - `mask` | | Rows of text, such as `["###", "#.#"]`, where `#` is solid |
 | - `x`, `y` | 0, 0 | Its top left cell |
-| - `width`, `height` | the mask's | The cells that it's stretched over. Use whole multiples, or a gap of one `.` may close |
+| - `width`, `height` | the mask's | The cells that it's stretched over. Enlarging keeps every gap and wall. Shrinking keeps the walls, and may close a gap |
 | `air` | `{}` | An object with: |
 | - `buoyancy` | 100 | Upward acceleration for each unit of heat |
 | - `weight` | 4 | Downward acceleration for each unit of density |
@@ -98,6 +98,7 @@ fresh random numbers. The limits on a scene's values are checked as it's read.
 - The same scene gives the same frames, on one core or several.
 - A room's smoke, heat and air are the same to the last bit, whatever goes on in the other rooms. So
   one that no source reaches stays perfectly still.
+- An enlarged mask has the same ways through it, and no others.
 - An enlarged picture shows no smoke or heat through a wall.
 - Smoke moves with the air, sources keep to their places and times, the forces follow the scene's
   `air` and `fps`, and long steps are stable.
