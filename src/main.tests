@@ -207,5 +207,31 @@ test "a frame that can't be saved ends the take, and isn't reported" with scenar
   })
 }
 
+fn warning(count: Int, first: Str) -> Text {
+  "smoke: warning: frames left from another take: {count}, starting with {first}\n"
+}
+
+test "the end of an earlier, longer take is kept, with a warning" with scenarios {
+  with_tool(() => {
+    expect run_command("- out", input: empty.replace(`"frames": 2`, `"frames": 5`)).stderr == ""
+    write_file("out/frame_.ppm", "mine")
+    write_file("out/frame_0001.png", "mine")
+    report = run_command("empty elsewhere").stdout
+    expect run_command("empty out")
+      == CommandResult { stdout: report, stderr: warning(3, "frame_0003.ppm") }
+    expect read_file_bytes("out/frame_0005.ppm") == copy "P6\n1 2\n255\nABCabc".bytes
+  })
+}
+
+test "old frames are named before the count of frames that failed" with scenarios {
+  with_tool(() => {
+    write_file("out/frame_00001.ppm", "old")
+    result = run_command("plume out --max-iterations 1")
+    expect result.exit_code == 1
+    expect result.stderr
+      == warning(1, "frame_00001.ppm") + "smoke: 2 of 3 frames failed to converge\n"
+  })
+}
+
 expect frame_name(7, 9999) == "frame_0007.ppm"
 expect frame_name(7, 10_000) == "frame_00007.ppm"
