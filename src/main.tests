@@ -233,5 +233,55 @@ test "old frames are named before the count of frames that failed" with scenario
   })
 }
 
+// What may be in a folder before a take. `is_frame` is about the first name in the path.
+table Planted  | path: Str                        | is_frame: Bool {
+  zero         | "frame_0000.ppm"                 | true
+  first        | "frame_0001.ppm"                 | true
+  second       | "frame_0002.ppm"                 | true
+  third        | "frame_0003.ppm"                 | true
+  fourth       | "frame_0004.ppm"                 | true
+  short        | "frame_1.ppm"                    | true
+  long         | "frame_00001.ppm"                | true
+  later        | "frame_10000.ppm"                | true
+  huge         | "frame_99999999999999999999.ppm" | true
+  folder       | "frame_0007.ppm/frame_0008.ppm"  | true
+  nested       | "old/frame_0009.ppm"             | false
+  no_digits    | "frame_.ppm"                     | false
+  signed       | "frame_-001.ppm"                 | false
+  lettered     | "frame_000a.ppm"                 | false
+  other_digits | "frame_٣.ppm"                    | false
+  capital      | "Frame_0005.ppm"                 | false
+  prefixed     | "my_frame_0005.ppm"              | false
+  other_format | "frame_0005.png"                 | false
+  backup       | "frame_0005.ppm.bak"             | false
+}
+
+test "a take warns of just the frames that it didn't write, and changes no other file" (
+  planted: List<Planted>,
+) with scenarios {
+  frames = each(1, 3)
+  with_tool(() => {
+    for entry in planted { write_file("out/{entry.path}", "old") }
+    result = run_command("- out", input: empty.replace(`"frames": 2`, `"frames": ` + "{frames}"))
+    expect result.exit_code == 0
+
+    own = [Planted.first, :second, :third]
+    var left = List<Text>()
+    for entry in Planted.all {
+      found = read_file_bytes("out/{entry.path}")
+      if own[..frames].has(entry) {
+        expect found == copy "P6\n1 2\n255\nABCabc".bytes
+      } else if planted.has(entry) {
+        expect found == copy "old".bytes
+        if entry.is_frame { left.push(entry.path.cut('/').0) }
+      } else {
+        expect found is none
+      }
+    }
+
+    expect result.stderr == if left.min() is some(first) { warning(left.size, first) } else { "" }
+  })
+}
+
 expect frame_name(7, 9999) == "frame_0007.ppm"
 expect frame_name(7, 10_000) == "frame_00007.ppm"
