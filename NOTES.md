@@ -1,26 +1,21 @@
 # Notes
 
 ## Open questions
-- **Can smoke be paler than what's behind it?** SPEC.md lets the settings choose the smoke's color,
-  and also says that stronger density never maps to a lighter pixel in a single channel. White smoke
-  on a black sky can't do both. The rule wins: in each channel, smoke darkens the background toward
-  the smoke's color, and leaves the channel alone if the background is already darker.
-- **Does heat count as density?** The rule above is taken to compare two densities at the same place
-  and the same heat. Heat glows, so a hotter pixel may be lighter.
-- **Should a take remove the end of an earlier, longer one?** Today it removes nothing, so a video
-  that's made from the folder ends with the old take's frames. It could remove them, or warn.
+None.
 
 ## Rules that must always hold
 1. A frame is called converged only if the divergence of every fluid cell is below my tolerance.
    Any other frame is marked as failed, and the report gives the true worst divergence.
 2. However wild the velocity is, a back-traced sample reads cells from 0 to size minus 1 on each axis.
 3. Density is never negative.
-4. Every channel of a frame is a byte, and more smoke never makes any channel lighter.
+4. Every channel of a frame is a byte, and more smoke never makes any channel lighter. That compares
+   two densities at the same place and the same heat. Heat glows, so a hotter pixel may be lighter.
 5. Neither air nor smoke gets into or through an obstacle, so what goes on in one room never changes
    another.
 6. The same scene always gives the same frames.
 7. A source never puts smoke, heat or wind into more than one room.
 8. Enlarging a mask neither closes a way through it nor opens one.
+9. A take changes no file but its own frames.
 
 ## Other rules
 - A step advects, decays, emits, adds forces and projects, in that order, and then its frame is drawn.
@@ -41,8 +36,15 @@
   iterations to spare. That starts near 1e-12, or 1e-11 on a grid that's 1,000 cells wide.
 - If absurd forces overflow the velocity, the frames are marked as failed, with a divergence of NaN
   or Infinity.
+- Smoke only darkens. In each channel, it takes the background toward the smoke's color, and leaves
+  the channel alone if the background is already darker.
 - A smoke color that's paler than either end of the gradient, in any channel, gets a warning.
 - A color can't be transparent.
 - A take replaces the frames that have its names. A take of 10,000 frames or more has more digits in
   all of its names.
+- Once its last frame is saved, a take counts the entries directly in its folder, of any kind, that it
+  didn't write and whose names are `frame_`, one or more digits and `.ppm`. The warning names the first
+  in byte order, and comes before the line about frames that failed. There's none if the folder can't
+  be listed, or if the take ends before its last frame.
+- If a frame's name is taken by a symbolic link, the take stops there, with exit code 3.
 - A frame is saved whole before it's reported, but isn't synced to the disk, since it can be made again.

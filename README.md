@@ -19,7 +19,10 @@ If walls divide the grid into rooms, each is solved alone, and `iterations` is t
 The exit code is 0 if every frame converged, 1 if any failed (they're all still saved), 2 for a bad
 scene or option, 3 if a frame or the report couldn't be written, and 102 if memory was refused.
 
-A take removes nothing from its folder, so **the end of an earlier, longer take stays there.**
+A take removes nothing from its folder, so the end of an earlier, longer take stays there. It warns
+of such frames on standard error, which changes neither the report nor the exit code:
+
+    smoke: warning: frames left from another take: 3, starting with frame_0003.ppm
 
 ## The scene
 
@@ -102,4 +105,5 @@ fresh random numbers. The limits on a scene's values are checked as it's read.
 - An enlarged picture shows no smoke or heat through a wall.
 - Smoke moves with the air, sources keep to their places and times, the forces follow the scene's
   `air` and `fps`, and long steps are stable.
+- A take changes no file but its own frames, and warns of just those that another left.
 - Masks, colors, the reading of a scene and its defaults, and the exit codes.

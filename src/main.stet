@@ -37,6 +37,23 @@ fn frame_name(frame: Int, frames: Int) -> Text {
   "frame_{frame.zero_pad(max(4, "{frames}".size))}.ppm"
 }
 
+// Whether a name is like a frame's, but isn't one that a take of this length writes.
+fn is_leftover(name: Str, frames: Int) -> Bool {
+  digits = name.strip_prefix("frame_")?.strip_suffix(".ppm") else return false
+  if digits.is_empty() or not digits.bytes.all(c => c.is_digit()) { return false }
+  frame = digits.parse_digits(10) else return true  // It's too large for any take.
+  not (1 <= frame <= frames and name == frame_name(frame, frames))
+}
+
+fn warn_of_leftovers(folder: Path, frames: Int) {
+  names = io.list_names(folder) catch _ { return }  // The take is whole, so this isn't a failure.
+  leftovers = names.filter(name => is_leftover(name, frames))
+  first = leftovers.min() else return
+  io.print_error(
+    "smoke: warning: frames left from another take: {leftovers.size}, starting with {first}"
+  )
+}
+
 const report_heading = "frame\titerations\tstatus\tworst_divergence\n"
 
 // The divergence has all its digits, since rounding could take it across the tolerance.
@@ -52,6 +69,9 @@ fn render(shot: Scene, folder: Path) -> Int {
   claim never uses Clock
   claim never uses Env
 
+  // It removes and renames nothing, so what another take left is kept.
+  claim never uses files except [io.make_folders, io.save, io.list_names]
+
   io.make_folders(folder)
   io.write_stdout(report_heading)
   var smoke = Simulation.new(shot), failures = 0
@@ -60,9 +80,13 @@ fn render(shot: Scene, folder: Path) -> Int {
     if not report.is_converged { failures += 1 }
     file = picture.ppm(smoke.space, smoke.density, smoke.heat, shot.look, shot.scale)
     io.save("{folder}/{frame_name(frame, shot.frames)}", file, durable: false)
-    io.write_stdout(report_line(frame, report))
+    io.write_stdout(report_line(frame, report)) catch e {
+      if frame == shot.frames { warn_of_leftovers(folder, shot.frames) }
+      fail e
+    }
   }
 
+  warn_of_leftovers(folder, shot.frames)
   failures
 }
 

@@ -1,4 +1,5 @@
 // These tests run the real main on a simulated machine.
+import system { FakeDisk, FakeStdout }
 import server/scenarios { CommandResult, read_file_bytes, run_command, write_file }
 
 const empty = `
@@ -231,6 +232,24 @@ test "old frames are named before the count of frames that failed" with scenario
     expect result.stderr
       == warning(1, "frame_00001.ppm") + "smoke: 2 of 3 frames failed to converge\n"
   })
+}
+
+test "a folder that can't be listed gives no warning and no failure"
+    with Fs, Disk, FileInfo, FileControl = FakeDisk.new(), Stdout, Console = FakeStdout.new() {
+  Fs.files["out/frame_0003.ppm"] = []
+  Fs.list.answer_next(:failed(:denied))
+  expect render(scene.parse(empty), "out") == 0
+  expect Fs.list.calls.size == 1 and Stderr.write never called
+}
+
+test "a take that loses its report warns only if its last frame was saved"
+    with Fs, Disk, FileInfo, FileControl = FakeDisk.new() {
+  Fs.files["out/frame_0003.ppm"] = []
+  lost_line = each(1, 2)
+  for _ in 0..lost_line { Stdout.write_unbuffered.answer_next(:done) }
+  Stdout.write_unbuffered.answer_next(:failed(:closed))
+  expect render(scene.parse(empty), "out") fails io.Error { .. }
+  expect Stderr.write.calls.size == if lost_line == 2 { 1 } else { 0 }
 }
 
 // What may be in a folder before a take. `is_frame` is about the first name in the path.

@@ -33,3 +33,20 @@ STET_CORES=1 "$PROGRAM" large.json one_core > one_core.tsv
 "$PROGRAM" large.json all_cores > all_cores.tsv
 cmp one_core.tsv all_cores.tsv
 diff -r one_core all_cores
+
+# A shorter take counts what's left, whatever else is in the folder.
+touch "first/$(printf 'frame_\377.ppm')"
+ln -s nowhere first/frame_0031.ppm
+sed 's/"frames": 30/"frames": 2/' scene.json > short.json
+"$PROGRAM" short.json first > short.tsv 2> warning
+test "$(cat warning)" = \
+  "smoke: warning: frames left from another take: 29, starting with frame_0003.ppm"
+cmp first/frame_0030.ppm second/frame_0030.ppm
+
+# It writes through no link, hard or symbolic.
+echo mine > first/notes.txt
+ln -f first/notes.txt first/frame_0001.ppm
+ln -sf notes.txt first/frame_0002.ppm
+"$PROGRAM" short.json first > short.tsv 2> error && code=0 || code=$?
+test "$code" = 3
+test "$(cat first/notes.txt)" = mine
