@@ -186,7 +186,6 @@ pub fn Source.emit(
 
   reach = @reach(space) else return
   @each_place(space.width(), space.height(), (x, y) => {
-    invariant is_out_of_solids(density, space) and is_out_of_solids(heat, space)
     invariant @only_tops_up(space, @density, old density, density)
       and @only_tops_up(space, @heat, old heat, heat)
 

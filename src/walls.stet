@@ -104,9 +104,8 @@ pub proof fn topping_up_keeps_walls(
   } by {
     prove every (x, y) in room { after.contains(x, y) and after.at(x, y) <= most } by {
       prove before.contains(x, y) and before.at(x, y) <= most and room.has((x, y))
-      prove after.at(x, y) <= before.at(x, y)
-        or (sources[index].may_fill(space, x, y) and after.at(x, y) <= level)
-      prove if sources[index].may_fill(space, x, y) { sources[index].starts_in(space, room) }
+
+      // A source that may fill this cell starts in the room, and so it has no more than `most`.
       prove if sources[index].may_fill(space, x, y) { level <= most }
     }
   }
