@@ -63,7 +63,8 @@ second. A name with no default is required, and an unknown name is refused.
 
 **A wall stops a source.** It starts from the nearest fluid cell that its disc overlaps, and fills
 and blows only what's joined to that cell within the disc. So a fire on a jar's floor stays above
-the floor, even if the jar is open. **Haze or wind in several rooms takes a source for each.**
+the floor, even if the jar is open, unless its disc holds a whole way over the rim and back down.
+**Haze or wind in several rooms takes a source for each.**
 
 On four cores, each example takes under 10 seconds. A grid needs about 115 bytes a cell, or 125 if
 it's sealed, so one of 4,096 by 4,096 takes about 2 GB, and 12 seconds a frame. Raising `scale` is
