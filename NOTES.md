@@ -1,7 +1,9 @@
 # Notes
 
 ## Open questions
-None.
+- What should the air do in the cells that an obstacle passes over? The ticket on keys gives only
+  their smoke and heat. It's left still, since keeping its wind would bring that through the obstacle,
+  against rule 5.
 
 ## Rules that must always hold
 1. A frame is called converged only if the divergence of every fluid cell is below my tolerance.
@@ -13,24 +15,43 @@ None.
 5. Neither air nor smoke gets into or through an obstacle, so what goes on in one room never changes
    another.
 6. The same scene always gives the same frames.
-7. A source never puts smoke, heat or wind into more than one room.
+7. In any one frame, a source never puts smoke, heat or wind into more than one room.
 8. Enlarging a mask neither closes a way through it nor opens one.
 9. A take changes no file but its own frames.
+10. Smoke and heat never get through a moving obstacle, however thin or fast. A clear, sealed jar
+    that's carried through smoke stays clear, unless a source starts inside it.
+11. A scene without keys gives the same frames and report as it did before there were keys, and as fast.
 
 ## Other rules
-- A step advects, decays, emits, adds forces and projects, in that order, and then its frame is drawn.
+- A step advects, decays, moves the obstacles, emits, adds forces and projects, in that order, and then
+  its frame is drawn.
+- A key may name nothing but its frame. None of its values can be `null`, and an obstacle's are whole
+  numbers, as its own are.
 - The air that comes in by an open side is clean, cold and still.
 - A source is at full strength in its inner half, and fades toward its rim. It may be partly or wholly
   off the grid.
-- A source starts from the fluid cell whose center is nearest to its own, of those that its disc
+- A source's stroke is this frame's disc, drawn along the line from its center in the frame before, if
+  it was on then. Each cell and face gets the greatest strength that the disc gives it along that line.
+- A source starts from the fluid cell whose center is nearest to its new one, of those that its stroke
   overlaps. A tie goes to the uppermost, and then the leftmost. If it overlaps none, it does nothing.
-- It reaches the cells that are joined to that one across faces, through fluid cells that the disc
+- It reaches the cells that are joined to that one across faces, through fluid cells that the stroke
   overlaps. Only those get its smoke and heat, and only their faces get its `velocity`.
 - A source's turbulence depends on its position in the list, as well as on the seed.
 - Along an axis where a mask keeps its size or grows, a cell goes by the character under its center,
   or by both if that's on the line between two. Where it shrinks, a cell goes by every character that
   it overlaps. A cell is solid if any that it goes by is `#`.
-- The part of a mask that's off the grid is dropped.
+- The part of a mask that's off the grid is dropped for as long as it's there, and pushes nothing.
+- An obstacle stands at its keyed place, rounded to the nearest cell. A half goes right, or down.
+- When it changes place, it passes over every cell that it would cover in going there a cell at a time,
+  first across and then up or down, including where it began.
+- A cell that's passed over loses its smoke, heat and wind. If it's now fluid, it copies the smoke and
+  heat of the nearest fluid cell that nothing passed over, by steps across faces through fluid cells. A
+  tie goes to the uppermost, and then the leftmost. If it's joined to none, it's clear and cold.
+- An obstacle's speed in a frame is its unrounded move from that frame to the next, times `fps`. At a
+  face between it and a fluid cell, the air has that speed along the face's axis, whatever a fan blows.
+  Where obstacles overlap, the last in the list gives the speed, even if it stands still.
+- In a room with no open side, the obstacle faces whose speed isn't 0 each have their average inward
+  speed taken from their own.
 - `swirl` has no more effect above half of `fps`, which keeps long steps stable.
 - The solver stops early once only rounding is left, so a very small tolerance may fail with
   iterations to spare. That starts near 1e-12, or 1e-11 on a grid that's 1,000 cells wide.
