@@ -71,8 +71,9 @@ pub fn Simulation.step(edit self) -> Report uses nothing {
 
     if not source.is_on(@frame) { continue }
     seed = @scene.seed *% seed_spacing +% u64(index)
-    source.emit(@space, edit @density, edit @heat, F64(@frame) * seconds, seed)
-    source.blow(@space, edit @flow)
+    stroke = source.stroke()
+    stroke.emit(@space, edit @density, edit @heat, F64(@frame) * seconds, seed)
+    stroke.blow(@space, edit @flow)
   }
 
   forces.add_swirl(edit @flow, @space, @scene.air.swirl, seconds)

@@ -60,8 +60,8 @@ test "a step advects, decays, emits, adds the scene's forces and projects, in th
   decay(edit density, 0.5 / 8.0)
   decay(edit heat, 2.0 / 8.0)
   for seed in 0..2 {
-    jet.emit(space, edit density, edit heat, 0.5, u64(seed))
-    jet.blow(space, edit flow)
+    jet.stroke().emit(space, edit density, edit heat, 0.5, u64(seed))
+    jet.stroke().blow(space, edit flow)
   }
 
   forces.add_swirl(edit flow, space, 3.0, 0.125)

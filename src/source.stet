@@ -29,8 +29,31 @@ pub fn Source.is_on(self, frame: Frame) -> Bool {
   @first_frame <= frame <= (@last_frame else frame)
 }
 
+// What a source draws in one frame.
+pub data Stroke {
+  x: Finite,
+  y: Finite,
+  radius: Positive,
+  density: Amount,
+  heat: Amount,
+  velocity: (Finite, Finite)?,
+  turbulence: Share,
+}
+
+pub fn Source.stroke(self) -> Stroke {
+  Stroke {
+    x: @x,
+    y: @y,
+    radius: @radius,
+    density: @density,
+    heat: @heat,
+    velocity: @velocity,
+    turbulence: @turbulence,
+  }
+}
+
 // It goes by the nearest part of a cell, so a source that's smaller than a cell still fills one.
-fn Source.strength(self, point: Vector) -> Share {
+fn Stroke.strength(self, point: Vector) -> Share {
   gap = vec2(point.x - @x, point.y - @y).map(offset => max(offset.abs() - 0.5, 0.0))
   saturate(2.0 - 2.0 * gap.length() / @radius)
 }
@@ -38,21 +61,21 @@ fn Source.strength(self, point: Vector) -> Share {
 fn center_of(x: Int, y: Int) -> Vector { vec2(F64(x) + 0.5, F64(y) + 0.5) }
 
 // Whether the disc overlaps a cell, even if there's a wall in between.
-pub fn Source.covers(self, x: Int, y: Int) -> Bool { @strength(center_of(x, y)) > 0.0 }
+pub fn Stroke.covers(self, x: Int, y: Int) -> Bool { @strength(center_of(x, y)) > 0.0 }
 
-pub spec fn Source.starts_in(self, space: Space, room: Cells) -> Bool {
+pub spec fn Stroke.starts_in(self, space: Space, room: Cells) -> Bool {
   @start(space) is some(cell) and room.has(cell)
 }
 
 // Whether a cell is in the disc, and no wall shuts it off from the source's start.
-pub spec fn Source.may_fill(self, space: Space, x: Int, y: Int) -> Bool {
+pub spec fn Stroke.may_fill(self, space: Space, x: Int, y: Int) -> Bool {
   space.is_fluid(x, y) and @covers(x, y) and every room: Cells {
     if is_walled_off(room, space) and room.has((x, y)) { @starts_in(space, room) }
   }
 }
 
 // Whether each cell that has gained is one that the source may fill, and has at most `level`.
-pub spec fn Source.only_tops_up(
+pub spec fn Stroke.only_tops_up(
   self,
   space: Space,
   level: Amount,
@@ -67,7 +90,7 @@ pub spec fn Source.only_tops_up(
 }
 
 // Whether the air is as it was at each face of every room but the one that the source starts in.
-spec fn Source.only_blows_own_room(self, space: Space, before: Flow, after: Flow) -> Bool {
+spec fn Stroke.only_blows_own_room(self, space: Space, before: Flow, after: Flow) -> Bool {
   before.fits(space) and after.fits(space) and every room: Cells {
     if is_walled_off(room, space) and not @starts_in(space, room) {
       every (x, y) in room {
@@ -78,13 +101,13 @@ spec fn Source.only_blows_own_room(self, space: Space, before: Flow, after: Flow
 }
 
 // The range of places that the disc might overlap, along one axis.
-fn Source.span(self, center: F64, size: Extent) -> (Int, Int) {
+fn Stroke.span(self, center: F64, size: Extent) -> (Int, Int) {
   margin = @radius + 2.0
   ((center - margin).to_int_clamped(0, size), (center + margin).to_int_clamped(0, size))
 }
 
 // Passes each place in the grid that the disc might overlap, row by row from the top left.
-fn Source.each_place(self, width: Extent, height: Extent, visit: fn(Int, Int)) {
+fn Stroke.each_place(self, width: Extent, height: Extent, visit: fn(Int, Int)) {
   ((left, right), (top, bottom)) = (@span(@x, width), @span(@y, height))
   for y in top..bottom {
     for x in left..right { visit(x, y) }
@@ -93,12 +116,12 @@ fn Source.each_place(self, width: Extent, height: Extent, visit: fn(Int, Int)) {
 
 // Whether `point` is nearer to the source than `other` is. It asks which side of their midpoint the
 // source is on, since from far off the grid, the two distances would round to the same number.
-fn Source.is_nearer(self, point: Vector, other: Vector) -> Bool {
+fn Stroke.is_nearer(self, point: Vector, other: Vector) -> Bool {
   (point - other).dot(vec2(@x, @y) - (point + other) * 0.5) > 0.0
 }
 
 // The nearest fluid cell that the disc overlaps. A tie goes to the uppermost, then the leftmost.
-fn Source.start(self, space: Space) -> (Int, Int)? {
+fn Stroke.start(self, space: Space) -> (Int, Int)? {
   claim never panics
   claim terminates
   claim if result is some((x, y)) { space.is_fluid(x, y) and @covers(x, y) }
@@ -128,7 +151,7 @@ fn Reach.add(edit self, x: Int, y: Int) {
 }
 
 // Spreads from the start across faces, through the fluid cells that the disc overlaps.
-fn Source.reach(self, space: Space) -> Reach? {
+fn Stroke.reach(self, space: Space) -> Reach? {
   claim if result is some(found) {
     every x: Int, y: Int {
       if found.has(x, y) { @may_fill(space, x, y) }
@@ -162,7 +185,7 @@ const puffs_per_second = 2.5
 
 // How much of its full amount the source gives at a place and time. Puffs are as wide as its
 // radius.
-fn Source.flicker(self, point: Vector, seconds: F64, seed: u64) -> Share {
+fn Stroke.flicker(self, point: Vector, seconds: F64, seed: u64) -> Share {
   noise = perlin.Noise { grid_spacing: 1.0, seed, octaves: 3 }
   place = point / max(@radius, 1.0)
   lull = saturate(0.5 + 1.5 * noise.sample_3d(place.x, place.y, seconds * puffs_per_second))
@@ -170,7 +193,7 @@ fn Source.flicker(self, point: Vector, seconds: F64, seed: u64) -> Share {
 }
 
 // Raises each cell that the source reaches to its level. A cell that already has more keeps it.
-pub fn Source.emit(
+pub fn Stroke.emit(
   self,
   space: Space,
   edit density: Grid<Amount>,
@@ -198,7 +221,7 @@ pub fn Source.emit(
 }
 
 // Brings the air to the source's velocity, if it has one, at each face of the cells it reaches.
-pub fn Source.blow(self, space: Space, edit flow: Flow) {
+pub fn Stroke.blow(self, space: Space, edit flow: Flow) {
   proved require flow.stops_at_walls(space)
 
   claim flow.stops_at_walls(space)

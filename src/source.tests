@@ -5,7 +5,7 @@ import ./space { Side }
 fn emitted(source: Source, space: Space, seconds: F64 = 0.0, seed: u64 = 0) -> Grid<Amount> {
   var density = Grid.filled<Amount>(space.width(), space.height(), 0.0)
   var heat = copy density
-  source.emit(space, edit density, edit heat, seconds, seed)
+  source.stroke().emit(space, edit density, edit heat, seconds, seed)
   density
 }
 
@@ -48,7 +48,7 @@ test "a source fills just the cells that its disc overlaps" (x: u8, y: u8, size:
 test "a source tops a cell up, and never takes from it" {
   var density = Grid.filled<Amount>(16, 16, 2.5)
   var heat = copy density
-  steady.emit(room(), edit density, edit heat, 0.0, 0)
+  steady.stroke().emit(room(), edit density, edit heat, 0.0, 0)
   expect density.values.all(amount => amount == 2.5)
   expect heat.at(8, 8) == 3.0 and heat.at(0, 0) == 2.5
 }
@@ -76,16 +76,17 @@ test "turbulence changes with the seed and the time, and with nothing else" {
 test "puffs are as wide as the source, and vary along both axes" {
   small = Source { ..steady, turbulence: 1.0 }
   large = Source { ..small, radius: 8.0 }
-  flicker = small.flicker(vec2(7.0, 9.0), 1.0, 7)
-  expect large.flicker(vec2(14.0, 18.0), 1.0, 7) == flicker
-  expect small.flicker(vec2(8.0, 9.0), 1.0, 7) != flicker
-  expect small.flicker(vec2(7.0, 10.0), 1.0, 7) != flicker
+  flicker = small.stroke().flicker(vec2(7.0, 9.0), 1.0, 7)
+  expect large.stroke().flicker(vec2(14.0, 18.0), 1.0, 7) == flicker
+  expect small.stroke().flicker(vec2(8.0, 9.0), 1.0, 7) != flicker
+  expect small.stroke().flicker(vec2(7.0, 10.0), 1.0, 7) != flicker
 }
 
 test "a turbulent source gives a few puffs a second" {
   source = Source { ..steady, turbulence: 1.0 }
   seed = u64(each(0..4))
-  is_thick = List.filled_by(2400, at => source.flicker(vec2(7.0, 9.0), F64(at) / 24.0, seed) > 0.5)
+  is_thick =
+    List.filled_by(2400, at => source.stroke().flicker(vec2(7.0, 9.0), F64(at) / 24.0, seed) > 0.5)
   var puffs = 0
   for at in 1..is_thick.size {
     if is_thick[at] and not is_thick[at - 1] { puffs += 1 }
@@ -97,7 +98,8 @@ test "a turbulent source gives a few puffs a second" {
 test "a fan's wind fades evenly toward its rim, out to the grid's far sides" {
   space = Space.empty(4, 4, Side.all)
   var flow = Flow.still(space)
-  Source { ..steady, x: 2.0, y: 2.0, radius: 2.0, velocity: (2.0, 2.0) }.blow(space, edit flow)
+  Source { ..steady, x: 2.0, y: 2.0, radius: 2.0, velocity: (2.0, 2.0) }.stroke()
+    .blow(space, edit flow)
   expect [0, 1, 2, 3, 4].map(x => flow.right.at(x, 1)) == [1.0, 2.0, 2.0, 2.0, 1.0]
   (across, along) = (each(0..=4), each(0..4))
   expect flow.right.at(across, along) == flow.right.at(across, 3 - along)
@@ -108,16 +110,16 @@ test "a source puts nothing into a solid" (source: Source) {
   var space = room()
   space.solid.set(0, 0, true)
   var flow = Flow.still(space)
-  source.blow(space, edit flow)
+  source.stroke().blow(space, edit flow)
   expect emitted(source, space).at(0, 0) == 0.0
   expect flow.right.at(each(0, 1), 0) == 0.0 and flow.down.at(0, each(0, 1)) == 0.0
 }
 
 test "only a source with a velocity blows" {
   var flow = Flow.filled_by(room(), _ => 1.0, _ => 1.0)
-  steady.blow(room(), edit flow)
+  steady.stroke().blow(room(), edit flow)
   expect flow.at(vec2(8.0, 8.0)) == vec2(1.0, 1.0)
-  Source { ..steady, velocity: (5.0, -7.0) }.blow(room(), edit flow)
+  Source { ..steady, velocity: (5.0, -7.0) }.stroke().blow(room(), edit flow)
   expect flow.at(vec2(8.0, 8.0)) == vec2(5.0, -7.0)
   expect flow.at(vec2(2.0, 8.0)) == vec2(1.0, 1.0)
 }
@@ -125,13 +127,13 @@ test "only a source with a velocity blows" {
 test "a source that's very far off the grid still starts from the nearest cell" {
   space = Space.empty(3, 3, [])
   far = Source { ..steady, radius: 1e20 }
-  expect Source { ..far, x: 1e18, y: 1.5 }.start(space) == (2, 1)
-  expect Source { ..far, x: 2.5, y: -1e18 }.start(space) == (2, 0)
+  expect Source { ..far, x: 1e18, y: 1.5 }.stroke().start(space) == (2, 1)
+  expect Source { ..far, x: 2.5, y: -1e18 }.stroke().start(space) == (2, 0)
 }
 
 test "a fan whose disc misses the grid doesn't blow through an open side" {
   var flow = Flow.still(room())
-  Source { ..steady, x: -1.25, radius: 1.0, velocity: (5.0, 0.0) }.blow(room(), edit flow)
+  Source { ..steady, x: -1.25, radius: 1.0, velocity: (5.0, 0.0) }.stroke().blow(room(), edit flow)
   expect flow == Flow.still(room())
 }
 
@@ -176,8 +178,8 @@ data Effect { density: Grid<Amount>, heat: Grid<Amount>, flow: Flow }
 fn effect_of(source: Source, space: Space) -> Effect {
   clear = Grid.filled<Amount>(space.width(), space.height(), 0.0)
   var effect = Effect { density: clear, heat: clear, flow: breeze(space) }
-  source.emit(space, edit effect.density, edit effect.heat, 1.0, 7)
-  source.blow(space, edit effect.flow)
+  source.stroke().emit(space, edit effect.density, edit effect.heat, 1.0, 7)
+  source.stroke().blow(space, edit effect.flow)
   effect
 }
 

@@ -1,7 +1,7 @@
 // What it means for smoke or heat to keep out of obstacles. Only claims use these.
 import ./amount { Amount }
 import ./grid { Grid }
-import ./source { Frame, Source }
+import ./source { Frame, Source, Stroke }
 import ./space { Space }
 
 // Whether there's an amount for each cell of the space, and the solid ones have none.
@@ -34,10 +34,10 @@ pub spec fn is_at_most(amounts: Grid<Amount>, room: Cells, most: Amount) -> Bool
 
 pub type Layer = density | heat
 
-spec fn Layer.level(self, source: Source) -> Amount {
+spec fn Layer.level(self, stroke: Stroke) -> Amount {
   match self {
-    :density => source.density
-    :heat => source.heat
+    :density => stroke.density
+    :heat => stroke.heat
   }
 }
 
@@ -50,10 +50,11 @@ spec fn feeds(
   room: Cells,
   most: Amount,
 ) -> Bool {
+  stroke = source.stroke()
   source.is_on(frame)
-    and layer.level(source) > most
-    and source.starts_in(space, room)
-    and any (x, y) in room { source.covers(x, y) }
+    and layer.level(stroke) > most
+    and stroke.starts_in(space, room)
+    and any (x, y) in room { stroke.covers(x, y) }
 }
 
 // Whether each room that's walled off, and that no source feeds, has no more in any cell than its
@@ -87,12 +88,12 @@ pub proof fn topping_up_keeps_walls(
   after: Grid<Amount>,
 ) {
   require 0 <= index < sources.size, sources[index].is_on(frame)
-  require level == layer.level(sources[index])
-  require sources[index].only_tops_up(space, level, before, after)
+  require level == layer.level(sources[index].stroke())
+  require sources[index].stroke().only_tops_up(space, level, before, after)
   require walls_hold(space, sources, frame, layer, first, before)
 
   about walls_hold(space, sources, frame, layer, first, before),
-    sources[index].only_tops_up(space, level, before, after)
+    sources[index].stroke().only_tops_up(space, level, before, after)
   claim walls_hold(space, sources, frame, layer, first, after)
 
   prove every room: Cells, most: Amount {
@@ -106,7 +107,7 @@ pub proof fn topping_up_keeps_walls(
       prove before.contains(x, y) and before.at(x, y) <= most and room.has((x, y))
 
       // A source that may fill this cell starts in the room, and so it has no more than `most`.
-      prove if sources[index].may_fill(space, x, y) { level <= most }
+      prove if sources[index].stroke().may_fill(space, x, y) { level <= most }
     }
   }
 }
