@@ -179,6 +179,45 @@ test "a fan blows in the gap of an enlarged mask" with scenarios {
   })
 }
 
+// Runs a scene with no solver, and checks the divergence that each frame is left with.
+fn expect_unsolved(fields: Str, divergences: [Int]) {
+  var report = Text(report_heading)
+  for at, divergence in divergences {
+    status = if divergence == 0 { "converged" } else { "FAILED" }
+    report.add("{at + 1}\t0\t{status}\t{divergence}\n")
+  }
+
+  with_tool(() => {
+    result =
+      run_command("- out --max-iterations 0", input: "\{\"frames\": {divergences.size}, {fields}}")
+    expect result.stdout == report and result.exit_code == 1
+  })
+}
+
+test "a fan's wind follows the keys that name it" with scenarios {
+  fields = `
+    "width": 2, "height": 1, "fps": 4, "open_sides": [], "air": {"swirl": 0},
+    "sources": [{"x": 1, "y": 0.5, "radius": 16, "density": 0, "heat": 0, "turbulence": 0,
+                 "velocity": [0, 0],
+                 "keys": [{"frame": 3, "velocity": [4, 0]}, {"frame": 4, "radius": 20},
+                          {"frame": 5, "velocity": [2, 0]}]}]
+    `
+
+  expect_unsolved(fields, [0, 2, 4, 3, 2, 2])
+}
+
+test "keys that are out of order exit with 2" with scenarios {
+  input = `
+    {"width": 8, "height": 8, "frames": 2,
+     "sources": [{"x": 4, "y": 4, "radius": 1, "keys": [{"frame": 5, "x": 1}, {"frame": 5, "y": 1}]}]}
+    `
+
+  with_tool(() => {
+    stderr = "smoke: \"sources[0]\": each key's frame must be after the one before it\n"
+    expect run_command("- out", input: input) == CommandResult { exit_code: 2, stderr }
+  })
+}
+
 test "smoke that's paler than the background gets a warning" with scenarios {
   with_tool(() => {
     color = each("#420000", "#004300", "#000044")

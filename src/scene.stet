@@ -1,9 +1,10 @@
 // What the animator describes, read from JSON. Places are in cells, and rates are per second.
 import json { Json }
 import ./amount { Amount }
+import ./keys { Frame }
 import ./obstacle { Obstacle }
 import ./projection { Quality }
-import ./source { Finite, Frame, Positive, Source }
+import ./source { Finite, Positive, Source }
 import ./space { Length, Side, Space, max_side }
 import ./tonemap { Look }
 

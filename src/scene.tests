@@ -59,3 +59,35 @@ test "a frame's size is limited" {
   expect complaint(`{"width": 3, "height": 1, "frames": 1, "sources": [], "scale": 21845}`)
     == "accepted"
 }
+
+fn key_complaint(keys: Str) -> Text { source_complaint(`"radius": 1, "keys": [` + keys + "]") }
+
+test "a source's keys have to rise from frame 2" {
+  expect key_complaint(`{"frame": 2}, {"frame": 9223372036854775807, "x": 1}`) == "accepted"
+  expect key_complaint(`{"frame": 1}`) == `"sources[0].keys[0].frame": must be 2 or later`
+  expect key_complaint(`{"frame": 5, "x": 1}, ` + each(`{"frame": 5, "y": 1}`, `{"frame": 4}`))
+    == `"sources[0]": each key's frame must be after the one before it`
+}
+
+test "a source's key can't have another name, or a value outside its usual limits" {
+  field = each(
+    `"turbulence": 0`,
+    `"first_frame": 3`,
+    `"radius": 0`,
+    `"density": -1`,
+    `"heat": -1`,
+    `"x": 1e999`,
+    `"y": null`,
+    `"velocity": [1]`,
+  )
+
+  expect key_complaint(`{"frame": 2, ` + field + "}").starts_with(`"sources[0].keys[0]`)
+  expect key_complaint(`{"x": 2}`).starts_with(`"sources[0].keys[0]`)
+}
+
+test "a key can name velocity only if the source has its own" {
+  keys = `"radius": 1, "keys": [{"frame": 2, "velocity": [1, 2]}]`
+  expect source_complaint(keys + `, "velocity": [0, 0]`) == "accepted"
+  expect source_complaint(keys)
+    == `"sources[0]": a key can't name velocity unless the source has its own`
+}

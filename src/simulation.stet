@@ -71,7 +71,7 @@ pub fn Simulation.step(edit self) -> Report uses nothing {
 
     if not source.is_on(@frame) { continue }
     seed = @scene.seed *% seed_spacing +% u64(index)
-    stroke = source.stroke()
+    stroke = source.stroke(@frame)
     stroke.emit(@space, edit @density, edit @heat, F64(@frame) * seconds, seed)
     stroke.blow(@space, edit @flow)
   }

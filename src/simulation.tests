@@ -60,8 +60,8 @@ test "a step advects, decays, emits, adds the scene's forces and projects, in th
   decay(edit density, 0.5 / 8.0)
   decay(edit heat, 2.0 / 8.0)
   for seed in 0..2 {
-    jet.stroke().emit(space, edit density, edit heat, 0.5, u64(seed))
-    jet.stroke().blow(space, edit flow)
+    jet.stroke(4).emit(space, edit density, edit heat, 0.5, u64(seed))
+    jet.stroke(4).blow(space, edit flow)
   }
 
   forces.add_swirl(edit flow, space, 3.0, 0.125)
@@ -131,7 +131,8 @@ test "any sources, air and frame rate keep the density in range" (
 ) {
   fps = rate else 24.0
   var simulation = Simulation.new(Scene { width: 5, height: 4, frames: 3, fps, sources, air })
-  most = sources.map(source => source.density).max() else 0.0
+  keyed = sources.flat_map(source => source.keys.filter_map(key => key.density))
+  most = (sources.map(source => source.density) + keyed).max() else 0.0
   for _ in 0..3 {
     report = simulation.step()
     expect report.is_converged == (report.worst_divergence < 0.0001)

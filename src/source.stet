@@ -5,12 +5,12 @@ import extra/perlin
 import ./amount { Amount, Share, saturate, scaled }
 import ./flow { Flow, Vector }
 import ./grid { Extent, Grid, mix }
+import ./keys { Frame, KeyFrame, Keyed, are_in_order, leg_at, value_of }
 import ./space { Space }
 import ./walls { Cells, is_out_of_solids, is_walled_off }
 
 pub type Finite = F64 where it.is_finite(), "must be a finite number"
 pub type Positive = F64 where it > 0.0 and it.is_finite(), "must be above 0"
-pub type Frame = Int where it >= 1
 
 // A disc that's strongest in its inner half, and fades toward its rim.
 pub data Source is Json {
@@ -23,7 +23,28 @@ pub data Source is Json {
   turbulence: Share = 0.7,
   first_frame: Frame = 1,
   last_frame: Frame? = none,
-} where first_frame <= (last_frame else first_frame), "last_frame can't be before first_frame"
+  keys: List<SourceKey> = [],
+}
+  where first_frame <= (last_frame else first_frame), "last_frame can't be before first_frame",
+    are_in_order(keys), "each key's frame must be after the one before it",
+    velocity is not none or keys.all(key => key.velocity is none),
+    "a key can't name velocity unless the source has its own"
+
+pub data SourceKey {
+  frame: KeyFrame,
+  x: Finite? = none,
+  y: Finite? = none,
+  radius: Positive? = none,
+  density: Amount? = none,
+  heat: Amount? = none,
+  velocity: (Finite, Finite)? = none,
+}
+
+SourceKey is Json { null_is_none = false }
+
+SourceKey is Keyed {
+  fn when(self) -> KeyFrame { @frame }
+}
 
 pub fn Source.is_on(self, frame: Frame) -> Bool {
   @first_frame <= frame <= (@last_frame else frame)
@@ -40,14 +61,20 @@ pub data Stroke {
   turbulence: Share,
 }
 
-pub fn Source.stroke(self) -> Stroke {
+fn Source.keyed(self, frame: Frame, own: F64, named: fn(SourceKey) -> F64?) -> F64 {
+  value_of(leg_at(@keys, frame, own, named))
+}
+
+pub fn Source.stroke(self, frame: Frame) -> Stroke {
   Stroke {
-    x: @x,
-    y: @y,
-    radius: @radius,
-    density: @density,
-    heat: @heat,
-    velocity: @velocity,
+    x: @keyed(frame, @x, key => key.x),
+    y: @keyed(frame, @y, key => key.y),
+    radius: @keyed(frame, @radius, key => key.radius),
+    density: @keyed(frame, @density, key => key.density),
+    heat: @keyed(frame, @heat, key => key.heat),
+    velocity: @velocity.map(((right, down)) => {
+      (@keyed(frame, right, key => key.velocity?.0), @keyed(frame, down, key => key.velocity?.1))
+    }),
     turbulence: @turbulence,
   }
 }

@@ -5,7 +5,7 @@ import ./space { Side }
 fn emitted(source: Source, space: Space, seconds: F64 = 0.0, seed: u64 = 0) -> Grid<Amount> {
   var density = Grid.filled<Amount>(space.width(), space.height(), 0.0)
   var heat = copy density
-  source.stroke().emit(space, edit density, edit heat, seconds, seed)
+  source.stroke(1).emit(space, edit density, edit heat, seconds, seed)
   density
 }
 
@@ -48,7 +48,7 @@ test "a source fills just the cells that its disc overlaps" (x: u8, y: u8, size:
 test "a source tops a cell up, and never takes from it" {
   var density = Grid.filled<Amount>(16, 16, 2.5)
   var heat = copy density
-  steady.stroke().emit(room(), edit density, edit heat, 0.0, 0)
+  steady.stroke(1).emit(room(), edit density, edit heat, 0.0, 0)
   expect density.values.all(amount => amount == 2.5)
   expect heat.at(8, 8) == 3.0 and heat.at(0, 0) == 2.5
 }
@@ -76,17 +76,17 @@ test "turbulence changes with the seed and the time, and with nothing else" {
 test "puffs are as wide as the source, and vary along both axes" {
   small = Source { ..steady, turbulence: 1.0 }
   large = Source { ..small, radius: 8.0 }
-  flicker = small.stroke().flicker(vec2(7.0, 9.0), 1.0, 7)
-  expect large.stroke().flicker(vec2(14.0, 18.0), 1.0, 7) == flicker
-  expect small.stroke().flicker(vec2(8.0, 9.0), 1.0, 7) != flicker
-  expect small.stroke().flicker(vec2(7.0, 10.0), 1.0, 7) != flicker
+  flicker = small.stroke(1).flicker(vec2(7.0, 9.0), 1.0, 7)
+  expect large.stroke(1).flicker(vec2(14.0, 18.0), 1.0, 7) == flicker
+  expect small.stroke(1).flicker(vec2(8.0, 9.0), 1.0, 7) != flicker
+  expect small.stroke(1).flicker(vec2(7.0, 10.0), 1.0, 7) != flicker
 }
 
 test "a turbulent source gives a few puffs a second" {
   source = Source { ..steady, turbulence: 1.0 }
   seed = u64(each(0..4))
   is_thick =
-    List.filled_by(2400, at => source.stroke().flicker(vec2(7.0, 9.0), F64(at) / 24.0, seed) > 0.5)
+    List.filled_by(2400, at => source.stroke(1).flicker(vec2(7.0, 9.0), F64(at) / 24.0, seed) > 0.5)
   var puffs = 0
   for at in 1..is_thick.size {
     if is_thick[at] and not is_thick[at - 1] { puffs += 1 }
@@ -98,7 +98,7 @@ test "a turbulent source gives a few puffs a second" {
 test "a fan's wind fades evenly toward its rim, out to the grid's far sides" {
   space = Space.empty(4, 4, Side.all)
   var flow = Flow.still(space)
-  Source { ..steady, x: 2.0, y: 2.0, radius: 2.0, velocity: (2.0, 2.0) }.stroke()
+  Source { ..steady, x: 2.0, y: 2.0, radius: 2.0, velocity: (2.0, 2.0) }.stroke(1)
     .blow(space, edit flow)
   expect [0, 1, 2, 3, 4].map(x => flow.right.at(x, 1)) == [1.0, 2.0, 2.0, 2.0, 1.0]
   (across, along) = (each(0..=4), each(0..4))
@@ -110,16 +110,16 @@ test "a source puts nothing into a solid" (source: Source) {
   var space = room()
   space.solid.set(0, 0, true)
   var flow = Flow.still(space)
-  source.stroke().blow(space, edit flow)
+  source.stroke(1).blow(space, edit flow)
   expect emitted(source, space).at(0, 0) == 0.0
   expect flow.right.at(each(0, 1), 0) == 0.0 and flow.down.at(0, each(0, 1)) == 0.0
 }
 
 test "only a source with a velocity blows" {
   var flow = Flow.filled_by(room(), _ => 1.0, _ => 1.0)
-  steady.stroke().blow(room(), edit flow)
+  steady.stroke(1).blow(room(), edit flow)
   expect flow.at(vec2(8.0, 8.0)) == vec2(1.0, 1.0)
-  Source { ..steady, velocity: (5.0, -7.0) }.stroke().blow(room(), edit flow)
+  Source { ..steady, velocity: (5.0, -7.0) }.stroke(1).blow(room(), edit flow)
   expect flow.at(vec2(8.0, 8.0)) == vec2(5.0, -7.0)
   expect flow.at(vec2(2.0, 8.0)) == vec2(1.0, 1.0)
 }
@@ -127,13 +127,13 @@ test "only a source with a velocity blows" {
 test "a source that's very far off the grid still starts from the nearest cell" {
   space = Space.empty(3, 3, [])
   far = Source { ..steady, radius: 1e20 }
-  expect Source { ..far, x: 1e18, y: 1.5 }.stroke().start(space) == (2, 1)
-  expect Source { ..far, x: 2.5, y: -1e18 }.stroke().start(space) == (2, 0)
+  expect Source { ..far, x: 1e18, y: 1.5 }.stroke(1).start(space) == (2, 1)
+  expect Source { ..far, x: 2.5, y: -1e18 }.stroke(1).start(space) == (2, 0)
 }
 
 test "a fan whose disc misses the grid doesn't blow through an open side" {
   var flow = Flow.still(room())
-  Source { ..steady, x: -1.25, radius: 1.0, velocity: (5.0, 0.0) }.stroke().blow(room(), edit flow)
+  Source { ..steady, x: -1.25, radius: 1.0, velocity: (5.0, 0.0) }.stroke(1).blow(room(), edit flow)
   expect flow == Flow.still(room())
 }
 
@@ -178,8 +178,8 @@ data Effect { density: Grid<Amount>, heat: Grid<Amount>, flow: Flow }
 fn effect_of(source: Source, space: Space) -> Effect {
   clear = Grid.filled<Amount>(space.width(), space.height(), 0.0)
   var effect = Effect { density: clear, heat: clear, flow: breeze(space) }
-  source.stroke().emit(space, edit effect.density, edit effect.heat, 1.0, 7)
-  source.stroke().blow(space, edit effect.flow)
+  source.stroke(1).emit(space, edit effect.density, edit effect.heat, 1.0, 7)
+  source.stroke(1).blow(space, edit effect.flow)
   effect
 }
 
@@ -218,4 +218,34 @@ test "no source puts smoke, heat or wind into more than one room" (maze: Maze, w
 
     expect changed <= 1
   }
+}
+
+test "each value changes evenly between the keys that name it, and stays after the last" {
+  keys: List<SourceKey> = [
+    SourceKey { frame: 3, x: 10.0, density: 0.0 },
+    SourceKey { frame: 4, y: 2.0, velocity: (6.0, -3.0) },
+    SourceKey { frame: 5, x: 0.0, radius: 8.0 },
+    SourceKey { frame: 13, heat: 0.0 },
+  ]
+
+  source = Source { ..steady, velocity: (0.0, 3.0), first_frame: each(1, 5), keys }
+  strokes = List.filled_by(6, at => source.stroke(at + 1))
+  expect strokes.map(stroke => stroke.x) == [8.0, 9.0, 10.0, 5.0, 0.0, 0.0]
+  expect strokes.map(stroke => stroke.y) == [8.0, 6.0, 4.0, 2.0, 2.0, 2.0]
+  expect strokes.map(stroke => stroke.radius) == [4.0, 5.0, 6.0, 7.0, 8.0, 8.0]
+  expect strokes.map(stroke => stroke.density) == [2.0, 1.0, 0.0, 0.0, 0.0, 0.0]
+  expect strokes.map(stroke => stroke.heat) == [3.0, 2.75, 2.5, 2.25, 2.0, 1.75]
+  expect strokes.filter_map(stroke => stroke.velocity)
+    == [(0.0, 3.0), (2.0, 1.0), (4.0, -1.0), (6.0, -3.0), (6.0, -3.0), (6.0, -3.0)]
+}
+
+test "a value is exact at its keys, and between them in between" (
+  own: Finite,
+  keyed: Finite,
+  last: KeyFrame,
+  frame: Frame,
+) {
+  source = Source { ..steady, x: own, keys: [SourceKey { frame: last, x: keyed }] }
+  expect source.stroke(1).x == own and source.stroke(last).x == keyed
+  expect min(own, keyed) <= source.stroke(frame).x <= max(own, keyed)
 }

@@ -1,7 +1,8 @@
 // What it means for smoke or heat to keep out of obstacles. Only claims use these.
 import ./amount { Amount }
 import ./grid { Grid }
-import ./source { Frame, Source, Stroke }
+import ./keys { Frame }
+import ./source { Source, Stroke }
 import ./space { Space }
 
 // Whether there's an amount for each cell of the space, and the solid ones have none.
@@ -50,7 +51,7 @@ spec fn feeds(
   room: Cells,
   most: Amount,
 ) -> Bool {
-  stroke = source.stroke()
+  stroke = source.stroke(frame)
   source.is_on(frame)
     and layer.level(stroke) > most
     and stroke.starts_in(space, room)
@@ -88,12 +89,12 @@ pub proof fn topping_up_keeps_walls(
   after: Grid<Amount>,
 ) {
   require 0 <= index < sources.size, sources[index].is_on(frame)
-  require level == layer.level(sources[index].stroke())
-  require sources[index].stroke().only_tops_up(space, level, before, after)
+  require level == layer.level(sources[index].stroke(frame))
+  require sources[index].stroke(frame).only_tops_up(space, level, before, after)
   require walls_hold(space, sources, frame, layer, first, before)
 
   about walls_hold(space, sources, frame, layer, first, before),
-    sources[index].stroke().only_tops_up(space, level, before, after)
+    sources[index].stroke(frame).only_tops_up(space, level, before, after)
   claim walls_hold(space, sources, frame, layer, first, after)
 
   prove every room: Cells, most: Amount {
@@ -107,7 +108,7 @@ pub proof fn topping_up_keeps_walls(
       prove before.contains(x, y) and before.at(x, y) <= most and room.has((x, y))
 
       // A source that may fill this cell starts in the room, and so it has no more than `most`.
-      prove if sources[index].stroke().may_fill(space, x, y) { level <= most }
+      prove if sources[index].stroke(frame).may_fill(space, x, y) { level <= most }
     }
   }
 }
