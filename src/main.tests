@@ -206,6 +206,28 @@ test "a fan's wind follows the keys that name it" with scenarios {
   expect_unsolved(fields, [0, 2, 4, 3, 2, 2])
 }
 
+test "a thrown source heats the air all along its trail" with scenarios {
+  fields = `
+    "width": 9, "height": 2, "fps": 4, "open_sides": [], "air": {"swirl": 0, "buoyancy": 16},
+    "sources": [{"x": 0.5, "y": 0.5, "radius": 0.25, "density": 0, "heat": 0, "turbulence": 0,
+                 "keys": [{"frame": 2, "x": 8.5}, {"frame": 3, "heat": 2}]}],
+    "obstacles": [{"y": 1, "mask": ["####.####"]}]
+    `
+
+  expect_unsolved(fields, [0, 2])
+}
+
+test "a wall cuts off the part of a trail that's behind it" with scenarios {
+  fields = `
+    "width": 9, "height": 2, "fps": 4, "open_sides": [], "air": {"swirl": 0},
+    "sources": [{"x": 0.5, "y": 0.5, "radius": 0.25, "density": 0, "heat": 0, "turbulence": 0,
+                 "velocity": [0, 0], "keys": [{"frame": 2, "x": 8.5, "velocity": [1, 4]}]}],
+    "obstacles": [{"y": 1, "mask": ["####.####"]}, {"x": 6, "mask": ["#"]}]
+    `
+
+  expect_unsolved(fields, [0, 1])
+}
+
 test "keys that are out of order exit with 2" with scenarios {
   input = `
     {"width": 8, "height": 8, "frames": 2,

@@ -6,6 +6,7 @@ import ./amount { Amount, Share, saturate, scaled }
 import ./flow { Flow, Vector }
 import ./grid { Extent, Grid, mix }
 import ./keys { Frame, KeyFrame, Keyed, are_in_order, leg_at, value_of }
+import ./line { Line }
 import ./space { Space }
 import ./walls { Cells, is_out_of_solids, is_walled_off }
 
@@ -50,10 +51,9 @@ pub fn Source.is_on(self, frame: Frame) -> Bool {
   @first_frame <= frame <= (@last_frame else frame)
 }
 
-// What a source draws in one frame.
+// What a source draws in one frame: its disc, along the line from its old center to its new one.
 pub data Stroke {
-  x: Finite,
-  y: Finite,
+  line: Line,
   radius: Positive,
   density: Amount,
   heat: Amount,
@@ -65,10 +65,14 @@ fn Source.keyed(self, frame: Frame, own: F64, named: fn(SourceKey) -> F64?) -> F
   value_of(leg_at(@keys, frame, own, named))
 }
 
+fn Source.center(self, frame: Frame) -> Vector {
+  vec2(@keyed(frame, @x, key => key.x), @keyed(frame, @y, key => key.y))
+}
+
 pub fn Source.stroke(self, frame: Frame) -> Stroke {
+  since = if frame > 1 and @is_on(frame - 1) { frame - 1 } else { frame }
   Stroke {
-    x: @keyed(frame, @x, key => key.x),
-    y: @keyed(frame, @y, key => key.y),
+    line: Line { from: @center(since), to: @center(frame) },
     radius: @keyed(frame, @radius, key => key.radius),
     density: @keyed(frame, @density, key => key.density),
     heat: @keyed(frame, @heat, key => key.heat),
@@ -79,22 +83,23 @@ pub fn Source.stroke(self, frame: Frame) -> Stroke {
   }
 }
 
-// It goes by the nearest part of a cell, so a source that's smaller than a cell still fills one.
+// The greatest that the disc gives a cell or a face, anywhere along the line. It goes by the
+// nearest part of a cell, so a source that's smaller than a cell still fills one.
 fn Stroke.strength(self, point: Vector) -> Share {
-  gap = vec2(point.x - @x, point.y - @y).map(offset => max(offset.abs() - 0.5, 0.0))
+  gap = (point - @line.nearest_to_square(point)).map(offset => max(offset.abs() - 0.5, 0.0))
   saturate(2.0 - 2.0 * gap.length() / @radius)
 }
 
 fn center_of(x: Int, y: Int) -> Vector { vec2(F64(x) + 0.5, F64(y) + 0.5) }
 
-// Whether the disc overlaps a cell, even if there's a wall in between.
+// Whether the stroke overlaps a cell, even if there's a wall in between.
 pub fn Stroke.covers(self, x: Int, y: Int) -> Bool { @strength(center_of(x, y)) > 0.0 }
 
 pub spec fn Stroke.starts_in(self, space: Space, room: Cells) -> Bool {
   @start(space) is some(cell) and room.has(cell)
 }
 
-// Whether a cell is in the disc, and no wall shuts it off from the source's start.
+// Whether a cell is in the stroke, and no wall shuts it off from the source's start.
 pub spec fn Stroke.may_fill(self, space: Space, x: Int, y: Int) -> Bool {
   space.is_fluid(x, y) and @covers(x, y) and every room: Cells {
     if is_walled_off(room, space) and room.has((x, y)) { @starts_in(space, room) }
@@ -127,27 +132,32 @@ spec fn Stroke.only_blows_own_room(self, space: Space, before: Flow, after: Flow
   }
 }
 
-// The range of places that the disc might overlap, along one axis.
-fn Stroke.span(self, center: F64, size: Extent) -> (Int, Int) {
+// The range of places that the stroke might overlap, along one axis.
+fn Stroke.span(self, from: F64, to: F64, size: Extent) -> (Int, Int) {
   margin = @radius + 2.0
-  ((center - margin).to_int_clamped(0, size), (center + margin).to_int_clamped(0, size))
+  (low, high) = (min(from, to) - margin, max(from, to) + margin)
+  (low.to_int_clamped(0, size), high.to_int_clamped(0, size))
 }
 
-// Passes each place in the grid that the disc might overlap, row by row from the top left.
+fn Stroke.spans(self, width: Extent, height: Extent) -> ((Int, Int), (Int, Int)) {
+  (@span(@line.from.x, @line.to.x, width), @span(@line.from.y, @line.to.y, height))
+}
+
+// Passes each place in the grid that the stroke might overlap, row by row from the top left.
 fn Stroke.each_place(self, width: Extent, height: Extent, visit: fn(Int, Int)) {
-  ((left, right), (top, bottom)) = (@span(@x, width), @span(@y, height))
+  ((left, right), (top, bottom)) = @spans(width, height)
   for y in top..bottom {
     for x in left..right { visit(x, y) }
   }
 }
 
-// Whether `point` is nearer to the source than `other` is. It asks which side of their midpoint the
-// source is on, since from far off the grid, the two distances would round to the same number.
+// Whether `point` is nearer to the new center than `other` is. It asks which side of their midpoint
+// that's on, since from far off the grid, the two distances would round to the same number.
 fn Stroke.is_nearer(self, point: Vector, other: Vector) -> Bool {
-  (point - other).dot(vec2(@x, @y) - (point + other) * 0.5) > 0.0
+  (point - other).dot(@line.to - (point + other) * 0.5) > 0.0
 }
 
-// The nearest fluid cell that the disc overlaps. A tie goes to the uppermost, then the leftmost.
+// The nearest fluid cell that the stroke overlaps. A tie goes to the uppermost, then the leftmost.
 fn Stroke.start(self, space: Space) -> (Int, Int)? {
   claim never panics
   claim terminates
@@ -177,7 +187,7 @@ fn Reach.add(edit self, x: Int, y: Int) {
   @marks.set(x - @left, y - @top, true)
 }
 
-// Spreads from the start across faces, through the fluid cells that the disc overlaps.
+// Spreads from the start across faces, through the fluid cells that the stroke overlaps.
 fn Stroke.reach(self, space: Space) -> Reach? {
   claim if result is some(found) {
     every x: Int, y: Int {
@@ -186,7 +196,7 @@ fn Stroke.reach(self, space: Space) -> Reach? {
   }
 
   start = try @start(space)
-  ((left, right), (top, bottom)) = (@span(@x, space.width()), @span(@y, space.height()))
+  ((left, right), (top, bottom)) = @spans(space.width(), space.height())
   var reach = Reach { left, top, marks: Grid.filled(right - left, bottom - top, false) }
   var waiting: List<(Int, Int)> = [start]
   reach.add(start.0, start.1)

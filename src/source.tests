@@ -156,11 +156,21 @@ fn Disc.source(self) -> Source {
 
 // A slow model of the cells that a source reaches.
 fn Disc.reached(self, space: Space) -> Set<(Int, Int)> {
-  var within = copy space, by_distance = List<(Int, Int, Int)>()
+  var within = copy space
   for y in 0..space.height() {
     for x in 0..space.width() {
       (across, down) = (@x - @x.clamp(4 * x, 4 * x + 4), @y - @y.clamp(4 * y, 4 * y + 4))
       if across.pow(2) + down.pow(2) >= @radius.pow(2) { within.solid.set(x, y, true) }
+    }
+  }
+
+  @joined_to_nearest(within)
+}
+
+fn Disc.joined_to_nearest(self, within: Space) -> Set<(Int, Int)> {
+  var by_distance = List<(Int, Int, Int)>()
+  for y in 0..within.height() {
+    for x in 0..within.width() {
       if not within.is_fluid(x, y) { continue }
       by_distance.push(((4 * x + 2 - @x).pow(2) + (4 * y + 2 - @y).pow(2), y, x))
     }
@@ -175,11 +185,11 @@ fn breeze(space: Space) -> Flow { Flow.filled_by(space, _ => 1.0, _ => 1.0) }
 // What one frame of a source does to clear air that's in a breeze.
 data Effect { density: Grid<Amount>, heat: Grid<Amount>, flow: Flow }
 
-fn effect_of(source: Source, space: Space) -> Effect {
+fn effect_of(source: Source, space: Space, frame: Frame = 1) -> Effect {
   clear = Grid.filled<Amount>(space.width(), space.height(), 0.0)
   var effect = Effect { density: clear, heat: clear, flow: breeze(space) }
-  source.stroke(1).emit(space, edit effect.density, edit effect.heat, 1.0, 7)
-  source.stroke(1).blow(space, edit effect.flow)
+  source.stroke(frame).emit(space, edit effect.density, edit effect.heat, 1.0, 7)
+  source.stroke(frame).blow(space, edit effect.flow)
   effect
 }
 
@@ -206,8 +216,10 @@ test "a source acts as in open air on the cells that it reaches, and on no other
 test "no source puts smoke, heat or wind into more than one room" (maze: Maze, wild: Source) {
   space = maze.space()
   (rooms, before) = (rooms_of(space), breeze(space))
-  for source in discs_in(maze).map(disc => disc.source()) + [wild] {
-    Effect { density, heat, flow } = effect_of(source, space)
+  still = discs_in(maze).map(disc => disc.source()) + [wild]
+  moving = still.map(source => thrown(source, vec2(wild.x, wild.y), vec2(source.x, source.y)))
+  for source in still + moving {
+    Effect { density, heat, flow } = effect_of(source, space, 2)
     changed = rooms.count(room => {
       room.any(((x, y)) => {
         density.at(x, y) > 0.0
@@ -230,8 +242,8 @@ test "each value changes evenly between the keys that name it, and stays after t
 
   source = Source { ..steady, velocity: (0.0, 3.0), first_frame: each(1, 5), keys }
   strokes = List.filled_by(6, at => source.stroke(at + 1))
-  expect strokes.map(stroke => stroke.x) == [8.0, 9.0, 10.0, 5.0, 0.0, 0.0]
-  expect strokes.map(stroke => stroke.y) == [8.0, 6.0, 4.0, 2.0, 2.0, 2.0]
+  expect strokes.map(stroke => stroke.line.to.x) == [8.0, 9.0, 10.0, 5.0, 0.0, 0.0]
+  expect strokes.map(stroke => stroke.line.to.y) == [8.0, 6.0, 4.0, 2.0, 2.0, 2.0]
   expect strokes.map(stroke => stroke.radius) == [4.0, 5.0, 6.0, 7.0, 8.0, 8.0]
   expect strokes.map(stroke => stroke.density) == [2.0, 1.0, 0.0, 0.0, 0.0, 0.0]
   expect strokes.map(stroke => stroke.heat) == [3.0, 2.75, 2.5, 2.25, 2.0, 1.75]
@@ -246,6 +258,106 @@ test "a value is exact at its keys, and between them in between" (
   frame: Frame,
 ) {
   source = Source { ..steady, x: own, keys: [SourceKey { frame: last, x: keyed }] }
-  expect source.stroke(1).x == own and source.stroke(last).x == keyed
-  expect min(own, keyed) <= source.stroke(frame).x <= max(own, keyed)
+  expect source.center(1).x == own and source.center(last).x == keyed
+  expect min(own, keyed) <= source.center(frame).x <= max(own, keyed)
+}
+
+// A source that's at `from` in frame 1, and at `to` in frame 2.
+fn thrown(source: Source, from: Vector, to: Vector) -> Source {
+  Source { ..source, x: from.x, y: from.y, keys: [SourceKey { frame: 2, x: to.x, y: to.y }] }
+}
+
+test "a trail has this frame's values, and is drawn only if the source was on in the last" {
+  key = SourceKey { frame: 2, x: 5.5, radius: 0.5, density: 7.0 }
+  source = Source { ..steady, x: 1.5, y: 0.5, keys: [key] }
+  (first_frame, frame, row) = each((1, 2, ".#####.."), (2, 2, ".....#.."), (1, 3, ".....#.."))
+  density = effect_of(Source { ..source, first_frame }, Space.empty(8, 1, []), frame).density
+  expect density.values == row.bytes.map(cell => if cell == '#' { 7.0 } else { 0.0 })
+}
+
+test "a trail from far off the grid is as sharp as any" {
+  (far, space) = (each(100.0, 1e18, F64.max_value()), Space.empty(4, 3, []))
+  (from, to, rows) = each(
+    (vec2(-far, 1.5), vec2(far, 1.5), ["....", "####", "...."]),
+    (vec2(2.5, far), vec2(2.5, 1.5), ["....", "..#.", "..#."]),
+    (vec2(-far, -far), vec2(far, far), ["##..", "###.", ".###"]),
+    (vec2(far, far), vec2(2.5, 0.5), ["..##", "..##", "...#"]),
+    (vec2(2.5, 0.5), vec2(far, far), ["..##", "..##", "...#"]),
+  )
+
+  density = effect_of(thrown(Source { ..steady, radius: 0.5 }, from, to), space, 2).density
+  expect density.values.map(amount => amount > 0.0) == rows.join("").bytes.map(cell => cell == '#')
+}
+
+// Each ends at one of the maze's discs. Some are level or upright, and some don't move.
+fn trails_in(maze: Maze) -> List<(Vector, Disc)> {
+  discs = discs_in(maze)
+  List.filled_by(discs.size, at => {
+    (before, disc) = (discs[(at + 1) % discs.size], discs[at])
+    x = if at % 3 == 0 { disc.x } else { before.x }
+    y = if at % 4 == 0 { disc.y } else { before.y }
+    (vec2(F64(x), F64(y)) / 4.0, disc)
+  })
+}
+
+// A slow model of a trail's strength. The distance to a square has only one dip along a line, so
+// this closes in on it by thirds.
+fn greatest_strength(from: Vector, to: Vector, radius: F64, point: Vector) -> F64 {
+  var low = from, high = to
+  for _ in 0..70 {
+    (first, second) = (low + (high - low) / 3.0, high - (high - low) / 3.0)
+    if to_square(first, point) < to_square(second, point) { high = second } else { low = first }
+  }
+
+  (2.0 - 2.0 * to_square(low, point) / radius).clamp(0.0, 1.0)
+}
+
+fn to_square(point: Vector, center: Vector) -> F64 {
+  across = point.x - point.x.clamp(center.x - 0.5, center.x + 0.5)
+  down = point.y - point.y.clamp(center.y - 0.5, center.y + 0.5)
+  (across * across + down * down).sqrt()
+}
+
+test "each cell and face gets the greatest strength along the trail" (maze: Maze) {
+  space = Space.empty(maze.width, maze.height, Side.all)
+  for (from, disc) in trails_in(maze) {
+    Source { x, y, radius, .. } = disc.source()
+    to = vec2(x, y)
+    source = thrown(Source { ..steady, radius, velocity: (2.0, 3.0) }, from, to)
+    Effect { density, heat, flow } = effect_of(source, space, 2)
+    for (i, j) in room_around(space, 0, 0) {
+      center = vec2(F64(i) + 0.5, F64(j) + 0.5)
+      strength = greatest_strength(from, to, radius, center)
+      expect (density.at(i, j) - 2.0 * strength).abs() < 1e-9
+      expect (heat.at(i, j) - 3.0 * strength).abs() < 1e-9
+      if strength < 1e-9 { continue }
+      left = greatest_strength(from, to, radius, center - vec2(0.5, 0.0))
+      bottom = greatest_strength(from, to, radius, center + vec2(0.0, 0.5))
+      expect (flow.right.at(i, j) - (1.0 + left)).abs() < 1e-9
+      expect (flow.down.at(i, j + 1) - (1.0 + 2.0 * bottom)).abs() < 1e-9
+    }
+  }
+}
+
+test "a trail acts as in open air, on what it joins to the cell nearest its new center" (
+  maze: Maze,
+) {
+  space = maze.space()
+  for (from, disc) in trails_in(maze) {
+    source = thrown(disc.source(), from, vec2(disc.source().x, disc.source().y))
+    found = effect_of(source, space, 2)
+    free = effect_of(source, Space.empty(maze.width, maze.height, Side.all), 2)
+    var within = copy space
+    for at, amount in free.density.values {
+      if amount == 0.0 { within.solid.values[at] = true }
+    }
+
+    reached = disc.joined_to_nearest(within)
+    expect found.density == Grid.filled_by<Amount>(maze.width, maze.height, (x, y) => {
+      if reached.has((x, y)) { free.density.at(x, y) } else { 0.0 }
+    })
+
+    blown = Flow.filled_by(space, at => free.flow.right_at(at), at => free.flow.down_at(at))
+    expect found.flow == spliced(reached, blown, breeze(space))
+  }
 }

@@ -1,0 +1,33 @@
+// The straight line that a source's center follows from one frame to the next.
+import vectors { vec2 }
+import ./flow { Vector }
+
+pub data Line { from: Vector, to: Vector }
+
+// The point of the line that's nearest to the cell-sized square around `center`.
+pub inline fn Line.nearest_to_square(self, center: Vector) -> Vector {
+  if @from == @to { @to } else { @between_ends(@foot_for(center)) }
+}
+
+// The same, for a line that goes on past both of its ends.
+fn Line.foot_for(self, center: Vector) -> Vector {
+  // Halving keeps the difference finite, and the end that's nearer to the grid rounds less.
+  along = @to * 0.5 - @from * 0.5
+  normal = along.perpendicular() / along.max_abs_component()
+  end = if @to.max_abs_component() < @from.max_abs_component() { @to } else { @from }
+  gap = normal.dot(end) - normal.dot(center)
+
+  // Go along the square's diagonal toward the line, as far as the corner, and then straight to it.
+  corner = vec2(normal.x.sign(), normal.y.sign()) * 0.5
+  within = gap.max_ignoring_nan(-normal.dot(corner)).min_ignoring_nan(normal.dot(corner))
+  center + corner * (within / normal.dot(corner)) + normal * ((gap - within) / normal.dot(normal))
+}
+
+// A point that's past one end goes back to it.
+fn Line.between_ends(self, point: Vector) -> Vector {
+  (least, most) = (@from.min(@to), @from.max(@to))
+  vec2(
+    point.x.max_ignoring_nan(least.x).min_ignoring_nan(most.x),
+    point.y.max_ignoring_nan(least.y).min_ignoring_nan(most.y),
+  )
+}
