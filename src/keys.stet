@@ -43,6 +43,12 @@ pub fn value_of(leg: Leg<F64>) -> F64 {
   value.max_ignoring_nan(min(from, to)).min_ignoring_nan(max(from, to))
 }
 
+// A half goes up. This is exact, since a float could land on the wrong side of a half.
+pub fn nearest_whole(leg: Leg<i32>) -> Int {
+  (distance, length) = (i128(leg.to) - leg.from, i128(leg.length))
+  leg.from + Int((2 * distance * leg.done + length).floor_div(2 * length))
+}
+
 expect value_of(Leg { from: 0.0, to: 49.0, done: 1, length: 49 }) == 1.0
 expect value_of(Leg { from: -1e308, to: 1e308, done: 1, length: 2 }) == 0.0
 

@@ -1,5 +1,7 @@
 // Solid obstacles, drawn as rows of text.
 import json { Json }
+import ./grid { Extent }
+import ./keys { Frame, KeyFrame, Keyed, Leg, are_in_order, leg_at, nearest_whole }
 import ./space { Length, Space }
 
 pub type Mask = List<Text> where is_drawing(it), "must be equally long rows of # and ."
@@ -11,22 +13,121 @@ fn is_drawing(rows: [Text]) -> Bool {
 
 // The mask is stretched over a rectangle of cells, whose top left is (x, y). With no size given,
 // each character is one cell.
-pub data Obstacle is Json { mask: Mask, x: i32 = 0, y: i32 = 0, width: Length?, height: Length? }
+pub data Obstacle is Json {
+  mask: Mask,
+  x: i32 = 0,
+  y: i32 = 0,
+  width: Length?,
+  height: Length?,
+  keys: List<ObstacleKey> = [],
+} where are_in_order(keys), "each key's frame must be after the one before it"
+
+pub data ObstacleKey { frame: KeyFrame, x: i32? = none, y: i32? = none }
+
+ObstacleKey is Json { null_is_none = false }
+
+ObstacleKey is Keyed {
+  fn when(self) -> KeyFrame { @frame }
+}
+
+fn Obstacle.legs(self, frame: Frame) -> (Leg<i32>, Leg<i32>) {
+  (leg_at(@keys, frame, @x, key => key.x), leg_at(@keys, frame, @y, key => key.y))
+}
+
+// Its top left cell.
+fn Obstacle.place(self, frame: Frame) -> (Int, Int) {
+  (across, down) = @legs(frame)
+  (nearest_whole(across), nearest_whole(down))
+}
+
+// Whether it stands somewhere else than in the frame before.
+pub fn Obstacle.changes_place(self, frame: Frame) -> Bool {
+  not @keys.is_empty() and frame > 1 and @place(frame) != @place(frame - 1)
+}
 
 // A cell is solid if any character that it goes by is a #.
-pub fn Obstacle.place_in(self, edit space: Space) {
+pub fn Obstacle.place_in(self, edit space: Space, frame: Frame) {
+  place = @place(frame)
+  @each_cell_along(place, place, space.width(), space.height(), (x, y, block) => {
+    if block.has_solid(@mask) { space.solid.set(x, y, true) }
+  })
+}
+
+// Makes solid each cell that it passes over on its way to this frame's place: first across, and
+// then up or down.
+pub fn Obstacle.sweep(self, edit space: Space, frame: Frame) {
+  if not @changes_place(frame) { return }
+  (from, to) = (@place(frame - 1), @place(frame))
+  turn = (to.0, from.1)
+  totals = Totals.of(@mask)
+  for end in [from, to] {
+    @each_cell_along(turn, end, space.width(), space.height(), (x, y, block) => {
+      if totals.solids_in(block) > 0 { space.solid.set(x, y, true) }
+    })
+  }
+}
+
+// Passes each cell of the grid that's in its rectangle as it slides between two places in one row
+// or column, with all the characters that the cell goes by on the way.
+fn Obstacle.each_cell_along(
+  self,
+  from: (Int, Int),
+  to: (Int, Int),
+  grid_width: Extent,
+  grid_height: Extent,
+  visit: fn(Int, Int, Block),
+) {
   (columns, rows) = (@mask[0].size, @mask.size)
   (width, height) = (@width else columns, @height else rows)
-  (left, top) = (Int(@x), Int(@y))
-  for y in max(top, 0)..min(top + height, space.height()) {
-    (first_row, end_row) = characters_of(y - top, height, rows)
-    for x in max(left, 0)..min(left + width, space.width()) {
-      (first_column, end_column) = characters_of(x - left, width, columns)
-      if @mask[first_row..end_row].any(row => row.bytes[first_column..end_column].has('#')) {
-        space.solid.set(x, y, true)
-      }
+  (leftmost, rightmost) = (min(from.0, to.0), max(from.0, to.0))
+  (highest, lowest) = (min(from.1, to.1), max(from.1, to.1))
+  for y in max(highest, 0)..min(lowest + height, grid_height) {
+    (top, bottom) = characters_between(y - lowest, y - highest, height, rows)
+    for x in max(leftmost, 0)..min(rightmost + width, grid_width) {
+      (left, right) = characters_between(x - rightmost, x - leftmost, width, columns)
+      visit(x, y, Block { left, top, right, bottom })
     }
   }
+}
+
+// A rectangle of a mask's characters. It ends just before `right` and `bottom`.
+data Block { left: Int, top: Int, right: Int, bottom: Int }
+
+fn Block.has_solid(self, mask: Mask) -> Bool {
+  mask[@top..@bottom].any(row => row.bytes[@left..@right].has('#'))
+}
+
+// How many # are above and to the left of each corner of a mask's characters. With these, a long
+// move takes no more time for each cell than a short one.
+type Totals { rows: List<List<Int>> }
+
+fn Totals.of(mask: Mask) -> Totals {
+  var rows = List<List<Int>>(), totals = List.filled(mask[0].size + 1, 0)
+  rows.push(totals)
+  for row in mask {
+    var in_row = 0
+    for at, character in row.bytes {
+      if character == '#' { in_row += 1 }
+      totals[at + 1] += in_row
+    }
+
+    rows.push(totals)
+  }
+
+  Totals { rows }
+}
+
+fn Totals.solids_in(self, block: Block) -> Int {
+  (above, below) = (@rows[block.top], @rows[block.bottom])
+  (below[block.right] - below[block.left]) - (above[block.right] - above[block.left])
+}
+
+// The range of characters that the cells from `first` to `last` go by, where they're in the mask.
+fn characters_between(first: Int, last: Int, cells: Int, characters: Int) -> (Int, Int) {
+  (
+    characters_of(max(first, 0), cells, characters).0,
+    characters_of(min(last, cells - 1), cells, characters).1,
+  )
 }
 
 // The range of characters that a cell goes by, along one axis.

@@ -1,9 +1,10 @@
+import random
 import ./samples { Maze, Small }
 
 // Draws a grid of 4 by 3 cells.
 fn drawn(obstacles: [Obstacle]) -> Text {
   var space = Space.empty(4, 3, []), rows = List<Text>()
-  for obstacle in obstacles { obstacle.place_in(edit space) }
+  for obstacle in obstacles { obstacle.place_in(edit space, 1) }
   for row in space.solid.values.chunks(4) {
     rows.push(row.map(is_solid => if is_solid { "#" } else { "." }).join(""))
   }
@@ -35,7 +36,7 @@ test "a mask is stretched to its size" {
 test "a mask reaches the far end of a long grid, whether it's wide or tall" {
   (width, height) = each((9, 1), (1, 9))
   var space = Space.empty(width, height, [])
-  Obstacle { ..corner, x: i32(width - 1), y: i32(height - 1) }.place_in(edit space)
+  Obstacle { ..corner, x: i32(width - 1), y: i32(height - 1) }.place_in(edit space, 1)
   expect space.solid.values == List.filled(8, false) + [true]
 }
 
@@ -53,7 +54,7 @@ test "a mask has to be a rectangle of # and ." {
 // Draws one row of a mask, stretched over some cells.
 fn stretched(row: Str, width: Length) -> Text {
   var space = Space.empty(width, 1, [])
-  Obstacle { mask: [row], width, height: none }.place_in(edit space)
+  Obstacle { mask: [row], width, height: none }.place_in(edit space, 1)
   space.solid.values.map(is_solid => if is_solid { "#" } else { "." }).join("")
 }
 
@@ -69,7 +70,7 @@ test "a cell whose center is between two characters is solid if either is" {
 
 fn resized(maze: Maze, width: Length, height: Length) -> Space {
   var space = Space.empty(width, height, maze.open_sides)
-  Obstacle { mask: maze.mask(), width, height }.place_in(edit space)
+  Obstacle { mask: maze.mask(), width, height }.place_in(edit space, 1)
   space
 }
 
@@ -125,4 +126,77 @@ test "enlarging a mask neither closes a way nor opens one" (
   }
 
   expect matched.size == large_rooms.size
+}
+
+test "an obstacle stands at its keyed place, and a half goes right or down" {
+  keys: List<ObstacleKey> = [
+    ObstacleKey { frame: 3, y: -1 },
+    ObstacleKey { frame: 5, x: -3 },
+    ObstacleKey { frame: 7, x: 0, y: 1 },
+  ]
+
+  places = List.filled_by(8, at => Obstacle { ..corner, keys }.place(at + 1))
+  expect places.map(place => place.0) == [0, -1, -1, -2, -3, -1, 0, 0]
+  expect places.map(place => place.1) == [0, 0, -1, 0, 0, 1, 1, 1]
+}
+
+test "a place is the nearest whole one, however far its keys are" (
+  own: i32,
+  keyed: i32,
+  last: KeyFrame,
+  frame: Frame,
+) {
+  obstacle = Obstacle { ..corner, x: own, keys: [ObstacleKey { frame: last, x: keyed }] }
+  (done, length) = (i128(min(frame, last) - 1), i128(last - 1))
+  excess = length * obstacle.place(frame).0 - ((length - done) * own + done * keyed)
+  expect -length < 2 * excess <= length
+}
+
+fn swept(obstacle: Obstacle, width: Length, height: Length) -> Space {
+  var space = Space.empty(width, height, [])
+  obstacle.sweep(edit space, 2)
+  space
+}
+
+test "an obstacle passes over what it covers in going across, and then up or down" (maze: Maze) {
+  var rng = random.new(maze.seed +% 1)
+  for _ in 0..6 {
+    mask = Maze { ..maze, percent_solid: maze.percent_solid / 4 }.mask()
+    key = ObstacleKey { frame: 2, x: i32(rng.below(24) - 12), y: i32(rng.below(24) - 12) }
+    var obstacle = Obstacle {
+      mask,
+      x: i32(rng.below(24) - 12),
+      y: i32(rng.below(24) - 12),
+      width: 1 + rng.below(16),
+      height: 1 + rng.below(16),
+      keys: [key],
+    }
+
+    found = swept(obstacle, 10, 9)
+    var wanted = Space.empty(10, 9, [])
+    while obstacle.place(1) != obstacle.place(2) {
+      obstacle.place_in(edit wanted, 1)
+      (x, y) = obstacle.place(2)
+      if obstacle.x != x {
+        obstacle.x += i32((x - obstacle.x).sign())
+      } else {
+        obstacle.y += i32((y - obstacle.y).sign())
+      }
+
+      obstacle.place_in(edit wanted, 1)
+    }
+
+    expect found == wanted
+  }
+}
+
+test "an obstacle that stays in its cell passes over nothing" {
+  creeping = Obstacle { ..corner, keys: [ObstacleKey { frame: 4, x: 1 }] }
+  expect swept(each(corner, creeping), 2, 2) == Space.empty(2, 2, [])
+}
+
+test "the longest move is as quick as any" {
+  key = ObstacleKey { frame: 2, x: i32.max_value(), y: i32.min_value() }
+  space = swept(Obstacle { ..corner, x: i32.min_value(), y: 1, keys: [key] }, 2, 4)
+  expect space.solid.values == "..####..".bytes.map(cell => cell == '#')
 }

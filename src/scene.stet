@@ -36,6 +36,6 @@ pub fn parse(text: [u8]) -> Scene { json.decode_strict<Scene>(text, accepts_non_
 
 pub fn Scene.space(self) -> Space {
   var space = Space.empty(@width, @height, @open_sides)
-  for obstacle in @obstacles { obstacle.place_in(edit space) }
+  for obstacle in @obstacles { obstacle.place_in(edit space, 1) }
   space
 }

@@ -91,3 +91,22 @@ test "a key can name velocity only if the source has its own" {
   expect source_complaint(keys)
     == `"sources[0]": a key can't name velocity unless the source has its own`
 }
+
+fn obstacle_complaint(keys: Str) -> Text {
+  complaint(with_fields(`"sources": [], "obstacles": [{"mask": ["#"], "keys": [` + keys + "]}]"))
+}
+
+test "an obstacle's keys have to rise from frame 2, and name only a whole x and y" {
+  expect obstacle_complaint(`{"frame": 2, "x": -3}, {"frame": 9, "y": 4}`) == "accepted"
+  expect obstacle_complaint(`{"frame": 3}, {"frame": 3}`)
+    == `"obstacles[0]": each key's frame must be after the one before it`
+  key = each(
+    `{"frame": 1}`,
+    `{"frame": 2, "width": 3}`,
+    `{"frame": 2, "x": 0.5}`,
+    `{"frame": 2, "x": null}`,
+    `{"frame": 2, "y": 2147483648}`,
+  )
+
+  expect obstacle_complaint(key).starts_with(`"obstacles[0].keys[0]`)
+}
