@@ -228,6 +228,44 @@ test "a wall cuts off the part of a trail that's behind it" with scenarios {
   expect_unsolved(fields, [0, 1])
 }
 
+test "an obstacle that's halfway between two cells stands in the right one" with scenarios {
+  fields = `
+    "width": 3, "height": 1, "fps": 4, "open_sides": [], "air": {"swirl": 0},
+    "sources": [{"x": 0.5, "y": 0.5, "radius": 16, "density": 0, "heat": 0, "turbulence": 0,
+                 "velocity": [2, 0]}],
+    "obstacles": [{"x": 2, "mask": ["#"], "keys": [{"frame": 3, "x": 1}]}]
+    `
+
+  expect_unsolved(fields, [2, 2, 0])
+}
+
+test "smoke fills in behind an obstacle, and weighs on the air there" with scenarios {
+  fields = `
+    "width": 6, "height": 2, "fps": 4, "open_sides": [],
+    "air": {"swirl": 0, "weight": 16, "fading": 0},
+    "sources": [{"x": 1.5, "y": 0.5, "radius": 16, "heat": 0, "turbulence": 0, "last_frame": 1}],
+    "obstacles": [{"y": 1, "mask": ["###.##"]},
+                  {"x": 3, "mask": ["#"], "keys": [{"frame": 2, "x": 5}]}]
+    `
+
+  expect_unsolved(fields, [0, 2])
+}
+
+test "each frame shows an obstacle where it then stands" with scenarios {
+  input = `
+    {"width": 3, "height": 1, "frames": 3, "sources": [],
+     "obstacles": [{"mask": ["#"], "keys": [{"frame": 3, "x": 2}]}],
+     "look": {"obstacle": "#313233", "top": "#78797a", "bottom": "#78797a"}}
+    `
+
+  with_tool(() => {
+    expect run_command("- out", input: input).exit_code == 0
+    for at, row in ["123xyzxyz", "xyz123xyz", "xyzxyz123"] {
+      expect read_file_bytes("out/frame_000{at + 1}.ppm") == concat(["P6\n3 1\n255\n", row])
+    }
+  })
+}
+
 test "keys that are out of order exit with 2" with scenarios {
   input = `
     {"width": 8, "height": 8, "frames": 2,

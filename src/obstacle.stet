@@ -35,7 +35,7 @@ fn Obstacle.legs(self, frame: Frame) -> (Leg<i32>, Leg<i32>) {
 }
 
 // Its top left cell.
-fn Obstacle.place(self, frame: Frame) -> (Int, Int) {
+pub fn Obstacle.place(self, frame: Frame) -> (Int, Int) {
   (across, down) = @legs(frame)
   (nearest_whole(across), nearest_whole(down))
 }

@@ -34,8 +34,20 @@ pub data Air is Json {
 // A misspelled name is refused, since it would otherwise spoil a take without a word.
 pub fn parse(text: [u8]) -> Scene { json.decode_strict<Scene>(text, accepts_non_finite: false) }
 
-pub fn Scene.space(self) -> Space {
+pub fn Scene.space(self, frame: Frame) -> Space {
   var space = Space.empty(@width, @height, @open_sides)
-  for obstacle in @obstacles { obstacle.place_in(edit space, 1) }
+  for obstacle in @obstacles { obstacle.place_in(edit space, frame) }
   space
+}
+
+// Whether any obstacle stands somewhere else than in the frame before.
+pub fn Scene.changes_space(self, frame: Frame) -> Bool {
+  @obstacles.any(obstacle => obstacle.changes_place(frame))
+}
+
+// A frame's space, in which each cell that an obstacle has just passed over is solid too.
+pub fn Scene.spared(self, frame: Frame) -> Space {
+  var spared = @space(frame)
+  for obstacle in @obstacles { obstacle.sweep(edit spared, frame) }
+  spared
 }

@@ -7,6 +7,7 @@ import ./grid { Grid }
 import ./projection { Report, Tolerance, is_below }
 import ./scene { Scene }
 import ./space { Room, Space }
+import ./wake
 import ./walls { is_out_of_solids, walls_hold }
 
 pub type Simulation {
@@ -26,7 +27,7 @@ pub fn Simulation.new(take scene: Scene) -> Simulation uses nothing {
   claim identical(result.scene, scene) and result.frame == 0
   claim every amount in result.density.values + result.heat.values { amount == 0.0 }
 
-  space = scene.space()
+  space = scene.space(1)
   clear = Grid.filled<Amount>(space.width(), space.height(), 0.0)
   Simulation {
     scene,
@@ -50,7 +51,8 @@ pub fn Simulation.step(edit self) -> Report uses nothing {
   }
 
   claim 0 <= result.iterations <= @scene.solver.max_iterations
-  claim identical(@scene, old @scene) and @space == old @space and @frame == old @frame + 1
+  claim identical(@scene, old @scene) and @frame == old @frame + 1
+  claim @scene.changes_space(@frame) or @space == old @space
 
   // No smoke or heat gets through an obstacle.
   claim walls_hold(@space, @scene.sources, @frame, :density, old @density, @density)
@@ -63,6 +65,15 @@ pub fn Simulation.step(edit self) -> Report uses nothing {
   @flow = advection.carry_flow(@space, @flow, seconds)
   decay(edit @density, @scene.air.fading * seconds)
   decay(edit @heat, @scene.air.cooling * seconds)
+  if @scene.changes_space(@frame) {
+    spared = @scene.spared(@frame)
+    @space = @scene.space(@frame)
+    @rooms = @space.rooms()
+    wake.refill(edit @density, @space, spared)
+    wake.refill(edit @heat, @space, spared)
+    wake.calm(edit @flow, spared)
+  }
+
   for index, source in @scene.sources {
     invariant @flow.stops_at_walls(@space)
     invariant is_out_of_solids(@density, @space) and is_out_of_solids(@heat, @space)

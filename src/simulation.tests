@@ -1,8 +1,10 @@
-import ./obstacle { Obstacle }
+import random
+import ./obstacle { Obstacle, ObstacleKey }
 import ./projection { Quality }
 import ./samples { Maze, room_around, rooms_of, spliced }
 import ./scene { Air }
 import ./source { Finite, Positive, Source }
+import ./space { Side }
 
 const puff = Source { x: 8.0, y: 12.0, radius: 3.0, last_frame: 1 }
 
@@ -277,5 +279,100 @@ test "a room's take is the same to the last bit, whatever goes on in the others"
   for (x, y) in room {
     expect beside.density.at(x, y) == alone.density.at(x, y)
     expect beside.heat.at(x, y) == alone.heat.at(x, y)
+  }
+}
+
+// A source that fills the whole of its room evenly, in the first frame.
+fn haze_at(x: F64, y: F64) -> Source {
+  Source { x, y, radius: 1000.0, heat: 0.5, turbulence: 0.0, last_frame: 1 }
+}
+
+const lasting = Air { cooling: 0.0, fading: 0.0 }
+
+// The jar of `jar_with`, carried from its place in frame 1 to another in frame 12.
+fn carried_jar(source: Source, x: i32, y: i32) -> Scene {
+  var scene = Scene { ..jar_with(source), width: 24, air: lasting, open_sides: [] }
+  scene.obstacles[0].keys = [ObstacleKey { frame: 12, x, y }]
+  scene
+}
+
+test "a full jar that's carried gently stays full, and spills nothing" {
+  (x, y) = each((13, 3), (3, 12), (12, 9), (1, 1))
+  Simulation { density, heat, .. } = finished(carried_jar(haze_at(8.0, 8.0), i32(x), i32(y)))
+  inside = Grid.filled_by(24, 24, (i, j) => not is_outside_jar(i - x + 3, j - y + 3))
+  expect density.values == inside.values.map(is_inside => if is_inside { 1.0 } else { 0.0 })
+  expect heat.values == inside.values.map(is_inside => if is_inside { 0.5 } else { 0.0 })
+}
+
+test "a clear jar that's carried through smoke stays clear, and leaves no hole" {
+  Simulation { density, .. } = finished(carried_jar(haze_at(0.5, 0.5), 12, 9))
+  expect density == Grid.filled_by<Amount>(24, 24, (x, y) => if 12 <= x < 22 and 9 <= y < 19 {
+    0.0
+  } else {
+    1.0
+  })
+}
+
+test "a source acts after the obstacles have moved" {
+  wall = Obstacle { mask: ["#"], x: 1, width: none, height: none }
+  scene = Scene {
+    width: 5,
+    height: 1,
+    frames: 2,
+    sources: [Source { ..haze_at(2.5, 0.5), first_frame: 2, last_frame: 2 }],
+    obstacles: [Obstacle { ..wall, keys: [ObstacleKey { frame: 2, x: 3 }] }],
+  }
+
+  expect finished(scene).density.values == [1.0, 1.0, 1.0, 0.0, 0.0]
+}
+
+test "no wind gets through a wall that jumps" {
+  wall = Obstacle { mask: ["#"], x: 2, width: none, height: 24 }
+  fan = Source { x: 8.0, y: 12.0, radius: 4.0, velocity: (9.0, -30.0), last_frame: 1 }
+  obstacles: List<Obstacle> = [Obstacle { ..wall, keys: [ObstacleKey { frame: 2, x: 12 }] }]
+  flow = finished(Scene { ..scene_of(fan), frames: 2, open_sides: [], obstacles }).flow
+  expect flow.speeds_around(each(0, 3, 8, 11), each(3, 12)) == [0.0; 4]
+  expect flow.down.at(13, 12) != 0.0
+}
+
+// Takes a mask to a new place every frame or few, on the grid and off it, by steps and by leaps.
+fn wandering(mask: List<Text>, edit rng: random.Rng) -> Obstacle {
+  var keys = List<ObstacleKey>(), frame = 1
+  for _ in 0..6 {
+    frame += 1 + rng.below(3)
+    keys.push(ObstacleKey { frame, x: i32(rng.below(16) - 5), y: i32(rng.below(16) - 5) })
+  }
+
+  Obstacle { mask, x: 4, y: 4, width: none, height: none, keys }
+}
+
+// The jar's wall is one cell thick and has no corners, and a paddle passes through it.
+test "no smoke or heat gets into or out of a sealed jar, however it's thrown" (
+  seed: u64,
+  open_sides: List<Side>,
+) {
+  var rng = random.new(seed)
+  (width, height) = (1 + rng.below(5), 1 + rng.below(5))
+  lid: List<Text> = ["." + "#".repeat(width) + "."]
+  jar = wandering(lid + List.filled_by(height, _ => "#" + ".".repeat(width) + "#") + lid, edit rng)
+  is_full = each(false, true)
+  source = if is_full { haze_at(5.5, 5.5) } else { haze_at(0.5, 0.5) }
+  var simulation = Simulation.new(Scene {
+    width: 12,
+    height: 12,
+    frames: 8,
+    open_sides,
+    sources: [Source { ..source, velocity: (70.0, -50.0) }],
+    obstacles: [Obstacle { ..wandering(["###"], edit rng), y: 0 }, jar],
+  })
+
+  for frame in 1..=8 {
+    _ = simulation.step()
+    (left, top) = jar.place(frame)
+    for at, amount in simulation.density.values {
+      is_inside = left < at % 12 <= left + width and top < at / 12 <= top + height
+      if is_inside != is_full { expect amount == 0.0 and simulation.heat.values[at] == 0.0 }
+      if is_inside and is_full and frame == 1 { expect amount == 1.0 }
+    }
   }
 }
