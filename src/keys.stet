@@ -49,6 +49,9 @@ pub fn nearest_whole(leg: Leg<i32>) -> Int {
   leg.from + Int((2 * distance * leg.done + length).floor_div(2 * length))
 }
 
+// The unrounded change from this frame to the next.
+pub fn change_per_frame(leg: Leg<i32>) -> F64 { F64(Int(leg.to) - leg.from) / F64(leg.length) }
+
 expect value_of(Leg { from: 0.0, to: 49.0, done: 1, length: 49 }) == 1.0
 expect value_of(Leg { from: -1e308, to: 1e308, done: 1, length: 2 }) == 0.0
 

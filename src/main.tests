@@ -266,6 +266,27 @@ test "each frame shows an obstacle where it then stands" with scenarios {
   })
 }
 
+test "the last of two obstacles that overlap gives the speed" with scenarios {
+  fields = `
+    "width": 5, "height": 1, "fps": 8, "open_sides": ["left", "right"], "air": {"swirl": 0},
+    "sources": [],
+    "obstacles": [{"x": 2, "mask": ["#"], "keys": [{"frame": 2, "x": 4}]},
+                  {"x": 2, "mask": ["#"], "keys": [{"frame": 5, "x": 3}]}]
+    `
+
+  expect_unsolved(fields, [2])
+}
+
+test "two pistons in a sealed pipe push the air between them at their mean speed" with scenarios {
+  fields = `
+    "width": 8, "height": 1, "fps": 4, "open_sides": [], "air": {"swirl": 0}, "sources": [],
+    "obstacles": [{"x": 1, "mask": ["#"], "keys": [{"frame": 2, "x": 2}]},
+                  {"x": 4, "mask": ["#"], "keys": [{"frame": 3, "x": 5}]}]
+    `
+
+  expect_unsolved(fields, [3])
+}
+
 test "keys that are out of order exit with 2" with scenarios {
   input = `
     {"width": 8, "height": 8, "frames": 2,

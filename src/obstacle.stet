@@ -1,7 +1,9 @@
 // Solid obstacles, drawn as rows of text.
 import json { Json }
-import ./grid { Extent }
-import ./keys { Frame, KeyFrame, Keyed, Leg, are_in_order, leg_at, nearest_whole }
+import vectors { vec2 }
+import ./flow { Vector }
+import ./grid { Extent, Grid }
+import ./keys { Frame, KeyFrame, Keyed, Leg, are_in_order, change_per_frame, leg_at, nearest_whole }
 import ./space { Length, Space }
 
 pub type Mask = List<Text> where is_drawing(it), "must be equally long rows of # and ."
@@ -45,12 +47,22 @@ pub fn Obstacle.changes_place(self, frame: Frame) -> Bool {
   not @keys.is_empty() and frame > 1 and @place(frame) != @place(frame - 1)
 }
 
-// A cell is solid if any character that it goes by is a #.
-pub fn Obstacle.place_in(self, edit space: Space, frame: Frame) {
+// In cells per second.
+pub fn Obstacle.velocity(self, frame: Frame, fps: F64) -> Vector {
+  (across, down) = @legs(frame)
+  vec2(change_per_frame(across), change_per_frame(down)) * fps
+}
+
+// Sets each cell that it covers. That's any cell that goes by a #.
+pub fn Obstacle.paint<T: Plain>(self, edit cells: Grid<T>, frame: Frame, value: T) {
   place = @place(frame)
-  @each_cell_along(place, place, space.width(), space.height(), (x, y, block) => {
-    if block.has_solid(@mask) { space.solid.set(x, y, true) }
+  @each_cell_along(place, place, cells.width, cells.height, (x, y, block) => {
+    if block.has_solid(@mask) { cells.set(x, y, value) }
   })
+}
+
+pub fn Obstacle.place_in(self, edit space: Space, frame: Frame) {
+  @paint(edit space.solid, frame, true)
 }
 
 // Makes solid each cell that it passes over on its way to this frame's place: first across, and

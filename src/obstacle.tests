@@ -140,6 +140,13 @@ test "an obstacle stands at its keyed place, and a half goes right or down" {
   expect places.map(place => place.1) == [0, 0, -1, 0, 0, 1, 1, 1]
 }
 
+test "an obstacle's speed is its unrounded move to the next frame, times fps" {
+  keys: List<ObstacleKey> = [ObstacleKey { frame: 3, y: -1 }, ObstacleKey { frame: 5, x: 3 }]
+  velocities = List.filled_by(5, at => Obstacle { ..corner, keys }.velocity(at + 1, 8.0))
+  expect velocities.map(velocity => velocity.x) == [6.0, 6.0, 6.0, 6.0, 0.0]
+  expect velocities.map(velocity => velocity.y) == [-4.0, -4.0, 0.0, 0.0, 0.0]
+}
+
 test "a place is the nearest whole one, however far its keys are" (
   own: i32,
   keyed: i32,

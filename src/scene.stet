@@ -1,6 +1,8 @@
 // What the animator describes, read from JSON. Places are in cells, and rates are per second.
 import json { Json }
 import ./amount { Amount }
+import ./flow { Vector }
+import ./grid { Grid }
 import ./keys { Frame }
 import ./obstacle { Obstacle }
 import ./projection { Quality }
@@ -50,4 +52,21 @@ pub fn Scene.spared(self, frame: Frame) -> Space {
   var spared = @space(frame)
   for obstacle in @obstacles { obstacle.sweep(edit spared, frame) }
   spared
+}
+
+// Whether any obstacle has a speed in a frame.
+pub fn Scene.pushes_air(self, frame: Frame) -> Bool {
+  @obstacles.any(obstacle => {
+    not obstacle.keys.is_empty() and obstacle.velocity(frame, @fps) != Vector.zero()
+  })
+}
+
+// Each solid cell has the velocity of the last obstacle that covers it, and each fluid one has 0.
+pub fn Scene.velocities(self, frame: Frame) -> Grid<Vector> {
+  var velocities = Grid.filled(@width, @height, Vector.zero())
+  for obstacle in @obstacles {
+    obstacle.paint(edit velocities, frame, obstacle.velocity(frame, @fps))
+  }
+
+  velocities
 }

@@ -5,6 +5,7 @@ import ./flow { Flow }
 import ./forces
 import ./grid { Grid }
 import ./projection { Report, Tolerance, is_below }
+import ./pushing
 import ./scene { Scene }
 import ./space { Room, Space }
 import ./wake
@@ -89,6 +90,11 @@ pub fn Simulation.step(edit self) -> Report uses nothing {
 
   forces.add_swirl(edit @flow, @space, @scene.air.swirl, seconds)
   forces.add_buoyancy(edit @flow, @space, @density, @heat, @scene.air, seconds)
+  if @scene.pushes_air(@frame) {
+    velocities = @scene.velocities(@frame)
+    for room in @rooms { pushing.push_air(edit @flow, room, velocities) }
+  }
+
   projection.project(edit @flow, @space, @rooms, @scene.solver)
 }
 

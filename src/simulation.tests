@@ -367,7 +367,7 @@ test "no smoke or heat gets into or out of a sealed jar, however it's thrown" (
   })
 
   for frame in 1..=8 {
-    _ = simulation.step()
+    expect simulation.step().is_converged
     (left, top) = jar.place(frame)
     for at, amount in simulation.density.values {
       is_inside = left < at % 12 <= left + width and top < at / 12 <= top + height
@@ -375,4 +375,49 @@ test "no smoke or heat gets into or out of a sealed jar, however it's thrown" (
       if is_inside and is_full and frame == 1 { expect amount == 1.0 }
     }
   }
+}
+
+// A piston in a pipe that's open at both ends. It goes a cell a frame, until frame 3.
+fn pipe_with(sources: List<Source>) -> Scene {
+  keys: List<ObstacleKey> = [ObstacleKey { frame: 3, x: 3 }]
+  obstacles: List<Obstacle> = [Obstacle { mask: ["#"], x: 1, width: none, height: none, keys }]
+  air = Air { ..lasting, buoyancy: 0.0, weight: 0.0 }
+  Scene {
+    width: 8,
+    height: 1,
+    frames: 1,
+    fps: 4.0,
+    open_sides: [:left, :right],
+    sources,
+    obstacles,
+    air,
+  }
+}
+
+test "a piston pushes the air at its own speed until it stops, whatever a fan blows" {
+  var simulation = Simulation.new(pipe_with([Source { ..jet_in(4, 0, -90.0), radius: 9.0 }]))
+  for speed in [4.0, 4.0, 0.0] {
+    expect simulation.step().is_converged
+    expect simulation.flow.right.values.all(found => (found - speed).abs() < 0.001)
+  }
+}
+
+test "smoke moves ahead of a piston" {
+  speck = Source { ..haze_at(3.5, 0.5), radius: 0.1 }
+  expect finished(Scene { ..pipe_with([speck]), frames: 3 }).density.at(5, 0) > 0.999
+}
+
+test "an obstacle that stands still, and is later in the list, hides one that moves" {
+  var scene = pipe_with([])
+  scene.obstacles.push(Obstacle { ..scene.obstacles[0], keys: [] })
+  expect finished(scene).flow.right.values.all(speed => speed == 0.0)
+}
+
+test "lifting a lid makes no frame fail, and lets the smoke out" {
+  var scene = Scene { ..jar_with(haze_at(8.0, 8.0)), frames: 30 }
+  scene.obstacles[0].mask[0] = ".".repeat(10)
+  keys: List<ObstacleKey> = [ObstacleKey { frame: 3, y: 3 }, ObstacleKey { frame: 20, y: -2 }]
+  scene.obstacles.push(Obstacle { mask: ["#"], x: 3, y: 3, width: 10, height: none, keys })
+  expect finished(Scene { ..scene, frames: 4 }).density.at(8, 2) == 0.0
+  expect finished(scene).density.at(8, 2) > 0.0
 }
