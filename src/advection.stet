@@ -3,7 +3,7 @@ import vectors { vec2 }
 import ./amount { Amount, Share, saturate, scaled }
 import ./flow { Flow, Vector }
 import ./grid { Extent, Grid }
-import ./sampling { Place, amount_at }
+import ./sampling { Place, amount_at, down_at, right_at }
 import ./space { Space }
 import ./walls { Cells, is_at_most, is_out_of_solids, is_walled_off }
 
@@ -21,7 +21,7 @@ fn trace_back(space: Space, flow: Flow, from: Vector, seconds: F64) -> Origin {
   }
 
   halfway = reach(space, from, from - flow.at(from) * (0.5 * seconds))
-  to = from - flow.at(halfway.point) * seconds
+  to = from - vec2(right_at(space, flow, halfway), down_at(space, flow, halfway)) * seconds
   place = reach(space, from, to)
   (x, y) = (place.x, place.y)
 
@@ -153,11 +153,11 @@ pub fn carry_flow(space: Space, flow: Flow, seconds: F64) -> Flow {
     space,
     face => {
       origin = trace_back(space, flow, face, seconds)
-      flow.right_at(origin.place.point) * origin.inside_share
+      right_at(space, flow, origin.place) * origin.inside_share
     },
     face => {
       origin = trace_back(space, flow, face, seconds)
-      flow.down_at(origin.place.point) * origin.inside_share
+      down_at(space, flow, origin.place) * origin.inside_share
     },
   )
 }

@@ -156,3 +156,22 @@ test "each room's air carries its smoke and itself, whatever blows in the others
     expect spliced(room, carry_flow(space, flow, 1.0), own_flow) == own_flow
   }
 }
+
+test "each room carries its smoke and itself, whatever speeds the others' walls have" (maze: Maze) {
+  space = maze.space()
+  smoke = Grid.filled_by<Amount>(maze.width, maze.height, (x, y) => F64(x + 13 * y))
+  everywhere = Space.empty(maze.width, maze.height, Side.all)
+  (rooms, gust) = (rooms_of(space), gusts(everywhere, each(0.6, 3.0)))
+  for room in rooms {
+    own = spliced(room, gust, Flow.still(space))
+    var flow = copy own
+    for other in rooms {
+      if other != room { flow = spliced(other, gusts(everywhere, -7.0), flow) }
+    }
+
+    (alone, beside) = (carry(space, own, smoke, 1.0), carry(space, flow, smoke, 1.0))
+    for (x, y) in room { expect beside.at(x, y) == alone.at(x, y) }
+    own_flow = carry_flow(space, own, 1.0)
+    expect spliced(room, carry_flow(space, flow, 1.0), own_flow) == own_flow
+  }
+}

@@ -79,9 +79,21 @@ pub inline fn mix(from: F64, to: F64, fraction: F64) -> F64 {
 pub fn sample(grid: Grid<F64>, x: F64, y: F64) -> F64 {
   claim never panics
 
+  sample_where(grid, x, y, (_, _) => true)
+}
+
+// The same, but a value that doesn't count is taken as 0.
+pub inline fn sample_where(
+  grid: Grid<F64>,
+  x: F64,
+  y: F64,
+  counts: pure fn(Int, Int) -> Bool,
+) -> F64 {
   across = span_around(x, grid.width)
   down = span_around(y, grid.height)
-  upper = mix(grid.at(across.low, down.low), grid.at(across.high, down.low), across.fraction)
-  lower = mix(grid.at(across.low, down.high), grid.at(across.high, down.high), across.fraction)
-  mix(upper, lower, down.fraction)
+  a = if counts(across.low, down.low) { grid.at(across.low, down.low) } else { 0.0 }
+  b = if counts(across.high, down.low) { grid.at(across.high, down.low) } else { 0.0 }
+  c = if counts(across.low, down.high) { grid.at(across.low, down.high) } else { 0.0 }
+  d = if counts(across.high, down.high) { grid.at(across.high, down.high) } else { 0.0 }
+  mix(mix(a, b, across.fraction), mix(c, d, across.fraction), down.fraction)
 }

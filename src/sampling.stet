@@ -1,7 +1,7 @@
-// Reads smoke or heat between the centers of cells, without reading through a wall.
+// Reads smoke, heat or wind between the centers of cells, without reading through a wall.
 import ./amount { Amount, Share, blend, limited, more_blends_to_more }
-import ./flow { Vector }
-import ./grid { Extent, Grid, mix, span_around }
+import ./flow { Flow, Vector }
+import ./grid { Extent, Grid, mix, sample_where, span_around }
 import ./space { Space }
 import ./walls { Cells, is_at_most, is_walled_off }
 
@@ -40,6 +40,25 @@ pub fn amount_at(space: Space, amounts: Grid<Amount>, place: Place) -> Amount {
 
   Patch { a, b, c, d, across, down } = patch_around(space, amounts, place)
   limited(mix(mix(a, b, across), mix(c, d, across), down), a, b, c, d)
+}
+
+// The air's speed to the right, at a place in a fluid cell. A face that only touches that cell
+// between two solids counts as still, since a moving wall gives it a speed that's another room's.
+pub inline fn right_at(space: Space, flow: Flow, place: Place) -> F64 {
+  claim never panics
+
+  sample_where(flow.right, place.point.x, place.point.y - 0.5, (x, y) => {
+    space.is_fluid(place.x, y) or space.is_fluid(if x > place.x { x } else { x - 1 }, place.y)
+  })
+}
+
+// The same, downward.
+pub inline fn down_at(space: Space, flow: Flow, place: Place) -> F64 {
+  claim never panics
+
+  sample_where(flow.down, place.point.x - 0.5, place.point.y, (x, y) => {
+    space.is_fluid(x, place.y) or space.is_fluid(place.x, if y > place.y { y } else { y - 1 })
+  })
 }
 
 // What a picture shows at a place. This is `amount_at`, but rounded so that more in a cell never

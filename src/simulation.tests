@@ -421,3 +421,24 @@ test "lifting a lid makes no frame fail, and lets the smoke out" {
   expect finished(Scene { ..scene, frames: 4 }).density.at(8, 2) == 0.0
   expect finished(scene).density.at(8, 2) > 0.0
 }
+
+// The piston changes the average in its room, and so the speeds on that side of the wall.
+test "a piston in one room doesn't change the next, through a slanted wall that moves" {
+  mask: List<Text> = List.filled_by(8, y => ".".repeat(y) + "#" + ".".repeat(7 - y))
+  keys: List<ObstacleKey> = [ObstacleKey { frame: 20, x: 1, y: -1 }]
+  wall = Obstacle { mask, width: none, height: none, keys }
+  piston = Obstacle { mask: ["#"], x: 7, width: none, height: none, keys }
+  jet = Source { x: 2.0, y: 6.0, radius: 2.0, velocity: (30.0, -20.0) }
+  scene = Scene {
+    width: 8,
+    height: 8,
+    frames: 5,
+    open_sides: [],
+    sources: [jet],
+    obstacles: [wall],
+  }
+
+  (alone, beside) = (finished(scene), finished(Scene { ..scene, obstacles: [wall, piston] }))
+  expect spliced(room_around(alone.space, 0, 7), beside.flow, alone.flow) == alone.flow
+  expect beside.density == alone.density
+}

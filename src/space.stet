@@ -35,7 +35,7 @@ inline fn Space.is_air(self, x: Int, y: Int) -> Bool {
 }
 
 // Whether air may cross the left face of this cell. x may be one past the last column.
-pub fn Space.is_left_face_open(self, x: Int, y: Int) -> Bool {
+pub inline fn Space.is_left_face_open(self, x: Int, y: Int) -> Bool {
   claim if @is_solid(x - 1, y) or @is_solid(x, y) { not result }
   claim if (x == 0 and not @is_open(:left)) or (x == @width() and not @is_open(:right)) {
     not result
@@ -45,7 +45,7 @@ pub fn Space.is_left_face_open(self, x: Int, y: Int) -> Bool {
 }
 
 // Whether air may cross the top face of this cell. y may be one past the last row.
-pub fn Space.is_top_face_open(self, x: Int, y: Int) -> Bool {
+pub inline fn Space.is_top_face_open(self, x: Int, y: Int) -> Bool {
   claim if @is_solid(x, y - 1) or @is_solid(x, y) { not result }
   claim if 0 <= x < @width() {
     if (y == 0 and not @is_open(:top)) or (y == @height() and not @is_open(:bottom)) { not result }
