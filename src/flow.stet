@@ -31,6 +31,22 @@ pub spec fn Flow.stops_at_walls(self, space: Space) -> Bool {
     }
 }
 
+// Whether two flows have the same speed at each of those faces.
+pub spec fn Flow.agrees_at_walls(self, other: Flow, space: Space) -> Bool {
+  @fits(space)
+    and other.fits(space)
+    and every y in 0..@right.height {
+      every x in 0..@right.width {
+        space.is_left_face_open(x, y) or identical(@right.at(x, y), other.right.at(x, y))
+      }
+    }
+    and every y in 0..@down.height {
+      every x in 0..@down.width {
+        space.is_top_face_open(x, y) or identical(@down.at(x, y), other.down.at(x, y))
+      }
+    }
+}
+
 pub fn Flow.still(space: Space) -> Flow { Flow.filled_by(space, _ => 0.0, _ => 0.0) }
 
 // Asks for the speed at the middle of each open face. Nothing crosses the others.

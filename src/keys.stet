@@ -33,6 +33,10 @@ pub fn leg_at<K: Keyed, T: Plain>(keys: [K], frame: Frame, own: T, named: fn(K) 
 
 // It never leaves the range of the two keys, so it keeps to any limit that they both do.
 pub fn value_of(leg: Leg<F64>) -> F64 {
+  claim if leg.from.is_finite() and leg.to.is_finite() {
+    min(leg.from, leg.to) <= result <= max(leg.from, leg.to)
+  }
+
   Leg { from, to, .. } = leg
   if leg.done == 0 { return from }
 
@@ -45,6 +49,9 @@ pub fn value_of(leg: Leg<F64>) -> F64 {
 
 // A half goes up. This is exact, since a float could land on the wrong side of a half.
 pub fn nearest_whole(leg: Leg<i32>) -> Int {
+  spec excess = result * leg.length - (leg.from * (leg.length - leg.done) + leg.to * leg.done)
+  claim -leg.length < 2 * excess <= leg.length
+
   (distance, length) = (i128(leg.to) - leg.from, i128(leg.length))
   leg.from + Int((2 * distance * leg.done + length).floor_div(2 * length))
 }

@@ -68,6 +68,8 @@ pub fn Obstacle.place_in(self, edit space: Space, frame: Frame) {
 // Makes solid each cell that it passes over on its way to this frame's place: first across, and
 // then up or down.
 pub fn Obstacle.sweep(self, edit space: Space, frame: Frame) {
+  claim space.is_within(old space)
+
   if not @changes_place(frame) { return }
   (from, to) = (@place(frame - 1), @place(frame))
   turn = (to.0, from.1)

@@ -48,6 +48,7 @@ pub fn project(edit flow: Flow, space: Space, rooms: [Room], quality: Quality) -
 
   claim 0 <= result.iterations <= quality.max_iterations
   claim if (old flow).stops_at_walls(space) { flow.stops_at_walls(space) }
+  claim flow.agrees_at_walls(old flow, space)
 
   // Each room has a search of its own. In a shared one, each would set the error that's left in the
   // others, and the flow would grow that into other eddies.
@@ -67,7 +68,7 @@ fn project_room(edit flow: Flow, space: Space, room: Room, quality: Quality) -> 
 
   claim flow.fits(space)
   claim 0 <= result <= quality.max_iterations
-  claim if (old flow).stops_at_walls(space) { flow.stops_at_walls(space) }
+  claim flow.agrees_at_walls(old flow, space)
 
   // Aim a little under the tolerance, since applying the pressure rounds again.
   aim = 0.9 * quality.tolerance
@@ -179,7 +180,7 @@ simd fn add_scaled(edit totals: [F64], values: [F64], scale: F64) {
 // outside the room, so this adds nothing to another room's faces.
 fn push(edit flow: Flow, space: Space, cutout: Cutout, finest: Level, pressure: [F64]) {
   claim if (old flow).fits(space) { flow.fits(space) }
-  claim if (old flow).stops_at_walls(space) { flow.stops_at_walls(space) }
+  claim if (old flow).fits(space) { flow.agrees_at_walls(old flow, space) }
 
   for j in 0..=cutout.space.height() {
     for i in 0..=cutout.space.width() {

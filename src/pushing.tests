@@ -5,7 +5,7 @@ import ./samples { Maze, gusts, room_around }
 import ./space { Space }
 
 fn pushed(take flow: Flow, space: Space, velocities: Grid<Vector>) -> Flow {
-  for room in space.rooms() { push_air(edit flow, room, velocities) }
+  for room in space.rooms() { push_air(edit flow, space, room, velocities) }
   flow
 }
 

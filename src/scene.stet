@@ -44,18 +44,24 @@ pub fn Scene.space(self, frame: Frame) -> Space {
 
 // Whether any obstacle stands somewhere else than in the frame before.
 pub fn Scene.changes_space(self, frame: Frame) -> Bool {
+  claim if result { @obstacles.any(obstacle => not obstacle.keys.is_empty()) }
+
   @obstacles.any(obstacle => obstacle.changes_place(frame))
 }
 
-// A frame's space, in which each cell that an obstacle has just passed over is solid too.
-pub fn Scene.spared(self, frame: Frame) -> Space {
-  var spared = @space(frame)
+// Takes a frame's space, and makes each cell that an obstacle has just passed over solid too.
+pub fn Scene.spared(self, space: Space, frame: Frame) -> Space {
+  claim result.is_within(space)
+
+  var spared = copy space
   for obstacle in @obstacles { obstacle.sweep(edit spared, frame) }
   spared
 }
 
 // Whether any obstacle has a speed in a frame.
 pub fn Scene.pushes_air(self, frame: Frame) -> Bool {
+  claim if result { @obstacles.any(obstacle => not obstacle.keys.is_empty()) }
+
   @obstacles.any(obstacle => {
     not obstacle.keys.is_empty() and obstacle.velocity(frame, @fps) != Vector.zero()
   })

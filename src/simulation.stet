@@ -4,12 +4,13 @@ import ./amount { Amount, saturate, scaled }
 import ./flow { Flow }
 import ./forces
 import ./grid { Grid }
+import ./keys { Frame }
 import ./projection { Report, Tolerance, is_below }
-import ./pushing
+import ./pushing { stops_at_still_walls }
 import ./scene { Scene }
 import ./space { Room, Space }
 import ./wake
-import ./walls { is_out_of_solids, walls_hold }
+import ./walls { is_out_of_solids, moving_walls_hold, no_room_gains, walls_hold }
 
 pub type Simulation {
   scene: Scene,
@@ -20,12 +21,12 @@ pub type Simulation {
   pub readonly density: Grid<Amount>,
   pub readonly heat: Grid<Amount>,
 }
-  // No air crosses a wall, and an obstacle holds no smoke or heat.
-  claim @flow.stops_at_walls(@space)
+  // An obstacle holds no smoke or heat.
   claim is_out_of_solids(@density, @space) and is_out_of_solids(@heat, @space)
 
 pub fn Simulation.new(take scene: Scene) -> Simulation uses nothing {
   claim identical(result.scene, scene) and result.frame == 0
+  claim result.flow.stops_at_walls(result.space)
   claim every amount in result.density.values + result.heat.values { amount == 0.0 }
 
   space = scene.space(1)
@@ -55,9 +56,21 @@ pub fn Simulation.step(edit self) -> Report uses nothing {
   claim identical(@scene, old @scene) and @frame == old @frame + 1
   claim @scene.changes_space(@frame) or @space == old @space
 
+  // The air stops at each wall that doesn't move.
+  claim @scene.pushes_air(@frame) or @flow.stops_at_walls(@space)
+  claim stops_at_still_walls(@flow, @space, @scene.velocities(@frame))
+
   // No smoke or heat gets through an obstacle.
-  claim walls_hold(@space, @scene.sources, @frame, :density, old @density, @density)
-  claim walls_hold(@space, @scene.sources, @frame, :heat, old @heat, @heat)
+  claim if not @scene.changes_space(@frame) {
+    walls_hold(@space, @scene.sources, @frame, :density, old @density, @density)
+      and walls_hold(@space, @scene.sources, @frame, :heat, old @heat, @heat)
+  }
+
+  claim if @scene.changes_space(@frame) {
+    (earlier, left, sources) = (old @space, @scene.spared(@space, @frame), @scene.sources)
+    moving_walls_hold(earlier, @space, left, sources, @frame, :density, old @density, @density)
+      and moving_walls_hold(earlier, @space, left, sources, @frame, :heat, old @heat, @heat)
+  }
 
   seconds = 1.0 / @scene.fps
   @frame += 1
@@ -66,36 +79,67 @@ pub fn Simulation.step(edit self) -> Report uses nothing {
   @flow = advection.carry_flow(@space, @flow, seconds)
   decay(edit @density, @scene.air.fading * seconds)
   decay(edit @heat, @scene.air.cooling * seconds)
+  prove no_room_gains(@space, old @density, @density) and no_room_gains(@space, old @heat, @heat)
   if @scene.changes_space(@frame) {
-    spared = @scene.spared(@frame)
     @space = @scene.space(@frame)
     @rooms = @space.rooms()
+    spared = @scene.spared(@space, @frame)
     wake.refill(edit @density, @space, spared)
     wake.refill(edit @heat, @space, spared)
-    wake.calm(edit @flow, spared)
+    wake.calm(edit @flow, @space, spared)
   }
 
-  for index, source in @scene.sources {
-    invariant @flow.stops_at_walls(@space)
-    invariant is_out_of_solids(@density, @space) and is_out_of_solids(@heat, @space)
-    invariant walls_hold(@space, @scene.sources, @frame, :density, old @density, @density)
-    invariant walls_hold(@space, @scene.sources, @frame, :heat, old @heat, @heat)
-
-    if not source.is_on(@frame) { continue }
-    seed = @scene.seed *% seed_spacing +% u64(index)
-    stroke = source.stroke(@frame)
-    stroke.emit(@space, edit @density, edit @heat, F64(@frame) * seconds, seed)
-    stroke.blow(@space, edit @flow)
-  }
-
+  add_sources(@scene, @space, @frame, edit @density, edit @heat, edit @flow)
   forces.add_swirl(edit @flow, @space, @scene.air.swirl, seconds)
   forces.add_buoyancy(edit @flow, @space, @density, @heat, @scene.air, seconds)
-  if @scene.pushes_air(@frame) {
-    velocities = @scene.velocities(@frame)
-    for room in @rooms { pushing.push_air(edit @flow, room, velocities) }
-  }
-
+  add_pushes(@scene, @space, @rooms, @frame, edit @flow)
   projection.project(edit @flow, @space, @rooms, @scene.solver)
+}
+
+fn add_sources(
+  scene: Scene,
+  space: Space,
+  frame: Frame,
+  edit density: Grid<Amount>,
+  edit heat: Grid<Amount>,
+  edit flow: Flow,
+) {
+  proved require flow.stops_at_walls(space)
+  proved require is_out_of_solids(density, space) and is_out_of_solids(heat, space)
+
+  claim flow.stops_at_walls(space)
+  claim is_out_of_solids(density, space) and is_out_of_solids(heat, space)
+  claim walls_hold(space, scene.sources, frame, :density, old density, density)
+  claim walls_hold(space, scene.sources, frame, :heat, old heat, heat)
+
+  seconds = 1.0 / scene.fps
+  for index, source in scene.sources {
+    invariant flow.stops_at_walls(space)
+    invariant is_out_of_solids(density, space) and is_out_of_solids(heat, space)
+    invariant walls_hold(space, scene.sources, frame, :density, old density, density)
+    invariant walls_hold(space, scene.sources, frame, :heat, old heat, heat)
+
+    if not source.is_on(frame) { continue }
+    seed = scene.seed *% seed_spacing +% u64(index)
+    stroke = source.stroke(frame)
+    stroke.emit(space, edit density, edit heat, F64(frame) * seconds, seed)
+    stroke.blow(space, edit flow)
+  }
+}
+
+fn add_pushes(scene: Scene, space: Space, rooms: [Room], frame: Frame, edit flow: Flow) {
+  proved require flow.stops_at_walls(space)
+
+  claim scene.pushes_air(frame) or flow.stops_at_walls(space)
+  claim stops_at_still_walls(flow, space, scene.velocities(frame))
+
+  if not scene.pushes_air(frame) { return }
+  velocities = scene.velocities(frame)
+  for room in rooms {
+    invariant stops_at_still_walls(flow, space, velocities)
+
+    pushing.push_air(edit flow, space, room, velocities)
+  }
 }
 
 // Each source has its own seed, and neighboring seeds of the scene don't share any.

@@ -70,6 +70,13 @@ fn Source.center(self, frame: Frame) -> Vector {
 }
 
 pub fn Source.stroke(self, frame: Frame) -> Stroke {
+  // With no keys, it's the source's own disc.
+  claim if @keys.is_empty() {
+    result.line == Line { from: vec2(@x, @y), to: vec2(@x, @y) }
+      and (result.radius, result.density, result.heat) == (@radius, @density, @heat)
+      and result.velocity == @velocity
+  }
+
   since = if frame > 1 and @is_on(frame - 1) { frame - 1 } else { frame }
   Stroke {
     line: Line { from: @center(since), to: @center(frame) },

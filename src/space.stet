@@ -25,6 +25,14 @@ pub inline fn Space.is_fluid(self, x: Int, y: Int) -> Bool {
 
 spec fn Space.is_solid(self, x: Int, y: Int) -> Bool { @solid.contains(x, y) and @solid.at(x, y) }
 
+// Whether it's the same as another, except that more of its cells may be solid.
+pub spec fn Space.is_within(self, other: Space) -> Bool {
+  @width() == other.width()
+    and @height() == other.height()
+    and identical(@open_sides, other.open_sides)
+    and every at, is_solid in other.solid.values { @solid.values[at] or not is_solid }
+}
+
 // Like `is_fluid`, but the air beyond an open side counts too.
 inline fn Space.is_air(self, x: Int, y: Int) -> Bool {
   if x < 0 { return @is_open(:left) }

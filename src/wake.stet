@@ -6,10 +6,18 @@ import ./amount { Amount }
 import ./flow { Flow }
 import ./grid { Grid }
 import ./space { Space }
+import ./walls { comes_from_spared, is_out_of_solids, no_room_gains }
 
 // Each fluid cell that was passed over copies the nearest one that wasn't, or is clear if it's
 // joined to none.
 pub fn refill(edit amounts: Grid<Amount>, space: Space, spared: Space) {
+  proved require spared.is_within(space)
+
+  claim is_out_of_solids(amounts, space)
+
+  // Nothing comes through a wall, or is left from what was passed over.
+  claim comes_from_spared(space, spared, old amounts, amounts)
+
   amounts = Grid.filled_by<Amount>(space.width(), space.height(), (x, y) => {
     if spared.is_fluid(x, y) { amounts.at(x, y) } else { 0.0 }
   })
@@ -31,6 +39,12 @@ data Front { is_unfilled: Grid<Bool>, waiting: Deque<(Int, Int)> }
 
 // Copies a cell's amount to each fluid neighbor that's still unfilled.
 fn Front.spread(edit self, i: Int, j: Int, space: Space, edit amounts: Grid<Amount>) {
+  require space.is_fluid(i, j)
+  proved require is_out_of_solids(amounts, space)
+
+  claim is_out_of_solids(amounts, space)
+  claim no_room_gains(space, old amounts, amounts)
+
   for (x, y) in [(i, j - 1), (i, j + 1), (i - 1, j), (i + 1, j)] {
     if not space.is_fluid(x, y) or not @is_unfilled.at(x, y) { continue }
     amounts.set(x, y, amounts.at(i, j))
@@ -40,7 +54,11 @@ fn Front.spread(edit self, i: Int, j: Int, space: Space, edit amounts: Grid<Amou
 }
 
 // Stops the air at each face of a cell that was passed over. Its wind may have been another room's.
-pub fn calm(edit flow: Flow, spared: Space) {
+pub fn calm(edit flow: Flow, space: Space, spared: Space) {
+  proved require spared.is_within(space)
+
+  claim flow.stops_at_walls(space)
+
   flow = Flow {
     right: Grid.filled_by(spared.width() + 1, spared.height(), (x, y) => {
       if spared.is_left_face_open(x, y) { flow.right.at(x, y) } else { 0.0 }
@@ -48,5 +66,29 @@ pub fn calm(edit flow: Flow, spared: Space) {
     down: Grid.filled_by(spared.width(), spared.height() + 1, (x, y) => {
       if spared.is_top_face_open(x, y) { flow.down.at(x, y) } else { 0.0 }
     }),
+  }
+
+  proof more_walls_stop_more(flow, spared, space)
+}
+
+proof fn more_walls_stop_more(flow: Flow, spared: Space, space: Space) {
+  require spared.is_within(space), flow.stops_at_walls(spared)
+
+  claim flow.stops_at_walls(space)
+
+  prove every y in 0..flow.right.height {
+    every x in 0..flow.right.width { space.is_left_face_open(x, y) or flow.right.at(x, y) == 0.0 }
+  } by {
+    prove space.is_fluid(x - 1, y) or not spared.is_fluid(x - 1, y)
+    prove space.is_fluid(x, y) or not spared.is_fluid(x, y)
+    prove spared.is_left_face_open(x, y) or flow.right.at(x, y) == 0.0
+  }
+
+  prove every y in 0..flow.down.height {
+    every x in 0..flow.down.width { space.is_top_face_open(x, y) or flow.down.at(x, y) == 0.0 }
+  } by {
+    prove space.is_fluid(x, y - 1) or not spared.is_fluid(x, y - 1)
+    prove space.is_fluid(x, y) or not spared.is_fluid(x, y)
+    prove spared.is_top_face_open(x, y) or flow.down.at(x, y) == 0.0
   }
 }

@@ -46,6 +46,6 @@ test "a cell copies the nearest that was spared, or is clear if it's joined to n
 test "the air stops at just the faces of the cells that were passed over" (maze: Maze) {
   spared = spared_in(maze, 20)
   var flow = gusts(maze.space(), 5.0)
-  calm(edit flow, spared)
+  calm(edit flow, maze.space(), spared)
   expect flow == gusts(spared, 5.0)
 }

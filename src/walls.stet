@@ -33,6 +33,36 @@ pub spec fn is_at_most(amounts: Grid<Amount>, room: Cells, most: Amount) -> Bool
   every (x, y) in room { amounts.contains(x, y) and amounts.at(x, y) <= most }
 }
 
+// Whether no room that's walled off has more in any cell than its fullest one had before.
+pub spec fn no_room_gains(space: Space, before: Grid<Amount>, after: Grid<Amount>) -> Bool {
+  every room: Cells, most: Amount {
+    if is_walled_off(room, space) and is_at_most(before, room, most) {
+      is_at_most(after, room, most)
+    }
+  }
+}
+
+// Like `is_at_most`, for just the cells that nothing passed over, which are fluid in `spared`.
+spec fn is_spared_at_most(amounts: Grid<Amount>, room: Cells, spared: Space, most: Amount) -> Bool {
+  every (x, y) in room {
+    not spared.is_fluid(x, y) or (amounts.contains(x, y) and amounts.at(x, y) <= most)
+  }
+}
+
+// Like `no_room_gains`, but what was in the cells that were passed over doesn't count.
+pub spec fn comes_from_spared(
+  space: Space,
+  spared: Space,
+  before: Grid<Amount>,
+  after: Grid<Amount>,
+) -> Bool {
+  every room: Cells, most: Amount {
+    if is_walled_off(room, space) and is_spared_at_most(before, room, spared, most) {
+      is_at_most(after, room, most)
+    }
+  }
+}
+
 pub type Layer = density | heat
 
 spec fn Layer.level(self, stroke: Stroke) -> Amount {
@@ -76,6 +106,28 @@ pub spec fn walls_hold(
   }
 }
 
+// The same, when obstacles have moved. Of a room's cells, those that nothing passed over were in
+// `earlier`, which was walled off then. The room has no more in any cell than the fullest of that
+// had.
+pub spec fn moving_walls_hold(
+  earlier_space: Space,
+  space: Space,
+  spared: Space,
+  sources: [Source],
+  frame: Frame,
+  layer: Layer,
+  before: Grid<Amount>,
+  after: Grid<Amount>,
+) -> Bool {
+  every earlier: Cells, room: Cells, most: Amount {
+    is_unfed = every source in sources { not feeds(source, space, frame, layer, room, most) }
+    is_left_of_it = every (x, y) in room { earlier.has((x, y)) or not spared.is_fluid(x, y) }
+    if is_walled_off(earlier, earlier_space) and is_at_most(before, earlier, most) {
+      if is_walled_off(room, space) and is_left_of_it and is_unfed { is_at_most(after, room, most) }
+    }
+  }
+}
+
 // The step relies on this for each source, without naming it.
 pub proof fn topping_up_keeps_walls(
   space: Space,
@@ -111,4 +163,45 @@ pub proof fn topping_up_keeps_walls(
       prove if sources[index].stroke(frame).may_fill(space, x, y) { level <= most }
     }
   }
+}
+
+// A step in which no obstacle changes place carries the smoke, and then the sources act.
+pub proof fn carrying_keeps_walls(
+  space: Space,
+  sources: [Source],
+  frame: Frame,
+  layer: Layer,
+  before: Grid<Amount>,
+  carried: Grid<Amount>,
+  after: Grid<Amount>,
+) {
+  require no_room_gains(space, before, carried)
+  require walls_hold(space, sources, frame, layer, carried, after)
+
+  about no_room_gains(space, before, carried),
+    walls_hold(space, sources, frame, layer, carried, after)
+  claim walls_hold(space, sources, frame, layer, before, after)
+}
+
+// Any other step refills what was passed over, in between.
+pub proof fn moving_keeps_walls(
+  earlier_space: Space,
+  space: Space,
+  spared: Space,
+  sources: [Source],
+  frame: Frame,
+  layer: Layer,
+  before: Grid<Amount>,
+  carried: Grid<Amount>,
+  refilled: Grid<Amount>,
+  after: Grid<Amount>,
+) {
+  require no_room_gains(earlier_space, before, carried)
+  require comes_from_spared(space, spared, carried, refilled)
+  require walls_hold(space, sources, frame, layer, refilled, after)
+
+  about no_room_gains(earlier_space, before, carried),
+    comes_from_spared(space, spared, carried, refilled),
+    walls_hold(space, sources, frame, layer, refilled, after)
+  claim moving_walls_hold(earlier_space, space, spared, sources, frame, layer, before, after)
 }
