@@ -10,7 +10,7 @@ import ./pushing { stops_at_still_walls }
 import ./scene { Scene }
 import ./space { Room, Space }
 import ./wake
-import ./walls { is_out_of_solids, moving_walls_hold, no_room_gains, walls_hold }
+import ./walls { is_out_of_solids, step_holds, step_keeps_walls, walls_hold }
 
 pub type Simulation {
   scene: Scene,
@@ -61,16 +61,8 @@ pub fn Simulation.step(edit self) -> Report uses nothing {
   claim stops_at_still_walls(@flow, @space, @scene.velocities(@frame))
 
   // No smoke or heat gets through an obstacle.
-  claim if not @scene.changes_space(@frame) {
-    walls_hold(@space, @scene.sources, @frame, :density, old @density, @density)
-      and walls_hold(@space, @scene.sources, @frame, :heat, old @heat, @heat)
-  }
-
-  claim if @scene.changes_space(@frame) {
-    (earlier, left, sources) = (old @space, @scene.spared(@space, @frame), @scene.sources)
-    moving_walls_hold(earlier, @space, left, sources, @frame, :density, old @density, @density)
-      and moving_walls_hold(earlier, @space, left, sources, @frame, :heat, old @heat, @heat)
-  }
+  claim step_holds(@scene, old @space, @space, @frame, :density, old @density, @density)
+  claim step_holds(@scene, old @space, @space, @frame, :heat, old @heat, @heat)
 
   seconds = 1.0 / @scene.fps
   @frame += 1
@@ -79,7 +71,7 @@ pub fn Simulation.step(edit self) -> Report uses nothing {
   @flow = advection.carry_flow(@space, @flow, seconds)
   decay(edit @density, @scene.air.fading * seconds)
   decay(edit @heat, @scene.air.cooling * seconds)
-  prove no_room_gains(@space, old @density, @density) and no_room_gains(@space, old @heat, @heat)
+  spec carried = (@density, @heat)
   if @scene.changes_space(@frame) {
     @space = @scene.space(@frame)
     @rooms = @space.rooms()
@@ -89,7 +81,32 @@ pub fn Simulation.step(edit self) -> Report uses nothing {
     wake.calm(edit @flow, @space, spared)
   }
 
+  spec refilled = (@density, @heat)
   add_sources(@scene, @space, @frame, edit @density, edit @heat, edit @flow)
+
+  // Carrying, refilling and the sources each keep to the walls, so together they do.
+  proof step_keeps_walls(
+    @scene,
+    old @space,
+    @space,
+    @frame,
+    :density,
+    old @density,
+    carried.0,
+    refilled.0,
+    @density,
+  )
+  proof step_keeps_walls(
+    @scene,
+    old @space,
+    @space,
+    @frame,
+    :heat,
+    old @heat,
+    carried.1,
+    refilled.1,
+    @heat,
+  )
   forces.add_swirl(edit @flow, @space, @scene.air.swirl, seconds)
   forces.add_buoyancy(edit @flow, @space, @density, @heat, @scene.air, seconds)
   add_pushes(@scene, @space, @rooms, @frame, edit @flow)

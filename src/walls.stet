@@ -2,6 +2,7 @@
 import ./amount { Amount }
 import ./grid { Grid }
 import ./keys { Frame }
+import ./scene { Scene }
 import ./source { Source, Stroke }
 import ./space { Space }
 
@@ -109,7 +110,7 @@ pub spec fn walls_hold(
 // The same, when obstacles have moved. Of a room's cells, those that nothing passed over were in
 // `earlier`, which was walled off then. The room has no more in any cell than the fullest of that
 // had.
-pub spec fn moving_walls_hold(
+spec fn moving_walls_hold(
   earlier_space: Space,
   space: Space,
   spared: Space,
@@ -165,30 +166,28 @@ pub proof fn topping_up_keeps_walls(
   }
 }
 
-// A step in which no obstacle changes place carries the smoke, and then the sources act.
-pub proof fn carrying_keeps_walls(
+// Whether the walls held through a step, from `earlier_space` to `space`.
+pub spec fn step_holds(
+  scene: Scene,
+  earlier_space: Space,
   space: Space,
-  sources: [Source],
   frame: Frame,
   layer: Layer,
   before: Grid<Amount>,
-  carried: Grid<Amount>,
   after: Grid<Amount>,
-) {
-  require no_room_gains(space, before, carried)
-  require walls_hold(space, sources, frame, layer, carried, after)
+) -> Bool {
+  if not scene.changes_space(frame) {
+    return walls_hold(space, scene.sources, frame, layer, before, after)
+  }
 
-  about no_room_gains(space, before, carried),
-    walls_hold(space, sources, frame, layer, carried, after)
-  claim walls_hold(space, sources, frame, layer, before, after)
+  spared = scene.spared(space, frame)
+  moving_walls_hold(earlier_space, space, spared, scene.sources, frame, layer, before, after)
 }
 
-// Any other step refills what was passed over, in between.
-pub proof fn moving_keeps_walls(
+pub proof fn step_keeps_walls(
+  scene: Scene,
   earlier_space: Space,
   space: Space,
-  spared: Space,
-  sources: [Source],
   frame: Frame,
   layer: Layer,
   before: Grid<Amount>,
@@ -197,11 +196,13 @@ pub proof fn moving_keeps_walls(
   after: Grid<Amount>,
 ) {
   require no_room_gains(earlier_space, before, carried)
-  require comes_from_spared(space, spared, carried, refilled)
-  require walls_hold(space, sources, frame, layer, refilled, after)
+  require if scene.changes_space(frame) {
+    comes_from_spared(space, scene.spared(space, frame), carried, refilled)
+  } else {
+    identical(space, earlier_space) and identical(refilled, carried)
+  }
 
-  about no_room_gains(earlier_space, before, carried),
-    comes_from_spared(space, spared, carried, refilled),
-    walls_hold(space, sources, frame, layer, refilled, after)
-  claim moving_walls_hold(earlier_space, space, spared, sources, frame, layer, before, after)
+  require walls_hold(space, scene.sources, frame, layer, refilled, after)
+
+  claim step_holds(scene, earlier_space, space, frame, layer, before, after)
 }
