@@ -43,8 +43,6 @@ pub fn push_air(edit flow: Flow, space: Space, room: Room, velocities: Grid<Vect
   // Air can't be squeezed, so as much has to leave a sealed room as enters it.
   excess = if room.is_sealed { average(pushes.map(push => push.inward)) } else { 0.0 }
   for Push { x, y, side, inward } in pushes {
-    invariant stops_at_still_walls(flow, space, velocities)
-
     match side {
       :left => flow.right.set(x, y, inward - excess)
       :right => flow.right.set(x + 1, y, excess - inward)

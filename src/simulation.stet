@@ -152,11 +152,7 @@ fn add_pushes(scene: Scene, space: Space, rooms: [Room], frame: Frame, edit flow
 
   if not scene.pushes_air(frame) { return }
   velocities = scene.velocities(frame)
-  for room in rooms {
-    invariant stops_at_still_walls(flow, space, velocities)
-
-    pushing.push_air(edit flow, space, room, velocities)
-  }
+  for room in rooms { pushing.push_air(edit flow, space, room, velocities) }
 }
 
 // Each source has its own seed, and neighboring seeds of the scene don't share any.

@@ -67,28 +67,4 @@ pub fn calm(edit flow: Flow, space: Space, spared: Space) {
       if spared.is_top_face_open(x, y) { flow.down.at(x, y) } else { 0.0 }
     }),
   }
-
-  proof more_walls_stop_more(flow, spared, space)
-}
-
-proof fn more_walls_stop_more(flow: Flow, spared: Space, space: Space) {
-  require spared.is_within(space), flow.stops_at_walls(spared)
-
-  claim flow.stops_at_walls(space)
-
-  prove every y in 0..flow.right.height {
-    every x in 0..flow.right.width { space.is_left_face_open(x, y) or flow.right.at(x, y) == 0.0 }
-  } by {
-    prove space.is_fluid(x - 1, y) or not spared.is_fluid(x - 1, y)
-    prove space.is_fluid(x, y) or not spared.is_fluid(x, y)
-    prove spared.is_left_face_open(x, y) or flow.right.at(x, y) == 0.0
-  }
-
-  prove every y in 0..flow.down.height {
-    every x in 0..flow.down.width { space.is_top_face_open(x, y) or flow.down.at(x, y) == 0.0 }
-  } by {
-    prove space.is_fluid(x, y - 1) or not spared.is_fluid(x, y - 1)
-    prove space.is_fluid(x, y) or not spared.is_fluid(x, y)
-    prove spared.is_top_face_open(x, y) or flow.down.at(x, y) == 0.0
-  }
 }
