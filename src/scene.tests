@@ -110,3 +110,12 @@ test "an obstacle's keys have to rise from frame 2, and name only a whole x and 
 
   expect obstacle_complaint(key).starts_with(`"obstacles[0].keys[0]`)
 }
+
+const jar_example: [u8] = embed "../examples/jar.json"
+
+test "in the example, a source travels and a lid comes off a jar" {
+  scene = parse(jar_example)
+  expect scene.sources[1].stroke(2).line.from != scene.sources[1].stroke(2).line.to
+  expect scene.space(1).rooms().map(room => room.is_sealed) == [false, true]
+  expect scene.space(scene.frames).rooms().map(room => room.is_sealed) == [false]
+}
