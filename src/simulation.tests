@@ -1,9 +1,10 @@
 import random
+import ./keys { KeyFrame }
 import ./obstacle { Obstacle, ObstacleKey }
 import ./projection { Quality }
 import ./samples { Maze, room_around, rooms_of, spliced }
 import ./scene { Air }
-import ./source { Finite, Positive, Source }
+import ./source { Finite, Positive, Source, SourceKey }
 import ./space { Side }
 
 const puff = Source { x: 8.0, y: 12.0, radius: 3.0, last_frame: 1 }
@@ -441,4 +442,42 @@ test "a piston in one room doesn't change the next, through a slanted wall that 
   (alone, beside) = (finished(scene), finished(Scene { ..scene, obstacles: [wall, piston] }))
   expect spliced(room_around(alone.space, 0, 7), beside.flow, alone.flow) == alone.flow
   expect beside.density == alone.density
+}
+
+test "any moves keep the density in range and out of solids, with a true report" (
+  from: (i32, i32),
+  to: (i32, i32),
+  last: KeyFrame,
+  key: SourceKey,
+  rate: Positive?,
+) {
+  keys: List<ObstacleKey> = [ObstacleKey { frame: last, x: to.0, y: to.1 }]
+  train = Obstacle {
+    mask: ["##.", "#.#"],
+    x: from.0,
+    y: from.1,
+    width: each(3, 65_535),
+    height: 4,
+    keys,
+  }
+
+  flare = Source { x: 1.0, y: 1.0, radius: 2.0, velocity: (1.0, 2.0), keys: [key] }
+  fps = rate else 24.0
+  var simulation = Simulation.new(Scene {
+    width: 5,
+    height: 4,
+    frames: 3,
+    fps,
+    sources: [flare],
+    obstacles: [train],
+  })
+
+  for _ in 0..3 {
+    report = simulation.step()
+    expect report.is_converged == (report.worst_divergence < 0.0001)
+    for at, amount in simulation.density.values {
+      most = if simulation.space.solid.values[at] { 0.0 } else { max(1.0, key.density else 0.0) }
+      expect 0.0 <= amount <= most
+    }
+  }
 }
