@@ -1,4 +1,5 @@
 // The straight line that a source's center follows from one frame to the next.
+import hint
 import vectors { vec2 }
 import ./flow { Vector }
 
@@ -6,7 +7,18 @@ pub data Line { from: Vector, to: Vector }
 
 // The point of the line that's nearest to the cell-sized square around `center`.
 pub inline fn Line.nearest_to_square(self, center: Vector) -> Vector {
-  if @from == @to { @to } else { @between_ends(@foot_for(center)) }
+  if @from == @to { @to } else { @nearest_between_ends(center) }
+}
+
+fn Line.nearest_between_ends(self, center: Vector) -> Vector {
+  hint.no_inline()  // Inlined, it slows the loops of a source that doesn't move.
+
+  // A point that's past one end goes back to it.
+  (foot, least, most) = (@foot_for(center), @from.min(@to), @from.max(@to))
+  vec2(
+    foot.x.max_ignoring_nan(least.x).min_ignoring_nan(most.x),
+    foot.y.max_ignoring_nan(least.y).min_ignoring_nan(most.y),
+  )
 }
 
 // The same, for a line that goes on past both of its ends.
@@ -21,13 +33,4 @@ fn Line.foot_for(self, center: Vector) -> Vector {
   corner = vec2(normal.x.sign(), normal.y.sign()) * 0.5
   within = gap.max_ignoring_nan(-normal.dot(corner)).min_ignoring_nan(normal.dot(corner))
   center + corner * (within / normal.dot(corner)) + normal * ((gap - within) / normal.dot(normal))
-}
-
-// A point that's past one end goes back to it.
-fn Line.between_ends(self, point: Vector) -> Vector {
-  (least, most) = (@from.min(@to), @from.max(@to))
-  vec2(
-    point.x.max_ignoring_nan(least.x).min_ignoring_nan(most.x),
-    point.y.max_ignoring_nan(least.y).min_ignoring_nan(most.y),
-  )
 }

@@ -92,7 +92,7 @@ pub fn Source.stroke(self, frame: Frame) -> Stroke {
 
 // The greatest that the disc gives a cell or a face, anywhere along the line. It goes by the
 // nearest part of a cell, so a source that's smaller than a cell still fills one.
-fn Stroke.strength(self, point: Vector) -> Share {
+inline fn Stroke.strength(self, point: Vector) -> Share {
   gap = (point - @line.nearest_to_square(point)).map(offset => max(offset.abs() - 0.5, 0.0))
   saturate(2.0 - 2.0 * gap.length() / @radius)
 }
