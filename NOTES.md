@@ -25,8 +25,8 @@
 ## Other rules
 - A step advects, decays, moves the obstacles, emits, adds forces and projects, in that order, and then
   its frame is drawn.
-- A key may name nothing but its frame. None of its values can be `null`, and an obstacle's are whole
-  numbers, as its own are.
+- A key needn't name any value. None of its values can be `null`, and an obstacle's are whole numbers,
+  as its own are.
 - The air that comes in by an open side is clean, cold and still.
 - A source is at full strength in its inner half, and fades toward its rim. It may be partly or wholly
   off the grid.

@@ -5,6 +5,7 @@ Simulates smoke on a 2D grid by the stable fluids method, and saves a PPM pictur
     stet build -o smoke
     ./smoke examples/campfire.json frames/campfire
     ./smoke examples/chimney.json frames/chimney --tolerance 0.01 --max-iterations 20
+    ./smoke examples/jar.json frames/jar
 
 The frames are named frame_0001.ppm and so on. A script can pass its scene on standard input:
 
@@ -43,10 +44,12 @@ second. A name with no default is required, and an unknown name is refused.
 | - `velocity` | none | `[x, y]`, to blow the air. With no density or heat, that makes a fan |
 | - `turbulence` | 0.7 | From 0 for a steady source, to 1 for separate puffs |
 | - `first_frame`, `last_frame` | 1, the end | When it's on, including both |
+| - `keys` | `[]` | Later values of `x`, `y`, `radius`, `density`, `heat` and `velocity`, as below |
 | `obstacles` | `[]` | A list of solids, each with: |
 | - `mask` | | Rows of text, such as `["###", "#.#"]`, where `#` is solid |
 | - `x`, `y` | 0, 0 | Its top left cell |
 | - `width`, `height` | the mask's | The cells that it's stretched over. Enlarging keeps every gap and wall. Shrinking keeps the walls, and may close a gap |
+| - `keys` | `[]` | Later values of `x` and `y`, in whole cells |
 | `air` | `{}` | An object with: |
 | - `buoyancy` | 100 | Upward acceleration for each unit of heat |
 | - `weight` | 4 | Downward acceleration for each unit of density |
@@ -66,10 +69,35 @@ and blows only what's joined to that cell within the disc. So a fire on a jar's 
 the floor, even if the jar is open, unless its disc holds a whole way over the rim and back down.
 **Haze or wind in several rooms takes a source for each.**
 
+## Keys
+
+Keys move a source or an obstacle, as in examples/jar.json, where a flare is thrown and a lid comes
+off a jar:
+
+    "keys": [{"frame": 24, "x": 10}, {"frame": 48, "x": 90, "heat": 0}]
+
+Its own values are those of frame 1. Each value changes evenly from one key that names it to the
+next, and stays after the last. So to hold one until later, repeat it in a key. The frames have to
+rise from 2. They may go past the take's end, and count while a source is off. A key can name
+`velocity` only if the source has its own.
+
+- **A source leaves a trail.** If it was on in the frame before, its disc is drawn all along the line
+  from its old center. Walls stop that whole stroke, which starts from the cell nearest the new center.
+- **An obstacle stands in the nearest cell,** and gets there by going across, and then up or down. The
+  smoke and heat that it passes over are lost, and those cells copy the nearest one that it didn't
+  pass over, without going through a wall. So a full jar stays full if it's carried gently, but one
+  that jumps by its own width comes out clear.
+- **An obstacle pushes the air** at its own speed, whatever a fan blows. Air can't be squeezed, so in a
+  room with no open side, the moving faces' average inward speed is taken from each. A lone piston
+  there pushes nothing.
+
+## Speed
+
 On four cores, each example takes under 10 seconds. A grid needs about 115 bytes a cell, or 125 if
 it's sealed, so one of 4,096 by 4,096 takes about 2 GB, and 12 seconds a frame. Raising `scale` is
 much cheaper. Solving a room whose air is moving takes time for the whole rectangle around it, so
-hundreds of long, slanted rooms are slow.
+hundreds of long, slanted rooms are slow. So is air that crosses hundreds of cells in a frame, whether
+a fan blows it or an obstacle pushes it.
 
 ## What's proved
 
@@ -85,14 +113,20 @@ Each proof is about the calls that return. That a whole step or picture never pa
 - **Smoke never lightens.** With the same colors, obstacles and heat, more smoke in any cells raises
   no byte of the PPM, at any scale. Each channel is a byte by its type. That smoke shows at all, and
   that the saved file is the picture of that step's smoke and heat, are only tested.
-- **Walls.** After every step, a solid cell has no smoke or heat, and the air's speed is 0 across its
-  faces and across a side that isn't open. In a room that's walled off, a step leaves no cell with
+- **Walls.** After every step, a solid cell has no smoke or heat. The air's speed is 0 across a side
+  that isn't open, and across a solid's faces, except where a fluid cell meets one that's moving that
+  way. In a room that's walled off, a step in which no obstacle changes place leaves no cell with
   more smoke or heat than the room's fullest had, unless a stronger source is on and starts in
-  the room. So a clear room stays clear, whatever the wind. Which cells a mask makes solid, that the
-  open sides are your scene's and when a source is on are only tested.
-- **A source keeps to one room.** It adds smoke or heat, and sets the air's speed, only in the room
-  of the cell that it starts from. Which cell that is, and which cells of the room it reaches, such
-  as none under an open jar's floor, are only tested.
+  the room. So a clear room stays clear, whatever the wind. Which cells a mask makes solid, which are
+  moving and how fast, that the open sides are your scene's, when a source is on and how strong its
+  keys make it are only tested.
+- **Moving walls.** When obstacles change place, a room gets smoke and heat only from the rooms that
+  its cells were in, not counting the cells that were passed over, or from a source that starts in
+  it. It has no more in any cell than the fullest of those. Which cells are passed over is only
+  tested, and so is what follows from that: a sealed jar lets nothing in or out, however it's thrown.
+- **A source keeps to one room.** In a frame, it adds smoke or heat, and sets the air's speed, only in
+  the room of the cell that it starts from. Which cell that is, and which cells of the room it reaches,
+  such as none under an open jar's floor, are only tested.
 
 The compiler also checks that stepping and drawing use nothing from outside, such as the clock or
 fresh random numbers. The limits on a scene's values are checked as it's read.
@@ -101,7 +135,9 @@ fresh random numbers. The limits on a scene's values are checked as it's read.
 
 - The same scene gives the same frames, on one core or several.
 - A room's smoke, heat and air are the same to the last bit, whatever goes on in the other rooms. So
-  one that no source reaches stays perfectly still.
+  one whose walls never move, and that no source reaches, stays perfectly still.
+- Values follow their keys, a trail has the disc's greatest strength, the cells behind an obstacle
+  copy the nearest, and an obstacle pushes the air at the right speed.
 - An enlarged mask has the same ways through it, and no others.
 - An enlarged picture shows no smoke or heat through a wall.
 - Smoke moves with the air, sources keep to their places and times, the forces follow the scene's
