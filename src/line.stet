@@ -1,5 +1,4 @@
 // The straight line that a source's center follows from one frame to the next.
-import hint
 import vectors { vec2 }
 import ./flow { Vector }
 
@@ -11,8 +10,6 @@ pub inline fn Line.nearest_to_square(self, center: Vector) -> Vector {
 }
 
 fn Line.nearest_between_ends(self, center: Vector) -> Vector {
-  hint.no_inline()  // Inlined, it slows the loops of a source that doesn't move.
-
   // A point that's past one end goes back to it.
   (foot, least, most) = (@foot_for(center), @from.min(@to), @from.max(@to))
   vec2(
