@@ -1,9 +1,10 @@
 # Notes
 
 ## Open questions
-- What should the air do in the cells that an obstacle passes over? The ticket on keys gives only
-  their smoke and heat. It's left still, since keeping its wind would bring that through the obstacle,
-  against rule 5.
+- Should smoke spread between two cells that only touch at a corner, between two solids? The ticket on
+  `spread` averages every fluid cell of the three by three block. But that would take smoke through a
+  slanted wall, and out of a jar with no corners, against rules 5 and 10. So such a cell is left out of
+  the average, as a solid is, even if there's a longer way round to it.
 
 ## Rules that must always hold
 1. A frame is called converged only if the divergence of every fluid cell is below my tolerance.
@@ -21,10 +22,15 @@
 10. Smoke and heat never get through a moving obstacle, however thin or fast. A clear, sealed jar
     that's carried through smoke stays clear, unless a source starts inside it.
 11. A scene without keys gives the same frames and report as it did before there were keys, and as fast.
+12. Spreading makes no cell thicker or hotter than the thickest or hottest one was, and an even haze
+    stays even.
+13. A scene without `spread` gives the same frames and report as it did before there was any, and as fast.
 
 ## Other rules
-- A step advects, decays, moves the obstacles, emits, adds forces and projects, in that order, and then
-  its frame is drawn.
+- A step advects, decays, spreads, moves the obstacles, emits, adds forces and projects, in that order,
+  and then its frame is drawn.
+- All cells spread at once, from the amounts that they had before, and among the obstacles as they stood
+  in the frame before.
 - A key needn't name any value. None of its values can be `null`, and an obstacle's are whole numbers,
   as its own are.
 - The air that comes in by an open side is clean, cold and still.
@@ -44,9 +50,10 @@
 - An obstacle stands at its keyed place, rounded to the nearest cell. A half goes right, or down.
 - When it changes place, it passes over every cell that it would cover in going there a cell at a time,
   first across and then up or down, including where it began.
-- A cell that's passed over loses its smoke, heat and wind. If it's now fluid, it copies the smoke and
-  heat of the nearest fluid cell that nothing passed over, by steps across faces through fluid cells. A
-  tie goes to the uppermost, and then the leftmost. If it's joined to none, it's clear and cold.
+- A cell that's passed over loses its smoke and heat, and its air is left still. If it's now fluid, it
+  copies the smoke and heat of the nearest fluid cell that nothing passed over, by steps across faces
+  through fluid cells. A tie goes to the uppermost, and then the leftmost. If it's joined to none, it's
+  clear and cold.
 - An obstacle's speed in a frame is its unrounded move from that frame to the next, times `fps`. At a
   face between it and a fluid cell, the air has that speed along the face's axis, whatever a fan blows.
   Where obstacles overlap, the last in the list gives the speed, even if it stands still.
