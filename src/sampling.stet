@@ -123,7 +123,7 @@ inline fn patch_around(space: Space, amounts: Grid<Amount>, place: Place) -> Pat
 // A neighbor that's solid, or that only touches the place's cell between two solids, has nothing to
 // give. The place's own cell stands in for it.
 inline fn neighbor(space: Space, amounts: Grid<Amount>, place: Place, x: Int, y: Int) -> Amount {
-  is_joined = space.is_fluid(x, y) and (space.is_fluid(place.x, y) or space.is_fluid(x, place.y))
+  is_joined = space.is_joined(place.x, place.y, x, y)
   if is_joined { amounts.at(x, y) } else { amounts.at(place.x, place.y) }
 }
 

@@ -23,6 +23,12 @@ pub inline fn Space.is_fluid(self, x: Int, y: Int) -> Bool {
   @solid.contains(x, y) and not @solid.at(x, y)
 }
 
+// Whether (i, j) is fluid, and doesn't just touch (x, y) at a corner between two solids. It's one
+// of the three by three block around that cell.
+pub inline fn Space.is_joined(self, x: Int, y: Int, i: Int, j: Int) -> Bool {
+  @is_fluid(i, j) and (@is_fluid(x, j) or @is_fluid(i, y))
+}
+
 spec fn Space.is_solid(self, x: Int, y: Int) -> Bool { @solid.contains(x, y) and @solid.at(x, y) }
 
 // Whether it's the same as another, except that more of its cells may be solid.
@@ -158,4 +164,11 @@ test "a solid cell closes its four faces and no others" {
   is_touching = along == 1 and across is 1 | 2
   expect space.is_left_face_open(across, along) == not is_touching
   expect space.is_top_face_open(along, across) == not is_touching
+}
+
+test "a cell is joined to a diagonal one unless both ways round the corner are solid" {
+  var space = Space.empty(3, 3, Side.all)
+  space.solid.values = [".#.", "#..", "..#"].join("").bytes.map(cell => cell == '#')
+  joined = Grid.filled_by(3, 3, (i, j) => space.is_joined(1, 1, i, j))
+  expect joined.values == ["..+", ".++", "++."].join("").bytes.map(cell => cell == '+')
 }
