@@ -55,6 +55,7 @@ second. A name with no default is required, and an unknown name is refused.
 | - `weight` | 4 | Downward acceleration for each unit of density |
 | - `swirl` | 6 | How strongly eddies are kept turning: 0 is silky, and 12 is stormy |
 | - `cooling`, `fading` | 0.6, 0.1 | The exponential decay of heat and of density |
+| - `spread` | 0 | How fast smoke and heat blur, even in calm air, as below |
 | `look` | `{}` | An object with: |
 | - `smoke` | `"#222026"` | The color of solid smoke. **Smoke only darkens,** so put it on a paler background |
 | - `top`, `bottom` | `"#8fb4dc"`, `"#f6e3c8"` | The background gradient |
@@ -68,6 +69,13 @@ second. A name with no default is required, and an unknown name is refused.
 and blows only what's joined to that cell within the disc. So a fire on a jar's floor stays above
 the floor, even if the jar is open, unless its disc holds a whole way over the rim and back down.
 **Haze or wind in several rooms takes a source for each.**
+
+**`spread` blurs skywriting, and thins a puff into haze.** In each step, a fluid cell's smoke and heat
+go the share `spread` / `fps` of the way to the average of the three by three block around it, or all
+the way if that's more than 1. So at 12, and 24 frames a second, a lone cell of 72 becomes 40, and its
+eight neighbors get 4 each. Solids and places off the grid don't count in the average. Nor does a cell
+that only touches at a corner between two solids, so a slanted wall still holds. The air's speed
+doesn't spread, and a source tops up its own cells afterward.
 
 ## Keys
 

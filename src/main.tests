@@ -287,6 +287,73 @@ test "two pistons in a sealed pipe push the air between them at their mean speed
   expect_unsolved(fields, [3])
 }
 
+// Two frames, in the first of which a source gives as much heat as smoke. Their forces cancel
+// until one of them decays, so the second frame's divergence shows how the other has spread.
+fn expect_spread(air: Str, source: Str, others: Str, divergence: F64) {
+  input = `
+    {"frames": 2, "fps": 4, "air": {"swirl": 0, "buoyancy": 4, "weight": 4, AIR},
+     "sources": [{"turbulence": 0, SOURCE}], OTHERS}
+    `
+
+  with_tool(() => {
+    result = run_command(
+      "- out --max-iterations 0",
+      input: input.replace("AIR", air).replace("SOURCE", source).replace("OTHERS", others),
+    )
+
+    expect result.stdout == report_heading + "1\t0\tconverged\t0\n2\t0\tFAILED\t{divergence}\n"
+    expect result.exit_code == 1
+  })
+}
+
+fn only_smoke(spread: Int) -> Text { `"cooling": 1000000, "fading": 0, "spread": ` + "{spread}" }
+
+const speck = `"x": 2.5, "y": 2.5, "radius": 0.25, "density": 72, "heat": 72`
+const once = `, "last_frame": 1`
+const five_square = `"width": 5, "height": 5`
+
+test "smoke weighs on the air where it has spread to, which is at most all the way" with scenarios {
+  (spread, divergence) = each((2, 20.0), (100, 4.0))
+  expect_spread(only_smoke(spread), speck + once, five_square, divergence)
+}
+
+test "heat spreads from a corner among just the cells of the grid" with scenarios {
+  air = `"cooling": 0, "fading": 1000000, "spread": 1`
+  expect_spread(air, speck.replace("2.5", "0.5") + once, `"width": 4, "height": 4`, 29.25)
+}
+
+test "solids don't count when smoke spreads" with scenarios {
+  others = five_square + `, "obstacles": [{"x": 1, "y": 3, "mask": ["###"]}]`
+  expect_spread(only_smoke(4), speck.replace("72", "2520") + once, others, 350.0)
+}
+
+test "a source tops up its cells after they've spread" with scenarios {
+  expect_spread(only_smoke(2), speck, five_square, 2.0)
+}
+
+test "smoke spreads before an obstacle lands on it" with scenarios {
+  obstacles = `, "obstacles": [{"x": 2, "y": -1, "mask": ["#"], "keys": [{"frame": 2, "y": 2}]}]`
+  expect_spread(only_smoke(3), speck + once, five_square + obstacles, 3.0)
+}
+
+test "an even haze stays even beside solids and open sides" with scenarios {
+  haze = `"x": 2.5, "y": 1.5, "radius": 100, "density": 6, "heat": 6`
+  others = `
+    "width": 5, "height": 4, "open_sides": ["left", "right", "top", "bottom"],
+    "obstacles": [{"x": 2, "y": 2, "mask": ["#", "#"]}]
+    `
+
+  expect_spread(only_smoke(3), haze + once, others, 6.0)
+}
+
+test "a negative spread exits with 2" with scenarios {
+  input = `{"width": 4, "height": 4, "frames": 1, "sources": [], "air": {"spread": -1}}`
+  with_tool(() => {
+    stderr = "smoke: \"air.spread\": can't be negative\n"
+    expect run_command("- out", input: input) == CommandResult { exit_code: 2, stderr }
+  })
+}
+
 test "keys that are out of order exit with 2" with scenarios {
   input = `
     {"width": 8, "height": 8, "frames": 2,

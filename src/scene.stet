@@ -31,6 +31,7 @@ pub data Air is Json {
   swirl: Amount = 6.0,       // how strongly eddies are kept turning
   cooling: Amount = 0.6,     // how fast heat decays
   fading: Amount = 0.1,      // how fast density decays
+  spread: Amount = 0.0,      // how fast density and heat even out with the cells around them
 }
 
 // A misspelled name is refused, since it would otherwise spoil a take without a word.

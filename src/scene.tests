@@ -16,7 +16,7 @@ test "the defaults are the ones in README.md" {
      "open_sides": ["left", "right", "top"], "obstacles": [],
      "sources": [{"x": 1, "y": 2, "radius": 3, "density": 1, "heat": 1, "turbulence": 0.7,
                   "first_frame": 1}],
-     "air": {"buoyancy": 100, "weight": 4, "swirl": 6, "cooling": 0.6, "fading": 0.1},
+     "air": {"buoyancy": 100, "weight": 4, "swirl": 6, "cooling": 0.6, "fading": 0.1, "spread": 0},
      "look": {"smoke": "#222026", "top": "#8fb4dc", "bottom": "#f6e3c8", "glow": "#ff8a2b",
               "obstacle": "#6b4a3a", "opacity": 2.5, "glow_strength": 1},
      "solver": {"tolerance": 0.0001, "max_iterations": 200}}

@@ -9,6 +9,7 @@ import ./projection { Report, Tolerance, is_below }
 import ./pushing { stops_at_still_walls }
 import ./scene { Scene }
 import ./space { Room, Space }
+import ./spreading
 import ./wake
 import ./walls { is_out_of_solids, step_holds, step_keeps_walls, walls_hold }
 
@@ -71,6 +72,9 @@ pub fn Simulation.step(edit self) -> Report uses nothing {
   @flow = advection.carry_flow(@space, @flow, seconds)
   decay(edit @density, @scene.air.fading * seconds)
   decay(edit @heat, @scene.air.cooling * seconds)
+  share = saturate(@scene.air.spread / @scene.fps)
+  spreading.spread(edit @density, @space, share)
+  spreading.spread(edit @heat, @space, share)
   spec carried = (@density, @heat)
   if @scene.changes_space(@frame) {
     @space = @scene.space(@frame)

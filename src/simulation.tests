@@ -50,8 +50,9 @@ test "with no forces, smoke stays put and decays at the scene's rates" {
   expect simulation.heat.at(8, 12).is_near((-3.0).exp(), 1e-12)
 }
 
-test "a step advects, decays, emits, adds the scene's forces and projects, in that order" {
-  air = Air { buoyancy: 70.0, weight: 9.0, swirl: 3.0, cooling: 2.0, fading: 0.5 }
+test "a step advects, decays, spreads, emits, adds the scene's forces and projects, in that order" {
+  spread = each(0.0, 3.0)
+  air = Air { buoyancy: 70.0, weight: 9.0, swirl: 3.0, cooling: 2.0, fading: 0.5, spread }
   jet = Source { x: 6.0, y: 18.0, radius: 3.0, density: 2.0, velocity: (20.0, -5.0) }
   scene = Scene { ..scene_of(jet, air), fps: 8.0, frames: 3, sources: [jet, jet] }
   var simulation = finished(scene)
@@ -62,6 +63,11 @@ test "a step advects, decays, emits, adds the scene's forces and projects, in th
   var flow = advection.carry_flow(space, last_flow, 0.125)
   decay(edit density, 0.5 / 8.0)
   decay(edit heat, 2.0 / 8.0)
+  if spread > 0.0 {
+    spreading.spread(edit density, space, 3.0 / 8.0)
+    spreading.spread(edit heat, space, 3.0 / 8.0)
+  }
+
   for seed in 0..2 {
     jet.stroke(4).emit(space, edit density, edit heat, 0.5, u64(seed))
     jet.stroke(4).blow(space, edit flow)
@@ -87,13 +93,21 @@ test "more swirl leaves a livelier flow, up to half of the frame rate" {
 // Doubling is exact in floats, so the frames have to be the same to the last bit.
 test "every rate is per second: twice the pace at twice the frame rate gives the same frames" {
   jet = Source { x: 6.0, y: 18.0, radius: 3.0, velocity: (20.0, -5.0), turbulence: 0.0 }
-  air = Air { buoyancy: 70.0, weight: 9.0, swirl: 3.0, cooling: 2.0, fading: 0.5 }
+  spread = each(0.0, 3.0)
+  air = Air { buoyancy: 70.0, weight: 9.0, swirl: 3.0, cooling: 2.0, fading: 0.5, spread }
   slow = Scene { ..scene_of(jet, air), fps: 10.0, solver: Quality { tolerance: 0.001 } }
   fast = Scene {
     ..slow,
     fps: 20.0,
     sources: [Source { ..jet, velocity: (40.0, -10.0) }],
-    air: Air { buoyancy: 280.0, weight: 36.0, swirl: 6.0, cooling: 4.0, fading: 1.0 },
+    air: Air {
+      buoyancy: 280.0,
+      weight: 36.0,
+      swirl: 6.0,
+      cooling: 4.0,
+      fading: 1.0,
+      spread: 2.0 * spread,
+    },
     solver: Quality { tolerance: 0.002 },
   }
 
@@ -159,9 +173,10 @@ test "the report is true of the flow that a step keeps, even while a fan blows" 
 test "nothing passes a slanted wall that's one cell thick" {
   mask: List<Text> = List.filled_by(16, y => ".".repeat(y) + "#" + ".".repeat(15 - y))
   jet = Source { x: 3.0, y: 13.0, radius: 2.0, velocity: (each(30.0, 3000.0), -300.0) }
+  air = Air { spread: each(0.0, 24.0) }
   wall = Obstacle { mask, width: none, height: none }
   simulation =
-    finished(Scene { ..scene_of(jet), height: 16, obstacles: [wall], open_sides: [:left] })
+    finished(Scene { ..scene_of(jet, air), height: 16, obstacles: [wall], open_sides: [:left] })
   expect simulation.density.at(3, 13) > 0.0
   for y in 0..16 {
     for x in y..16 {
@@ -222,18 +237,19 @@ fn jet_in(x: Int, y: Int, speed: Finite) -> Source {
   Source { x: F64(x) + 0.5, y: F64(y) + 0.5, radius: 0.1, velocity: (speed, -40.0) }
 }
 
-fn run_in(maze: Maze, sources: List<Source>, solver: Quality) -> Simulation {
+fn run_in(maze: Maze, sources: List<Source>, solver: Quality, air: Air) -> Simulation {
   Maze { width, height, open_sides, .. } = maze
   obstacles: List<Obstacle> = [Obstacle { mask: maze.mask(), width: none, height: none }]
   var simulation =
-    Simulation.new(Scene { width, height, frames: 3, open_sides, sources, obstacles, solver })
+    Simulation.new(Scene { width, height, frames: 3, open_sides, sources, obstacles, air, solver })
   for _ in 0..3 { _ = simulation.step() }
   simulation
 }
 
 test "a jet in one room of a maze leaves the others clear and still" (maze: Maze) {
   (x, y) = (maze.width / 2, maze.height / 2)
-  simulation = run_in(maze, [jet_in(x, y, 90.0)], Quality { max_iterations: each(1, 200) })
+  air = Air { spread: each(0.0, 12.0) }
+  simulation = run_in(maze, [jet_in(x, y, 90.0)], Quality { max_iterations: each(1, 200) }, air)
   Simulation { space, flow, density, heat, .. } = simulation
   expect (density.at(x, y) > 0.0) == space.is_fluid(x, y)
   room = room_around(space, x, y)
@@ -275,7 +291,8 @@ test "a room's take is the same to the last bit, whatever goes on in the others"
     }
   }
 
-  (alone, beside) = (run_in(maze, own, solver), run_in(maze, own + others, solver))
+  air = Air { spread: each(0.0, 12.0) }
+  (alone, beside) = (run_in(maze, own, solver, air), run_in(maze, own + others, solver, air))
   expect spliced(room, beside.flow, alone.flow) == alone.flow
   for (x, y) in room {
     expect beside.density.at(x, y) == alone.density.at(x, y)
@@ -365,6 +382,7 @@ test "no smoke or heat gets into or out of a sealed jar, however it's thrown" (
     open_sides,
     sources: [Source { ..source, velocity: (70.0, -50.0) }],
     obstacles: [Obstacle { ..wandering(["###"], edit rng), y: 0 }, jar],
+    air: Air { spread: each(0.0, 12.0) },
   })
 
   for frame in 1..=8 {
@@ -480,4 +498,31 @@ test "any moves keep the density in range and out of solids, with a true report"
       expect 0.0 <= amount <= most
     }
   }
+}
+
+const calm = Air { ..lasting, buoyancy: 0.0, weight: 0.0 }
+
+test "in calm air, smoke and heat spread by spread / fps, or all the way, and the air stays still" {
+  (spread, middle, beside) =
+    each((0.0, 72.0, 0.0), (12.0, 40.0, 4.0), (24.0, 8.0, 8.0), (1e300, 8.0, 8.0))
+  speck = Source { ..haze_at(8.5, 8.5), radius: 0.25, density: 72.0, heat: 36.0 }
+  Simulation { density, heat, flow, space, .. } =
+    finished(Scene { ..scene_of(speck, Air { ..calm, spread }), frames: 2 })
+  expect density.at(8, 8) == middle and density.at(7, 8) == beside and density.at(9, 9) == beside
+  expect density.values.sum() == 72.0
+  expect heat.values == density.values.map(amount => amount / 2.0)
+  expect flow == Flow.still(space)
+}
+
+test "a puff in a quiet room thins into an even haze" {
+  scene = Scene { ..scene_of(puff, Air { ..calm, spread: 24.0 }), height: 16, open_sides: [] }
+  var simulation = finished(Scene { ..scene, frames: 1 })
+  for _ in 0..600 {
+    thickest = simulation.density.values.max() else panic("it has no cells")
+    _ = simulation.step()
+    expect simulation.density.values.all(amount => amount <= thickest)
+  }
+
+  haze = simulation.density.at(0, 0)
+  expect haze > 0.01 and simulation.density.values.all(amount => amount.is_near(haze, 0.001))
 }
