@@ -132,6 +132,9 @@ Each proof is about the calls that return. That a whole step or picture never pa
   its cells were in, not counting the cells that were passed over, or from a source that starts in
   it. It has no more in any cell than the fullest of those. Which cells are passed over is only
   tested, and so is what follows from that: a sealed jar lets nothing in or out, however it's thrown.
+- **Spreading** makes no cell thicker or hotter than the thickest or hottest in its room was, and leaves
+  a room's even haze exactly as it is. That it moves smoke and heat at all, how far, when in the step,
+  and that a slanted wall stops it within one room, are only tested.
 - **A source keeps to one room.** In a frame, it adds smoke or heat, and sets the air's speed, only in
   the room of the cell that it starts from. Which cell that is, and which cells of the room it reaches,
   such as none under an open jar's floor, are only tested.

@@ -11,7 +11,7 @@ import ./scene { Scene }
 import ./space { Room, Space }
 import ./spreading
 import ./wake
-import ./walls { is_out_of_solids, step_holds, step_keeps_walls, walls_hold }
+import ./walls { is_out_of_solids, neither_gains, step_holds, step_keeps_walls, walls_hold }
 
 pub type Simulation {
   scene: Scene,
@@ -72,10 +72,13 @@ pub fn Simulation.step(edit self) -> Report uses nothing {
   @flow = advection.carry_flow(@space, @flow, seconds)
   decay(edit @density, @scene.air.fading * seconds)
   decay(edit @heat, @scene.air.cooling * seconds)
+  spec decayed = (@density, @heat)
   share = saturate(@scene.air.spread / @scene.fps)
   spreading.spread(edit @density, @space, share)
   spreading.spread(edit @heat, @space, share)
   spec carried = (@density, @heat)
+  proof neither_gains(@space, old @density, decayed.0, carried.0)
+  proof neither_gains(@space, old @heat, decayed.1, carried.1)
   if @scene.changes_space(@frame) {
     @space = @scene.space(@frame)
     @rooms = @space.rooms()
@@ -88,7 +91,7 @@ pub fn Simulation.step(edit self) -> Report uses nothing {
   spec refilled = (@density, @heat)
   add_sources(@scene, @space, @frame, edit @density, edit @heat, edit @flow)
 
-  // Carrying, refilling and the sources each keep to the walls, so together they do.
+  // Carrying, spreading, refilling and the sources each keep to the walls, so together they do.
   proof step_keeps_walls(
     @scene,
     old @space,

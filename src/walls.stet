@@ -43,6 +43,18 @@ pub spec fn no_room_gains(space: Space, before: Grid<Amount>, after: Grid<Amount
   }
 }
 
+// If no room gains in either of two stages, none gains in both.
+pub proof fn neither_gains(
+  space: Space,
+  before: Grid<Amount>,
+  between: Grid<Amount>,
+  after: Grid<Amount>,
+) {
+  require no_room_gains(space, before, between), no_room_gains(space, between, after)
+
+  claim no_room_gains(space, before, after)
+}
+
 // Like `is_at_most`, for just the cells that nothing passed over, which are fluid in `spared`.
 spec fn is_spared_at_most(amounts: Grid<Amount>, room: Cells, spared: Space, most: Amount) -> Bool {
   every (x, y) in room {
