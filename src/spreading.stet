@@ -60,9 +60,6 @@ fn average_around(space: Space, amounts: Grid<Amount>, x: Int, y: Int) -> Amount
     invariant is_from_the_room(space, amounts, x, y, most)
 
     for i in x - 1..x + 2 {
-      invariant is_from_the_room(space, amounts, x, y, least)
-      invariant is_from_the_room(space, amounts, x, y, most)
-
       if not space.is_joined(x, y, i, j) { continue }
       amount = amounts.at(i, j)
       proof joined_is_from_the_room(space, amounts, x, y, i, j)
