@@ -1,5 +1,5 @@
 #!/bin/sh
-# Runs the built program, $PROGRAM, twice on each of two scenes. It starts in an empty folder.
+# Runs the built program, $PROGRAM, twice on each of several scenes. It starts in an empty folder.
 set -eu
 
 cat > scene.json <<'END'
@@ -29,10 +29,13 @@ cat > large.json <<'END'
  "obstacles": [{"x": 120, "y": 60, "width": 60, "height": 30, "mask": ["###", "#.#", "###"]}]}
 END
 
-STET_CORES=1 "$PROGRAM" large.json one_core > one_core.tsv
-"$PROGRAM" large.json all_cores > all_cores.tsv
-cmp one_core.tsv all_cores.tsv
-diff -r one_core all_cores
+sed 's/"scale": 2/"scale": 2, "air": {"spread": 12}/' large.json > spreading.json
+for scene in large.json spreading.json; do
+  STET_CORES=1 "$PROGRAM" "$scene" one_core > one_core.tsv
+  "$PROGRAM" "$scene" all_cores > all_cores.tsv
+  cmp one_core.tsv all_cores.tsv
+  diff -r one_core all_cores
+done
 
 # A shorter take counts what's left, whatever else is in the folder.
 touch "first/$(printf 'frame_\377.ppm')"
