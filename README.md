@@ -109,35 +109,42 @@ a fan blows it or an obstacle pushes it.
 
 ## What's proved
 
-Each proof is about the calls that return. That a whole step or picture never panics is only tested.
+A room is a group of fluid cells that walls shut off from the rest.
 
-- **The verdict.** A step's report is true of the flow that the step keeps. It gives the worst
-  divergence of any fluid cell, says "converged" exactly when they're all below the tolerance, and
-  counts no more iterations than the limit. That the solver gets there, that the tolerance and limit
-  are the ones in your scene or options, and that the printed line is the step's, are only tested.
+- **The verdict.** A step's report gives the worst divergence that's left in any fluid cell, says
+  "converged" exactly when they're all below the tolerance, and counts no more iterations than the
+  limit. That the solver gets there is only tested.
 - **Samples.** For any velocity, even an infinite or NaN one, a trace ends in a cell of the grid, and
   a sample reads only indexes from 0 to size minus 1 on each axis.
 - **Density** is never negative after a step.
-- **Smoke never lightens.** With the same colors, obstacles and heat, more smoke in any cells raises
-  no byte of the PPM, at any scale. Each channel is a byte by its type. That smoke shows at all, and
-  that the saved file is the picture of that step's smoke and heat, are only tested.
-- **Walls.** After every step, a solid cell has no smoke or heat. The air's speed is 0 across a side
-  that isn't open, and across a solid's faces, except where a fluid cell meets one that's moving that
-  way. In a room that's walled off, a step in which no obstacle changes place leaves no cell with
-  more smoke or heat than the room's fullest had, unless a stronger source is on and starts in
-  the room. So a clear room stays clear, whatever the wind. Which cells a mask makes solid, which are
-  moving and how fast, that the open sides are your scene's, when a source is on and how strong its
-  keys make it are only tested.
-- **Moving walls.** When obstacles change place, a room gets smoke and heat only from the rooms that
-  its cells were in, not counting the cells that were passed over, or from a source that starts in
-  it. It has no more in any cell than the fullest of those. Which cells are passed over is only
-  tested, and so is what follows from that: a sealed jar lets nothing in or out, however it's thrown.
+- **Smoke never lightens.** With the same `look`, obstacles and heat, more smoke in any cells raises
+  no byte of the PPM, at any scale. Each channel is a byte by its type. That smoke shows at all is
+  only tested.
+- **Solids** hold no smoke or heat after any step. No air crosses a closed side or a solid's face,
+  except where a moving obstacle pushes or pulls it.
+- **Walls keep smoke and heat out.** The proof is of a limit: a step leaves no cell with more than the
+  fullest in its room had, unless a stronger source starts in that room. So a clear room with no
+  source stays clear, whatever the wind. That nothing seeps into a room that's already smoky is only
+  tested.
+- **Moving walls** change that limit, in a step where an obstacle changes place. Take the cells of a
+  room that nothing passed over: the limit is the fullest cell of the rooms that they were in before.
+  That no smoke crosses the wall of a thrown jar is only tested. A jar isn't sealed while it sticks
+  out of an open side, and can lose its smoke there.
 - **Spreading** makes no cell thicker or hotter than the thickest or hottest in its room was, and leaves
-  a room's even haze exactly as it is. That it moves smoke and heat at all, how far, when in the step,
-  and that a slanted wall stops it within one room, are only tested.
+  a room's even haze exactly as it is. How far it moves smoke and heat, when in the step, and that it
+  doesn't cut through a slanted wall inside a room, are only tested.
 - **A source keeps to one room.** In a frame, it adds smoke or heat, and sets the air's speed, only in
   the room of the cell that it starts from. Which cell that is, and which cells of the room it reaches,
   such as none under an open jar's floor, are only tested.
+
+These gaps are common to the proofs:
+
+- That a whole step or picture never panics is only tested. Each proof is about the calls that return.
+- That a step follows your scene and options is only tested. That includes the tolerance and the limit
+  on iterations, the open sides, which cells are solid, moving or passed over, how fast they move,
+  and when a source is on and how strong it is.
+- That the printed line and the saved picture are that step's own is only tested.
+- The limits on smoke and heat are for each cell. A room's total isn't kept, and can rise or fall.
 
 The compiler also checks that stepping and drawing use nothing from outside, such as the clock or
 fresh random numbers. The limits on a scene's values are checked as it's read.
