@@ -526,3 +526,15 @@ test "a puff in a quiet room thins into an even haze" {
   haze = simulation.density.at(0, 0)
   expect haze > 0.01 and simulation.density.values.all(amount => amount.is_near(haze, 0.001))
 }
+
+test "a small puff on the floor only fades after its last frame" {
+  source = Source { x: 16.5, y: 31.5, radius: 1.0, turbulence: 0.0, last_frame: 1 }
+  var simulation =
+    finished(Scene { width: 33, height: 32, frames: 1, open_sides: [], sources: [source] })
+  for frame in 2..=240 {
+    (smoke, heat) = (simulation.density.values.sum(), simulation.heat.values.sum())
+    _ = simulation.step()
+    expect simulation.density.values.sum() < smoke and simulation.heat.values.sum() < heat
+    if frame == 96 { expect simulation.density.at(16, 31) < 0.1 }
+  }
+}
