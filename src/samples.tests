@@ -1,6 +1,8 @@
 // Random spaces and flows, for the tests of several modules.
 import random
+import ./amount { Amount }
 import ./flow { Flow }
+import ./grid { Grid }
 import ./space { Side, Space }
 
 pub type Small = Int where 1 <= it <= 12
@@ -41,6 +43,11 @@ pub fn room_around(space: Space, x: Int, y: Int) -> Set<(Int, Int)> {
 
 pub fn rooms_of(space: Space) -> List<Set<(Int, Int)>> {
   space.rooms().map(room => room_around(space, room.cells[0].0, room.cells[0].1))
+}
+
+// It's counted in a unit, so that it can be more than the largest float.
+pub fn total_in(room: Set<(Int, Int)>, amounts: Grid<Amount>, unit: F64) -> F64 {
+  room.keys().sum(((x, y)) => amounts.at(x, y) / unit)
 }
 
 // A flow with no pattern, and with speeds up to `top_speed`.

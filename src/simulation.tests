@@ -2,7 +2,7 @@ import random
 import ./keys { KeyFrame }
 import ./obstacle { Obstacle, ObstacleKey }
 import ./projection { Quality }
-import ./samples { Maze, room_around, rooms_of, spliced }
+import ./samples { Maze, room_around, rooms_of, spliced, total_in }
 import ./scene { Air }
 import ./source { Finite, Positive, Source, SourceKey }
 import ./space { Side }
@@ -536,5 +536,54 @@ test "a small puff on the floor only fades after its last frame" {
     _ = simulation.step()
     expect simulation.density.values.sum() < smoke and simulation.heat.values.sum() < heat
     if frame == 96 { expect simulation.density.at(16, 31) < 0.1 }
+  }
+}
+
+// Fills and blows about a third of a maze's cells in frame 1, each in its own way.
+fn stirring(maze: Maze, most: Amount, top_speed: F64) -> List<Source> {
+  var sources = List<Source>(), rng = random.new(maze.seed +% 1)
+  for at in 0..maze.width * maze.height {
+    if rng.below(3) > 0 { continue }
+    sources.push(Source {
+      ..jet_in(at % maze.width, at / maze.width, 0.0),
+      density: most * rng.float(),
+      heat: most * rng.float(),
+      velocity: (top_speed * (rng.float() - 0.5), top_speed * (rng.float() - 0.5)),
+      last_frame: 1,
+    })
+  }
+
+  sources
+}
+
+// The maze may creep, which pushes the air but takes it to no other cell.
+test "with no source on and no obstacle changing place, no room's totals rise" (
+  maze: Maze,
+  is_creeping: Bool,
+) {
+  Maze { width, height, open_sides, .. } = maze
+  (most, top_speed) = each((1.0, 30.0), (1.0, 900.0), (1e-300, 90.0), (F64.max_value(), 90.0))
+  keys: List<ObstacleKey> = if is_creeping { [ObstacleKey { frame: 20, x: 1 }] } else { [] }
+  var simulation = Simulation.new(Scene {
+    width,
+    height,
+    frames: 5,
+    open_sides,
+    sources: stirring(maze, most, top_speed),
+    obstacles: [Obstacle { mask: maze.mask(), width: none, height: none, keys }],
+    air: Air { ..lasting, buoyancy: 100.0 / most, weight: 4.0 / most },
+    solver: Quality { max_iterations: each(0, 200) },
+  })
+
+  _ = simulation.step()
+  rooms = rooms_of(simulation.space)
+  for _ in 2..=5 {
+    Simulation { density, heat, .. } = copy simulation
+    _ = simulation.step()
+    for (before, after) in [(density, simulation.density), (heat, simulation.heat)] {
+      for room in rooms {
+        expect total_in(room, after, most) <= total_in(room, before, most) + 1e-12
+      }
+    }
   }
 }
