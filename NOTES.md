@@ -21,14 +21,17 @@
 9. A take changes no file but its own frames.
 10. Smoke and heat never get through a moving obstacle, however thin or fast. A clear, sealed jar
     that's carried through smoke stays clear, unless a source starts inside it.
-11. A scene without keys gives the same frames and report as it did before there were keys, and as fast.
+11. In a step where no source is on and no obstacle changes place, no room's total of smoke or of heat
+    rises, beyond rounding.
 12. Spreading makes no cell thicker or hotter than the thickest or hottest one was, and an even haze
     stays even.
-13. A scene without `spread` gives the same frames and report as it did before there was any, and as fast.
 
 ## Other rules
 - A step advects, decays, spreads, moves the obstacles, emits, adds forces and projects, in that order,
   and then its frame is drawn.
+- Where being carried by the air would raise a room's total of smoke or of heat, every cell of that room
+  is thinned by the same share, which leaves the total that it had. That comes before the decay, and
+  happens in every step, even with a source on, and in a room with an open side.
 - All cells spread at once, from the amounts that they had before, and among the obstacles as they stood
   in the frame before.
 - A key needn't name any value. None of its values can be `null`, and an obstacle's are whole numbers,

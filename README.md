@@ -144,7 +144,7 @@ These gaps are common to the proofs:
   on iterations, the open sides, which cells are solid, moving or passed over, how fast they move,
   and when a source is on and how strong it is.
 - That the printed line and the saved picture are that step's own is only tested.
-- The limits on smoke and heat are for each cell. A room's total isn't kept, and can rise or fall.
+- The limits on smoke and heat are for each cell. What happens to a room's total is only tested.
 
 The compiler also checks that stepping and drawing use nothing from outside, such as the clock or
 fresh random numbers. The limits on a scene's values are checked as it's read.
@@ -152,6 +152,8 @@ fresh random numbers. The limits on a scene's values are checked as it's read.
 ## What's only tested
 
 - The same scene gives the same frames, on one core or several.
+- Being carried by the air never raises a room's total of smoke or of heat, beyond rounding, even in a
+  frame that fails. It may lower it.
 - A room's smoke, heat and air are the same to the last bit, whatever goes on in the other rooms. So
   one whose walls never move, and that no source reaches, stays perfectly still.
 - Values follow their keys, a trail has the disc's greatest strength, the cells behind an obstacle

@@ -1,11 +1,12 @@
 // Semi-Lagrangian advection: each place takes the value from where its air was one step ago.
+import math
 import vectors { vec2 }
 import ./amount { Amount, Share, saturate, scaled }
 import ./flow { Flow, Vector }
 import ./grid { Extent, Grid }
-import ./sampling { Place, amount_at, down_at, right_at }
-import ./space { Space }
-import ./walls { Cells, is_at_most, is_out_of_solids, is_walled_off }
+import ./sampling { Place, amount_at, down_at, is_nowhere_more, right_at }
+import ./space { Room, Space }
+import ./walls { Cells, is_at_most, is_out_of_solids, is_walled_off, no_room_gains }
 
 // Where some air came from. `inside_share` is how much of it was on the grid. The rest came in by
 // an open side, and is clean, cold and still.
@@ -82,12 +83,59 @@ fn walk(space: Space, from: (Int, Int), to: (Int, Int)) -> (Int, Int) {
 }
 
 // Returns the smoke or heat after the flow has carried it for a time. Solids hold none.
-pub fn carry(space: Space, flow: Flow, amounts: Grid<Amount>, seconds: F64) -> Grid<Amount> {
+pub fn carry(
+  space: Space,
+  rooms: [Room],
+  flow: Flow,
+  amounts: Grid<Amount>,
+  seconds: F64,
+) -> Grid<Amount> {
   require amounts.width == space.width(), amounts.height == space.height()
 
   claim is_out_of_solids(result, space)
 
   // No flow takes smoke through a wall: a room gets no thicker than its own thickest cell.
+  claim no_room_gains(space, amounts, result)
+
+  // Cells copy from one another, so a room can come out with more than it had. It's thinned evenly.
+  var carried = copy_along(space, flow, amounts, seconds)
+  for room in rooms {
+    share = share_to_keep(room, amounts, carried)
+    if share < 1.0 { thin(edit carried, room, share) }
+  }
+
+  carried
+}
+
+// A room has fewer than 2^32 cells, so in this unit, the total of the largest amounts is finite.
+const huge_unit = 4_294_967_296.0
+
+// How much of what a room has now would bring its total back down to what it was.
+fn share_to_keep(room: Room, before: Grid<Amount>, after: Grid<Amount>) -> Share {
+  var had = total(room, before, 1.0), has = total(room, after, 1.0)
+  if not has.is_finite() {
+    had = total(room, before, huge_unit)
+    has = total(room, after, huge_unit)
+  }
+
+  if has > had { saturate(had / has) } else { 1.0 }
+}
+
+inline fn total(room: Room, amounts: Grid<Amount>, unit: F64) -> F64 {
+  math.sum_of(room.cells, ((x, y)) => amounts.at(x, y) / unit)
+}
+
+fn thin(edit amounts: Grid<Amount>, room: Room, share: Share) {
+  claim is_nowhere_more(amounts, old amounts)
+
+  for (x, y) in room.cells { amounts.set(x, y, scaled(amounts.at(x, y), share)) }
+}
+
+// Gives each fluid cell the amount from where its air was.
+fn copy_along(space: Space, flow: Flow, amounts: Grid<Amount>, seconds: F64) -> Grid<Amount> {
+  require amounts.width == space.width(), amounts.height == space.height()
+
+  claim is_out_of_solids(result, space)
   claim every room: Cells, most: Amount {
     if is_walled_off(room, space) and is_at_most(amounts, room, most) {
       is_at_most(result, room, most)

@@ -1,4 +1,4 @@
-import ./samples { Maze, gusts, room_around, rooms_of, spliced }
+import ./samples { Maze, gusts, room_around, rooms_of, spliced, total_in }
 import ./space { Side }
 
 fn wind(space: Space, right: F64, down: F64) -> Flow {
@@ -11,22 +11,26 @@ fn puff(space: Space, at_x: Int, at_y: Int) -> Grid<Amount> {
   amounts
 }
 
+fn carried_by(space: Space, flow: Flow, amounts: Grid<Amount>, seconds: F64) -> Grid<Amount> {
+  carry(space, space.rooms(), flow, amounts, seconds)
+}
+
 test "smoke moves with the wind" {
   space = Space.empty(7, 7, Side.all)
   (right, down) = (each(-2..=2), each(-2..=2))
-  moved = carry(space, wind(space, F64(4 * right), F64(4 * down)), puff(space, 3, 3), 0.25)
+  moved = carried_by(space, wind(space, F64(4 * right), F64(4 * down)), puff(space, 3, 3), 0.25)
   expect moved == puff(space, 3 + right, 3 + down)
 }
 
 test "half a cell's move shares a puff between two cells" {
   space = Space.empty(6, 1, Side.all)
-  moved = carry(space, wind(space, 0.5, 0.0), puff(space, 2, 0), 1.0)
+  moved = carried_by(space, wind(space, 0.5, 0.0), puff(space, 2, 0), 1.0)
   expect moved.values == [0.0, 0.0, 0.5, 0.5, 0.0, 0.0]
 }
 
 test "a slanted wind shares a puff among four cells, by how much of each it covers" {
   space = Space.empty(3, 3, Side.all)
-  moved = carry(space, wind(space, 0.25, 0.5), puff(space, 1, 1), 1.0)
+  moved = carried_by(space, wind(space, 0.25, 0.5), puff(space, 1, 1), 1.0)
   expect moved.values == [0.0, 0.0, 0.0, 0.0, 0.375, 0.125, 0.0, 0.375, 0.125]
 }
 
@@ -53,17 +57,17 @@ test "a trace isn't stopped by solids that are off its line" {
 test "the air that blows in by an open side is clean" {
   (wide, tall) = (Space.empty(4, 1, Side.all), Space.empty(1, 4, Side.all))
   (row, column) = (Grid.filled<Amount>(4, 1, 1.0), Grid.filled<Amount>(1, 4, 1.0))
-  expect carry(wide, wind(wide, 1.5, 0.0), row, 1.0).values == [0.0, 0.5, 1.0, 1.0]
-  expect carry(wide, wind(wide, -1.5, 0.0), row, 1.0).values == [1.0, 1.0, 0.5, 0.0]
-  expect carry(tall, wind(tall, 0.0, 1.5), column, 1.0).values == [0.0, 0.5, 1.0, 1.0]
-  expect carry(tall, wind(tall, 0.0, -1.5), column, 1.0).values == [1.0, 1.0, 0.5, 0.0]
+  expect carried_by(wide, wind(wide, 1.5, 0.0), row, 1.0).values == [0.0, 0.5, 1.0, 1.0]
+  expect carried_by(wide, wind(wide, -1.5, 0.0), row, 1.0).values == [1.0, 1.0, 0.5, 0.0]
+  expect carried_by(tall, wind(tall, 0.0, 1.5), column, 1.0).values == [0.0, 0.5, 1.0, 1.0]
+  expect carried_by(tall, wind(tall, 0.0, -1.5), column, 1.0).values == [1.0, 1.0, 0.5, 0.0]
 }
 
 test "clean air blows in evenly along the whole of a side" {
   (width, height, right, down) = each((1, 4, 0.25, 0.0), (4, 1, 0.0, 0.25))
   (space, sign) = (Space.empty(width, height, Side.all), each(-1.0, 1.0))
   haze = Grid.filled<Amount>(width, height, 1.0)
-  expect carry(space, wind(space, sign * right, sign * down), haze, 1.0).values == [0.75; 4]
+  expect carried_by(space, wind(space, sign * right, sign * down), haze, 1.0).values == [0.75; 4]
 }
 
 test "the air that blows in by an open side is still" {
@@ -89,7 +93,7 @@ test "an even haze in a sealed maze stays even" (maze: Maze) {
     if space.is_fluid(x, y) { 0.7 } else { 0.0 }
   })
 
-  expect carry(space, gusts(space, 5.0), haze, 1.0) == haze
+  expect carried_by(space, gusts(space, 5.0), haze, 1.0) == haze
 }
 
 test "no wind carries smoke out of its room, or makes it thicker" (maze: Maze) {
@@ -100,8 +104,25 @@ test "no wind carries smoke out of its room, or makes it thicker" (maze: Maze) {
   })
 
   flow = gusts(space, each(0.6, 3.0, 40.0, 1e300, F64.infinity(), F64.nan()))
-  for at, amount in carry(space, flow, smoke, 1.0).values {
+  for at, amount in carried_by(space, flow, smoke, 1.0).values {
     expect 0.0 <= amount <= if room.has((at % maze.width, at / maze.width)) { 1.0 } else { 0.0 }
+  }
+}
+
+test "a room that would gain keeps its total, and any other is left alone" (maze: Maze) {
+  (space, most) = (maze.space(), each(1e-300, 1.0, F64.max_value()))
+  smoke = Grid.filled_by<Amount>(maze.width, maze.height, (x, y) => {
+    if space.is_fluid(x, y) { most * (F64((x * 37 + y * y * 11) % 23) / 22.0) } else { 0.0 }
+  })
+
+  flow = gusts(space, each(0.6, 3.0, 40.0, F64.infinity(), F64.nan()))
+  (copied, carried) = (copy_along(space, flow, smoke, 1.0), carried_by(space, flow, smoke, 1.0))
+  for room in rooms_of(space) {
+    (had, would_have) = (total_in(room, smoke, most), total_in(room, copied, most))
+    expect (total_in(room, carried, most) - min(had, would_have)).abs() < 1e-12
+    if would_have < had - 1e-12 {
+      for (x, y) in room { expect carried.at(x, y) == copied.at(x, y) }
+    }
   }
 }
 
@@ -138,7 +159,7 @@ test "the wind behind a thin wall doesn't move the smoke in front of it" {
   for y in 0..3 { space.solid.set(2, y, true) }
   moved = [0.0, -1.0, 1.0].map(behind => {
     flow = Flow.filled_by(space, _ => 8.0, point => if point.x < 2.0 { behind } else { 0.0 })
-    carry(space, flow, puff(space, 3, 1), 1.0)
+    carried_by(space, flow, puff(space, 3, 1), 1.0)
   })
 
   expect moved[1] == moved[0] and moved[2] == moved[0]
@@ -148,10 +169,10 @@ test "each room's air carries its smoke and itself, whatever blows in the others
   space = maze.space()
   smoke = Grid.filled_by<Amount>(maze.width, maze.height, (x, y) => F64(x + 13 * y))
   (own, other) = (gusts(space, each(0.6, 3.0, 40.0)), gusts(space, each(-7.0, F64.infinity())))
-  (own_smoke, own_flow) = (carry(space, own, smoke, 1.0), carry_flow(space, own, 1.0))
+  (own_smoke, own_flow) = (carried_by(space, own, smoke, 1.0), carry_flow(space, own, 1.0))
   for room in rooms_of(space) {
     flow = spliced(room, own, other)
-    carried = carry(space, flow, smoke, 1.0)
+    carried = carried_by(space, flow, smoke, 1.0)
     for (x, y) in room { expect carried.at(x, y) == own_smoke.at(x, y) }
     expect spliced(room, carry_flow(space, flow, 1.0), own_flow) == own_flow
   }
@@ -169,7 +190,7 @@ test "each room carries its smoke and itself, whatever speeds the others' walls 
       if other != room { flow = spliced(other, gusts(everywhere, -7.0), flow) }
     }
 
-    (alone, beside) = (carry(space, own, smoke, 1.0), carry(space, flow, smoke, 1.0))
+    (alone, beside) = (carried_by(space, own, smoke, 1.0), carried_by(space, flow, smoke, 1.0))
     for (x, y) in room { expect beside.at(x, y) == alone.at(x, y) }
     own_flow = carry_flow(space, own, 1.0)
     expect spliced(room, carry_flow(space, flow, 1.0), own_flow) == own_flow

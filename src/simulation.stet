@@ -67,8 +67,8 @@ pub fn Simulation.step(edit self) -> Report uses nothing {
 
   seconds = 1.0 / @scene.fps
   @frame += 1
-  @density = advection.carry(@space, @flow, @density, seconds)
-  @heat = advection.carry(@space, @flow, @heat, seconds)
+  @density = advection.carry(@space, @rooms, @flow, @density, seconds)
+  @heat = advection.carry(@space, @rooms, @flow, @heat, seconds)
   @flow = advection.carry_flow(@space, @flow, seconds)
   decay(edit @density, @scene.air.fading * seconds)
   decay(edit @heat, @scene.air.cooling * seconds)

@@ -58,8 +58,8 @@ test "a step advects, decays, spreads, emits, adds the scene's forces and projec
   var simulation = finished(scene)
   Simulation { space, flow: last_flow, .. } = copy simulation
 
-  var density = advection.carry(space, last_flow, simulation.density, 0.125)
-  var heat = advection.carry(space, last_flow, simulation.heat, 0.125)
+  var density = advection.carry(space, space.rooms(), last_flow, simulation.density, 0.125)
+  var heat = advection.carry(space, space.rooms(), last_flow, simulation.heat, 0.125)
   var flow = advection.carry_flow(space, last_flow, 0.125)
   decay(edit density, 0.5 / 8.0)
   decay(edit heat, 2.0 / 8.0)
