@@ -5,7 +5,7 @@ import ./projection { Quality }
 import ./samples { Maze, room_around, rooms_of, spliced, total_in }
 import ./scene { Air }
 import ./source { Finite, Positive, Source, SourceKey }
-import ./space { Side }
+import ./space { Length, Side }
 
 const puff = Source { x: 8.0, y: 12.0, radius: 3.0, last_frame: 1 }
 
@@ -585,5 +585,36 @@ test "with no source on and no obstacle changing place, no room's totals rise" (
         expect total_in(room, after, most) <= total_in(room, before, most) + 1e-12
       }
     }
+  }
+}
+
+// A band of cold fog, along the floor of a sealed room.
+fn fog_in(side: Length, depth: Positive, seed: u64) -> Scene {
+  keys: List<SourceKey> = [SourceKey { frame: 2, x: F64(side) }]
+  fog = Source { x: 0.0, y: F64(side), radius: depth, heat: 0.0, last_frame: 2, keys }
+  Scene { width: side, height: side, frames: 240, seed, open_sides: [], sources: [fog] }
+}
+
+// How far each cell stands out from the two beside it, as a share of all the smoke.
+fn roughness(density: Grid<Amount>) -> F64 {
+  var found = 0.0
+  for y in 0..density.height {
+    for x in 1..density.width - 1 {
+      found += (2.0 * density.at(x, y) - density.at(x - 1, y) - density.at(x + 1, y)).abs()
+    }
+  }
+
+  found / density.values.sum()
+}
+
+test "cold fog lies on the floor, and isn't combed into stripes" {
+  set_time_limit(120s)
+  var simulation = Simulation.new(fog_in(96, 12.0, 0))
+  for frame in 1..=240 {
+    _ = simulation.step()
+    expect simulation.density.values[..96 * 72].sum() < 0.01 * simulation.density.values.sum()
+
+    // With no swirl it's 0.08, and stripes take it to 0.27.
+    if frame >= 72 { expect roughness(simulation.density) < 0.1 }
   }
 }
