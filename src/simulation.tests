@@ -82,10 +82,8 @@ test "a step advects, decays, spreads, emits, adds the scene's forces and projec
 }
 
 test "more swirl leaves a livelier flow, up to half of the frame rate" {
-  energies = [0.0, 4.0, 12.0, 500.0].map(swirl => {
-    flow = finished(scene_of(puff, Air { swirl })).flow
-    (flow.right.values + flow.down.values).sum(speed => speed * speed)
-  })
+  energies =
+    [0.0, 4.0, 12.0, 500.0].map(swirl => { energy(finished(scene_of(puff, Air { swirl })).flow) })
 
   expect energies[0] < energies[1] < energies[2] and energies[2] == energies[3]
 }
@@ -616,5 +614,33 @@ test "cold fog lies on the floor, and isn't combed into stripes" {
 
     // With no swirl it's 0.08, and stripes take it to 0.27.
     if frame >= 72 { expect roughness(simulation.density) < 0.1 }
+  }
+}
+
+fn energy(flow: Flow) -> F64 {
+  (flow.right.values + flow.down.values).sum(speed => speed * speed)
+}
+
+test "air that's nearly calm, and that nothing pushes, never gets livelier" (maze: Maze) {
+  Maze { width, height, open_sides, .. } = maze
+  mask = Maze { ..maze, percent_solid: maze.percent_solid / 4 }.mask()
+  (fps, swirl, cells_a_frame) =
+    each((24.0, 6.0, 0.2), (24.0, 12.0, 0.002), (4.0, 1000.0, 0.2), (120.0, 1000.0, 0.1))
+  var simulation = finished(Scene {
+    width,
+    height,
+    frames: 1,
+    fps,
+    open_sides,
+    sources: stirring(maze, 0.0, cells_a_frame * fps),
+    obstacles: [Obstacle { mask, width: none, height: none }],
+    air: Air { swirl },
+    solver: Quality { tolerance: 1e-9 },
+  })
+
+  at_first = energy(simulation.flow)
+  for _ in 0..30 {
+    _ = simulation.step()
+    expect energy(simulation.flow) <= at_first + 1e-12
   }
 }
