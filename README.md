@@ -53,7 +53,7 @@ second. A name with no default is required, and an unknown name is refused.
 | `air` | `{}` | An object with: |
 | - `buoyancy` | 100 | Upward acceleration for each unit of heat |
 | - `weight` | 4 | Downward acceleration for each unit of density |
-| - `swirl` | 6 | How strongly eddies are kept turning: 0 is silky, and 12 is stormy |
+| - `swirl` | 6 | How strongly eddies are kept turning: 0 is silky, and 12 is stormy. Slow air gets less, as below |
 | - `cooling`, `fading` | 0.6, 0.1 | The exponential decay of heat and of density |
 | - `spread` | 0 | How fast smoke and heat blur, even in calm air, as below |
 | `look` | `{}` | An object with: |
@@ -69,6 +69,18 @@ second. A name with no default is required, and an unknown name is refused.
 and blows only what's joined to that cell within the disc. So a fire on a jar's floor stays above
 the floor, even if the jar is open, unless its disc holds a whole way over the rim and back down.
 **Haze or wind in several rooms takes a source for each.**
+
+**`swirl` fades out in slow air,** so fog lies still. Whatever you set, it acts as no more than
+speed² / (4 × `fps`), with the air's speed in cells a second. At 24 frames a second:
+
+| The air's speed | 3 | 12 | 24 | 34 or more |
+|-|-|-|-|-|
+| The most `swirl` that it gets | 0.1 | 1.5 | 6 | 12 |
+
+So raising `swirl` roughens only the fast parts of a shot, and changes nothing in a small, slow wisp.
+It also has no more effect above half of `fps`. In fast air it can add more than is worn away, so a gust
+of about a cell a frame or more, above all along a wall, can leave a sealed room churning for good. If
+that room has to settle, keep its air slower than that, or set `swirl` to 0.
 
 **`spread` blurs skywriting, and thins a puff into haze.** In each step, a fluid cell's smoke and heat
 go the share `spread` / `fps` of the way to the average of the three by three block around it, or all
@@ -162,5 +174,7 @@ fresh random numbers. The limits on a scene's values are checked as it's read.
 - An enlarged picture shows no smoke or heat through a wall.
 - Smoke moves with the air, sources keep to their places and times, the forces follow the scene's
   `air` and `fps`, and long steps are stable.
+- Swirl doesn't stir up air that's nearly calm, cold fog lies on the floor, and a fire billows more
+  roughly with more swirl.
 - A take changes no file but its own frames, and warns of just those that another left.
 - Masks, colors, the reading of a scene and its defaults, and the exit codes.

@@ -30,6 +30,14 @@ pub fn add_buoyancy(
 // a low frame rate would blow the flow up.
 const max_swirl_gain = 0.5
 
+// The share of its spin that a step adds to a cell's air. Slow air wears little away, so it gets
+// little back. More would build on itself, until the faintest stir was a gale.
+inline fn swirl_gain(flow: Flow, x: Int, y: Int, swirl: Amount, seconds: F64) -> F64 {
+  [left, right, top, bottom] = flow.speeds_around(x, y)
+  cells_moved = vec2(left + right, top + bottom) * (0.5 * seconds)
+  min(min(swirl * seconds, max_swirl_gain), cells_moved.length_squared() / 4.0)
+}
+
 // Vorticity confinement. Interpolation wears eddies down, so this spins each one back up, by
 // pushing the air around the place where it turns fastest.
 pub fn add_swirl(edit flow: Flow, space: Space, swirl: Amount, seconds: F64) {
@@ -38,7 +46,6 @@ pub fn add_swirl(edit flow: Flow, space: Space, swirl: Amount, seconds: F64) {
   claim flow.stops_at_walls(space)
 
   (width, height) = (space.width(), space.height())
-  gain = min(swirl * seconds, max_swirl_gain)
 
   // How fast the air turns clockwise at each corner. A wall's corners count as still.
   spins = Grid.filled_by(width + 1, height + 1, (x, y) => {
@@ -55,6 +62,7 @@ pub fn add_swirl(edit flow: Flow, space: Space, swirl: Amount, seconds: F64) {
     (c, d) = (spins.at(x, y + 1), spins.at(x + 1, y + 1))
     inward = vec2(b.abs() + d.abs() - a.abs() - c.abs(), c.abs() + d.abs() - a.abs() - b.abs())
     if inward.length() == 0.0 { return Vector.zero() }
+    gain = swirl_gain(flow, x, y, swirl, seconds)
     vec2(inward.y, -inward.x) / inward.length() * ((a + b + c + d) / 4.0 * gain)
   })
 

@@ -12,7 +12,7 @@ test "buoyancy pushes a cell's top and bottom faces, unless they're walls" {
 
 test "swirl speeds up an eddy, whichever way it turns" {
   space = Space.empty(12, 12, [])
-  turn = each(-1.0, 1.0)
+  turn = each(-20.0, 20.0)
   eddy = Flow.filled_by(
     space,
     point => -turn * (point.y - 6.0) * bump(point),
@@ -35,11 +35,22 @@ test "swirl leaves an even wind alone" {
   expect flow == wind
 }
 
-test "swirl adds its share of an eddy's spin, up to a half in one step" {
-  // Each cell has a quarter of the spin of 4, and gives half its diagonal push to a face.
+test "swirl adds its share of an eddy's spin, up to a half in one step, and less in slow air" {
+  // Each cell has a quarter of the spin, and gives half its diagonal push to a face. At a `turn` of
+  // 16, its air moves one cell along each axis in the step.
   space = Space.empty(2, 2, [])
-  eddy = Flow.filled_by(space, point => 2.0 * (1.0 - point.y), point => 2.0 * (point.x - 1.0))
-  (swirl, share) = each((0.0, 0.0), (1.0, 0.25), (2.0, 0.5), (99.0, 0.5))
+  (turn, swirl, share) = each(
+    (32.0, 0.0, 0.0),
+    (32.0, 1.0, 0.25),
+    (32.0, 2.0, 0.5),
+    (32.0, 99.0, 0.5),
+    (16.0, 99.0, 0.5),
+    (8.0, 99.0, 0.125),
+    (8.0, 0.25, 0.0625),
+    (2.0, 1.0, 0.0078125),
+  )
+
+  eddy = Flow.filled_by(space, point => turn * (1.0 - point.y), point => turn * (point.x - 1.0))
   var flow = copy eddy
   add_swirl(edit flow, space, Amount(swirl), 0.25)
   for at, speed in flow.right.values + flow.down.values {
@@ -59,7 +70,7 @@ test "swirl does the same in a mirror, so it favors no side of a wall" (maze: Ma
   })
 
   far = if is_across { vec2(F64(width), 0.0) } else { vec2(0.0, F64(height)) }
-  var flow = gusts(space, 5.0)
+  var flow = gusts(space, each(5.0, 50.0))
   var image = reflected(flow, mirror, far, turn)
   add_swirl(edit flow, space, 2.0, 0.1)
   add_swirl(edit image, mirror, 2.0, 0.1)

@@ -5,7 +5,7 @@ import ./projection { Quality }
 import ./samples { Maze, room_around, rooms_of, spliced, total_in }
 import ./scene { Air }
 import ./source { Finite, Positive, Source, SourceKey }
-import ./space { Length, Side }
+import ./space { Side }
 
 const puff = Source { x: 8.0, y: 12.0, radius: 3.0, last_frame: 1 }
 
@@ -81,9 +81,10 @@ test "a step advects, decays, spreads, emits, adds the scene's forces and projec
   expect simulation.density == density and simulation.heat == heat and simulation.flow == flow
 }
 
-test "more swirl leaves a livelier flow, up to half of the frame rate" {
+test "more swirl leaves a fast flow livelier, up to half of the frame rate" {
+  gust = Source { ..puff, velocity: (30.0, -90.0) }
   energies =
-    [0.0, 4.0, 12.0, 500.0].map(swirl => { energy(finished(scene_of(puff, Air { swirl })).flow) })
+    [0.0, 4.0, 12.0, 500.0].map(swirl => { energy(finished(scene_of(gust, Air { swirl })).flow) })
 
   expect energies[0] < energies[1] < energies[2] and energies[2] == energies[3]
 }
@@ -586,13 +587,6 @@ test "with no source on and no obstacle changing place, no room's totals rise" (
   }
 }
 
-// A band of cold fog, along the floor of a sealed room.
-fn fog_in(side: Length, depth: Positive, seed: u64) -> Scene {
-  keys: List<SourceKey> = [SourceKey { frame: 2, x: F64(side) }]
-  fog = Source { x: 0.0, y: F64(side), radius: depth, heat: 0.0, last_frame: 2, keys }
-  Scene { width: side, height: side, frames: 240, seed, open_sides: [], sources: [fog] }
-}
-
 // How far each cell stands out from the two beside it, as a share of all the smoke.
 fn roughness(density: Grid<Amount>) -> F64 {
   var found = 0.0
@@ -607,7 +601,10 @@ fn roughness(density: Grid<Amount>) -> F64 {
 
 test "cold fog lies on the floor, and isn't combed into stripes" {
   set_time_limit(120s)
-  var simulation = Simulation.new(fog_in(96, 12.0, 0))
+  keys: List<SourceKey> = [SourceKey { frame: 2, x: 96.0 }]
+  fog = Source { x: 0.0, y: 96.0, radius: 12.0, heat: 0.0, last_frame: 2, keys }
+  var simulation =
+    Simulation.new(Scene { width: 96, height: 96, frames: 240, open_sides: [], sources: [fog] })
   for frame in 1..=240 {
     _ = simulation.step()
     expect simulation.density.values[..96 * 72].sum() < 0.01 * simulation.density.values.sum()
