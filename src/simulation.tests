@@ -134,7 +134,8 @@ test "a very long step is stable" {
 }
 
 test "strong swirl doesn't blow up a sealed room, at any frame rate" {
-  scene = scene_of(puff, Air { swirl: 1000.0 })
+  gust = Source { ..puff, velocity: (30.0, -90.0) }
+  scene = scene_of(each(puff, gust), Air { swirl: 1000.0 })
   fps = each(0.5, 24.0)
   flow = finished(Scene { ..scene, fps, frames: 150, open_sides: [] }).flow
   expect flow.down.values.all(speed => speed.abs() / fps < 24.0)
