@@ -642,3 +642,26 @@ test "air that's nearly calm, and that nothing pushes, never gets livelier" (maz
     expect energy(simulation.flow) <= at_first + 1e-12
   }
 }
+
+// Carrying can copy the fastest face's speed to all the others, so the energy may rise that far.
+test "no gust runs away, however far it goes in a step" (maze: Maze) {
+  Maze { width, height, open_sides, .. } = maze
+  mask = Maze { ..maze, percent_solid: maze.percent_solid / 4 }.mask()
+  (fps, swirl, cells_a_frame) = each((0.5, 6.0, 1e3), (24.0, 6.0, 1e6), (24.0, 1000.0, 1e4))
+  var simulation = Simulation.new(Scene {
+    width,
+    height,
+    frames: 60,
+    fps,
+    open_sides,
+    sources: stirring(maze, 0.0, cells_a_frame * fps),
+    obstacles: [Obstacle { mask, width: none, height: none }],
+    air: Air { swirl },
+  })
+
+  faces = F64(simulation.flow.right.values.size + simulation.flow.down.values.size)
+  for _ in 0..60 {
+    expect simulation.step().is_converged
+    expect energy(simulation.flow) <= faces * (cells_a_frame * fps).powi(2)
+  }
+}
