@@ -64,6 +64,7 @@
   speed taken from their own.
 - A step's swirl adds a share of the spin at each cell. That's the least of `swirl` / `fps`, a half, and
   the square of half the distance, in cells, that the air at the cell's center moves in the step.
+  Its push is at most 4 cells a frame, which keeps long steps stable.
 - The solver stops early once only rounding is left, so a very small tolerance may fail with
   iterations to spare. That starts near 1e-12, or 1e-11 on a grid that's 1,000 cells wide.
 - If absurd forces overflow the velocity, the frames are marked as failed, with a divergence of NaN

@@ -78,9 +78,10 @@ speed² / (4 × `fps`), with the air's speed in cells a second. At 24 frames a s
 | The most `swirl` that it gets | 0.1 | 1.5 | 6 | 12 |
 
 So raising `swirl` roughens only the fast parts of a shot, and changes nothing in a small, slow wisp.
-It also has no more effect above half of `fps`. In fast air it can add more than is worn away, so a gust
-of about a cell a frame or more, above all along a wall, can leave a sealed room churning for good. If
-that room has to settle, keep its air slower than that, or set `swirl` to 0.
+It also has no more effect above half of `fps`, and one step's push is at most 4 cells a frame. In fast
+air it can add more than is worn away, so a gust of about a cell a frame or more, above all along a
+wall, can leave a sealed room churning for good. If that room has to settle, keep its air under half a
+cell a frame, or set `swirl` to 0.
 
 **`spread` blurs skywriting, and thins a puff into haze.** In each step, a fluid cell's smoke and heat
 go the share `spread` / `fps` of the way to the average of the three by three block around it, or all

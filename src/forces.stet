@@ -30,6 +30,10 @@ pub fn add_buoyancy(
 // a low frame rate would blow the flow up.
 const max_swirl_gain = 0.5
 
+// Nor does a step speed the air up by more than this many cells a frame. A gust that crosses its
+// whole room in a step may lose nothing, so any share of its spin would compound.
+const max_swirl_push = 4.0
+
 // The share of its spin that a step adds to a cell's air. Slow air wears little away, so it gets
 // little back. More would build on itself, until the faintest stir was a gale.
 inline fn swirl_gain(flow: Flow, x: Int, y: Int, swirl: Amount, seconds: F64) -> F64 {
@@ -63,7 +67,8 @@ pub fn add_swirl(edit flow: Flow, space: Space, swirl: Amount, seconds: F64) {
     inward = vec2(b.abs() + d.abs() - a.abs() - c.abs(), c.abs() + d.abs() - a.abs() - b.abs())
     if inward.length() == 0.0 { return Vector.zero() }
     gain = swirl_gain(flow, x, y, swirl, seconds)
-    vec2(inward.y, -inward.x) / inward.length() * ((a + b + c + d) / 4.0 * gain)
+    (wanted, most) = ((a + b + c + d) / 4.0 * gain, max_swirl_push / seconds)
+    vec2(inward.y, -inward.x) / inward.length() * min(max(wanted, -most), most)
   })
 
   push(edit flow, space, pushes)

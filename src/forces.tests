@@ -44,6 +44,7 @@ test "swirl adds its share of an eddy's spin, up to a half in one step, and less
     (32.0, 1.0, 0.25),
     (32.0, 2.0, 0.5),
     (32.0, 99.0, 0.5),
+    (256.0, 99.0, 0.125),  // That's a push of 4 cells a frame.
     (16.0, 99.0, 0.5),
     (8.0, 99.0, 0.125),
     (8.0, 0.25, 0.0625),
