@@ -361,3 +361,26 @@ test "a trail acts as in open air, on what it joins to the cell nearest its new 
     expect found.flow == spliced(reached, blown, breeze(space))
   }
 }
+
+// How many times a second the smoke in a source's middle cell crosses its average, over 96 frames.
+fn flicker_pace(source: Source, seed: u64) -> F64 {
+  levels = List.filled_by(96, at => {
+    stroke = source.stroke(at + 1)
+    middle = stroke.line.to.map(position => position.floor() + 0.5)
+    stroke.flicker(middle, F64(at + 1) / 24.0, seed)
+  })
+
+  average = levels.sum() / 96.0
+  var crossings = 0.0
+  for at in 1..96 {
+    if (levels[at] > average) != (levels[at - 1] > average) { crossings += 1.0 }
+  }
+
+  crossings / 4.0
+}
+
+test "a shrinking source doesn't strobe on the right of a wide shot" {
+  keys: List<SourceKey> = [SourceKey { frame: 96, radius: 5.0 }]
+  source = Source { x: 1000.0, y: 12.0, radius: 10.0, turbulence: 1.0, keys }
+  expect 3.0 <= flicker_pace(source, 0) <= 6.0
+}
