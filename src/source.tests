@@ -384,3 +384,27 @@ test "a shrinking source doesn't strobe on the right of a wide shot" {
   source = Source { x: 1000.0, y: 12.0, radius: 10.0, turbulence: 1.0, keys }
   expect 3.0 <= flicker_pace(source, 0) <= 6.0
 }
+
+// One take's pace is partly luck, so this is the mean of several.
+fn usual_pace(source: Source) -> F64 {
+  List.filled_by(16, seed => flicker_pace(source, u64(seed))).sum() / 16.0
+}
+
+// It may have jumped to its place, or be drifting by a quarter of a cell a frame.
+test "keying a radius leaves the pace of the flicker about the same, anywhere" (
+  place: (u16, u16),
+  radii: (u8, u8),
+) {
+  (x, y) = (F64(place.0), F64(place.1))
+  (first, last) = (0.5 + F64(radii.0) / 4.0, 0.5 + F64(radii.1) / 4.0)
+  standing = Source { x, y, radius: max(first, last), turbulence: 1.0 }
+  fixed = each(
+    standing,
+    Source { ..standing, x: 3.0, y: 3.0, keys: [SourceKey { frame: 2, x, y }] },
+    Source { ..standing, keys: [SourceKey { frame: 95, x: x + 24.0 }] },
+  )
+
+  keys = fixed.keys + [SourceKey { frame: 96, radius: last }]
+  ratio = usual_pace(Source { ..fixed, radius: first, keys }) / usual_pace(fixed)
+  expect 0.67 < ratio < 1.5
+}
