@@ -46,6 +46,8 @@
 - It reaches the cells that are joined to that one across faces, through fluid cells that the stroke
   overlaps. Only those get its smoke and heat, and only their faces get its `velocity`.
 - A source's turbulence depends on its position in the list, as well as on the seed.
+- Its puffs are as wide as its radius in that frame, and grow or shrink about its center. They don't go
+  with it as it moves, except partly while it's narrower than its widest key or its own `radius`.
 - Along an axis where a mask keeps its size or grows, a cell goes by the character under its center,
   or by both if that's on the line between two. Where it shrinks, a cell goes by every character that
   it overlaps. A cell is solid if any that it goes by is `#`.

@@ -171,6 +171,7 @@ fresh random numbers. The limits on a scene's values are checked as it's read.
   one whose walls never move, and that no source reaches, stays perfectly still.
 - Values follow their keys, a trail has the disc's greatest strength, the cells behind an obstacle
   copy the nearest, and an obstacle pushes the air at the right speed.
+- A source whose `radius` is keyed flickers at about its usual pace, wherever it stands.
 - An enlarged mask has the same ways through it, and no others.
 - An enlarged picture shows no smoke or heat through a wall.
 - Smoke moves with the air, sources keep to their places and times, the forces follow the scene's

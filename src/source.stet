@@ -55,6 +55,7 @@ pub fn Source.is_on(self, frame: Frame) -> Bool {
 pub data Stroke {
   line: Line,
   radius: Positive,
+  widest: Positive,  // the greatest radius that the source has in any frame
   density: Amount,
   heat: Amount,
   velocity: (Finite, Finite)?,
@@ -81,6 +82,7 @@ pub fn Source.stroke(self, frame: Frame) -> Stroke {
   Stroke {
     line: Line { from: @center(since), to: @center(frame) },
     radius: @keyed(frame, @radius, key => key.radius),
+    widest: max(@radius, @keys.filter_map(key => key.radius).max() else @radius),
     density: @keyed(frame, @density, key => key.density),
     heat: @keyed(frame, @heat, key => key.heat),
     velocity: @velocity.map(((right, down)) => {
@@ -231,7 +233,12 @@ const puffs_per_second = 2.5
 // radius.
 fn Stroke.flicker(self, point: Vector, seconds: F64, seed: u64) -> Share {
   noise = perlin.Noise { grid_spacing: 1.0, seed, octaves: 3 }
-  place = point / max(@radius, 1.0)
+
+  // Puffs grow and shrink about the center, which keeps the place in the noise that it has when the
+  // source is widest. Otherwise, a new radius would sweep them past a source that's far from (0,
+  // 0).
+  (width, widest) = (max(@radius, 1.0), max(@widest, 1.0))
+  place = point / width + (@line.to / widest - @line.to / width)
   lull = saturate(0.5 + 1.5 * noise.sample_3d(place.x, place.y, seconds * puffs_per_second))
   saturate(1.0 - @turbulence * lull)
 }

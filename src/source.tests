@@ -408,3 +408,14 @@ test "keying a radius leaves the pace of the flicker about the same, anywhere" (
   ratio = usual_pace(Source { ..fixed, radius: first, keys }) / usual_pace(fixed)
   expect 0.67 < ratio < 1.5
 }
+
+test "puffs stay where they are as a source moves, and are as wide as its keyed radius" {
+  small = Source { ..steady, turbulence: 1.0 }
+  (center, offset) = (vec2(8.0, 8.0), vec2(each(-2.0, 0.0, 1.0), each(-1.0, 3.0)))
+  moved = thrown(small, center, vec2(700.0, -90.0)).stroke(2)
+  expect moved.flicker(center + offset, 1.0, 7) == small.stroke(1).flicker(center + offset, 1.0, 7)
+
+  growing = Source { ..small, keys: [SourceKey { frame: 2, radius: 8.0 }] }
+  expect growing.stroke(2).flicker(center + offset * 2.0, 1.0, 7)
+    == growing.stroke(1).flicker(center + offset, 1.0, 7)
+}
