@@ -514,6 +514,16 @@ test "in calm air, smoke and heat spread by spread / fps, or all the way, and th
   expect flow == Flow.still(space)
 }
 
+test "a speck ends as a haze of the same total, from a corner or from the middle" {
+  at = each(0.5, 4.5)
+  speck = Source { ..haze_at(at, at), radius: 0.25, density: 81.0, heat: 81.0 }
+  air = Air { ..calm, spread: 24.0 }
+  Simulation { density, heat, .. } =
+    finished(Scene { width: 9, height: 9, frames: 300, sources: [speck], air })
+  expect (density.values.sum() - 81.0).abs() < 1e-9 and heat == density
+  expect density.values.all(amount => (amount - 1.0).abs() < 0.001)
+}
+
 test "a puff in a quiet room thins into an even haze" {
   scene = Scene { ..scene_of(puff, Air { ..calm, spread: 24.0 }), height: 16, open_sides: [] }
   var simulation = finished(Scene { ..scene, frames: 1 })
