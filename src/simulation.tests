@@ -570,6 +570,7 @@ fn stirring(maze: Maze, most: Amount, top_speed: F64) -> List<Source> {
 test "with no source on and no obstacle changing place, no room's totals rise" (
   maze: Maze,
   is_creeping: Bool,
+  spread: Amount,
 ) {
   Maze { width, height, open_sides, .. } = maze
   (most, top_speed) = each((1.0, 30.0), (1.0, 900.0), (1e-300, 90.0), (F64.max_value(), 90.0))
@@ -581,7 +582,7 @@ test "with no source on and no obstacle changing place, no room's totals rise" (
     open_sides,
     sources: stirring(maze, most, top_speed),
     obstacles: [Obstacle { mask: maze.mask(), width: none, height: none, keys }],
-    air: Air { ..lasting, buoyancy: 100.0 / most, weight: 4.0 / most },
+    air: Air { ..lasting, buoyancy: 100.0 / most, weight: 4.0 / most, spread: each(0.0, spread) },
     solver: Quality { max_iterations: each(0, 200) },
   })
 

@@ -1,4 +1,5 @@
-import ./samples { Maze, Percent, rooms_of }
+import random
+import ./samples { Maze, Percent, rooms_of, total_in }
 import ./space { Side }
 
 fn space_of(mask: [Str]) -> Space {
@@ -87,4 +88,17 @@ test "an even haze stays the same to the last bit, whatever is in the other room
   })
 
   expect after_spreading(space, before.values, share) == before.values
+}
+
+test "spreading keeps each room's total" (maze: Maze, share: Share) {
+  (space, most) = (maze.space(), each(1e-300, 1.0, F64.max_value()))
+  var before = Grid.filled<Amount>(maze.width, maze.height, 0.0), rng = random.new(maze.seed +% 1)
+  for at, edit amount in before.values {
+    if not space.solid.values[at] { amount = most * rng.float() }
+  }
+
+  after = Grid { ..before, values: after_spreading(space, before.values, share) }
+  for room in rooms_of(space) {
+    expect (total_in(room, after, most) - total_in(room, before, most)).abs() < 1e-12
+  }
 }
