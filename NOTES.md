@@ -1,10 +1,7 @@
 # Notes
 
 ## Open questions
-- Should smoke spread between two cells that only touch at a corner, between two solids? The ticket on
-  `spread` averages every fluid cell of the three by three block. But that would take smoke through a
-  slanted wall, and out of a jar with no corners, against rules 5 and 10. So such a cell is left out of
-  the average, as a solid is, even if there's a longer way round to it.
+None.
 
 ## Rules that must always hold
 1. A frame is called converged only if the divergence of every fluid cell is below my tolerance.
@@ -23,8 +20,8 @@
     that's carried through smoke stays clear, unless a source starts inside it.
 11. In a step where no source is on and no obstacle changes place, no room's total of smoke or of heat
     rises, beyond rounding.
-12. Spreading makes no cell thicker or hotter than the thickest or hottest one was, and an even haze
-    stays even.
+12. Spreading keeps each room's totals, beyond rounding. It makes no cell thicker or hotter than the
+    thickest or hottest one was, and an even haze stays even.
 
 ## Other rules
 - A step advects, decays, spreads, moves the obstacles, emits, adds forces and projects, in that order,

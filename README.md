@@ -86,9 +86,11 @@ cell a frame, or set `swirl` to 0.
 **`spread` blurs skywriting, and thins a puff into haze.** In each step, a fluid cell's smoke and heat
 go the share `spread` / `fps` of the way to the average of the three by three block around it, or all
 the way if that's more than 1. So at 12, and 24 frames a second, a lone cell of 72 becomes 40, and its
-eight neighbors get 4 each. Solids and places off the grid don't count in the average. Nor does a cell
-that only touches at a corner between two solids, so a slanted wall still holds. The air's speed
-doesn't spread, and a source tops up its own cells afterward.
+eight neighbors get 4 each. A solid or a place off the grid counts as holding the middle cell's own
+amount, so nothing is made or lost: at a full share, 81 in a corner becomes 54, and its three neighbors
+get 9 each. So does a cell that only touches at a corner between two solids, even if there's a longer
+way round, so a slanted wall still holds. The air's speed doesn't spread, and a source tops up its own
+cells afterward.
 
 ## Keys
 
@@ -144,8 +146,8 @@ A room is a group of fluid cells that walls shut off from the rest.
   That no smoke crosses the wall of a thrown jar is only tested. A jar isn't sealed while it sticks
   out of an open side, and can lose its smoke there.
 - **Spreading** makes no cell thicker or hotter than the thickest or hottest in its room was, and leaves
-  a room's even haze exactly as it is. How far it moves smoke and heat, when in the step, and that it
-  doesn't cut through a slanted wall inside a room, are only tested.
+  a room's even haze exactly as it is. That it keeps each room's totals, how far it moves smoke and
+  heat, when in the step, and that it doesn't cut through a slanted wall inside a room, are only tested.
 - **A source keeps to one room.** In a frame, it adds smoke or heat, and sets the air's speed, only in
   the room of the cell that it starts from. Which cell that is, and which cells of the room it reaches,
   such as none under an open jar's floor, are only tested.

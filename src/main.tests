@@ -318,14 +318,32 @@ test "smoke weighs on the air where it has spread to, which is at most all the w
   expect_spread(only_smoke(spread), speck + once, five_square, divergence)
 }
 
-test "heat spreads from a corner among just the cells of the grid" with scenarios {
-  air = `"cooling": 0, "fading": 1000000, "spread": 1`
-  expect_spread(air, speck.replace("2.5", "0.5") + once, `"width": 4, "height": 4`, 29.25)
+test "heat in a corner loses none to the places off the grid" with scenarios {
+  expect_spread(only_heat(1), speck.replace("2.5", "0.5") + once, `"width": 4, "height": 4`, 33.0)
 }
 
-test "solids don't count when smoke spreads" with scenarios {
+test "nor does heat by an open side" with scenarios {
+  corner = `"x": 0.5, "y": 2.5, "radius": 0.25, "density": 144, "heat": 144`
+  others = `"width": 3, "height": 3, "open_sides": ["left", "right"]`
+  expect_spread(only_heat(2), corner + once, others, 64.0)
+}
+
+test "smoke at the end of a pipe gives a ninth to the next cell" with scenarios {
+  others = `"width": 1, "height": 3, "open_sides": []`
+  expect_spread(only_smoke(4), speck.replace("2.5", "0.5") + once, others, 36.0)
+}
+
+test "smoke gives nothing to a cell that it only touches between two solids" with scenarios {
+  others = `
+    "width": 3, "height": 3, "open_sides": [], "obstacles": [{"mask": ["...", "..#", ".#."]}]
+    `
+
+  expect_spread(only_smoke(4), speck.replace("2.5", "1.5") + once, others, 20.0)
+}
+
+test "smoke loses none to the solids beside it" with scenarios {
   others = five_square + `, "obstacles": [{"x": 1, "y": 3, "mask": ["###"]}]`
-  expect_spread(only_smoke(4), speck.replace("72", "2520") + once, others, 350.0)
+  expect_spread(only_smoke(4), speck.replace("72", "2520") + once, others, 700.0)
 }
 
 test "a source tops up its cells after they've spread" with scenarios {

@@ -47,31 +47,36 @@ pub fn spread(edit amounts: Grid<Amount>, space: Space, share: Share) {
 // doesn't change how they round.
 const sixteenth = 0.0625
 
-// The average of the fluid cells in the three by three block around one. A corner that's behind a
-// slanted wall doesn't count.
+// The average of the three by three block around a cell. A place that it isn't joined to counts as
+// holding the cell's own amount. So two cells trade the same share both ways, and the total is
+// kept.
 fn average_around(space: Space, amounts: Grid<Amount>, x: Int, y: Int) -> Amount {
   require space.is_fluid(x, y)
 
   claim is_from_the_room(space, amounts, x, y, result)
 
-  var total = 0.0, count = 0.0, least = amounts.at(x, y), most = amounts.at(x, y)
+  own = amounts.at(x, y)
+  var total = 0.0, least = own, most = own
   for j in y - 1..y + 2 {
     invariant is_from_the_room(space, amounts, x, y, least)
     invariant is_from_the_room(space, amounts, x, y, most)
 
     for i in x - 1..x + 2 {
-      if not space.is_joined(x, y, i, j) { continue }
+      if not space.is_joined(x, y, i, j) {
+        total += own * sixteenth
+        continue
+      }
+
       amount = amounts.at(i, j)
       proof joined_is_from_the_room(space, amounts, x, y, i, j)
       total += amount * sixteenth
-      count += sixteenth
       least = least.min_ignoring_nan(amount)
       most = most.max_ignoring_nan(amount)
     }
   }
 
   // Rounding can take an average past all of its amounts, which would make an even haze uneven.
-  (total / count).max_ignoring_nan(least).min_ignoring_nan(most)
+  (total / (9.0 * sixteenth)).max_ignoring_nan(least).min_ignoring_nan(most)
 }
 
 proof fn joined_is_from_the_room(

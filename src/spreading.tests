@@ -25,28 +25,35 @@ test "halfway, a lone cell of 72 becomes 40, and its eight neighbors get 4 each"
   })
 }
 
-test "neither solids nor places beyond an open side count in the average" {
-  expect after_spreading(space_of(["...#"]), [12.0, 0.0, 6.0, 0.0], 1.0) == [6.0, 6.0, 3.0, 0.0]
+test "at a full share, 81 in a corner becomes 54, and its three neighbors get 9 each" {
+  expect after_spreading(space_of(["...", "..."]), [81.0, 0.0, 0.0, 0.0, 0.0, 0.0], 1.0)
+    == [54.0, 9.0, 0.0, 9.0, 9.0, 0.0]
+}
+
+test "solids and places beyond an open side count as holding the cell's own amount" {
+  expect after_spreading(space_of(["...#"]), [18.0, 0.0, 9.0, 0.0], 1.0) == [16.0, 3.0, 8.0, 0.0]
 }
 
 test "smoke spreads round one solid's corner, but not between two" {
-  expect after_spreading(space_of([".#", ".."]), [6.0, 0.0, 0.0, 0.0], 1.0) == [2.0, 0.0, 2.0, 2.0]
+  expect after_spreading(space_of([".#", ".."]), [9.0, 0.0, 0.0, 0.0], 1.0) == [7.0, 0.0, 1.0, 1.0]
   expect after_spreading(space_of([".#", "#."]), [6.0, 0.0, 0.0, 2.0], 1.0) == [6.0, 0.0, 0.0, 2.0]
 }
 
 test "a slanted wall stops smoke even if there's a way round its end" {
   space = space_of(["....", "..#.", ".#..", "...."])
-  before = Grid.filled_by<Amount>(4, 4, (x, y) => if (x, y) == (1, 1) { 6.0 } else { 0.0 })
+  before = Grid.filled_by<Amount>(4, 4, (x, y) => if (x, y) == (1, 1) { 9.0 } else { 0.0 })
   after = Grid { ..before, values: after_spreading(space, before.values, 1.0) }
-  expect after.at(1, 1) == 1.0 and after.at(2, 2) == 0.0
+  expect after.at(1, 1) == 4.0 and after.at(2, 2) == 0.0
 }
 
 test "the largest amounts are averaged without overflow" {
   most = F64.max_value()
-  expect after_spreading(space_of(["..", ".."]), [most, most, 0.0, 0.0], 1.0) == [most / 2.0; 4]
+  after = after_spreading(space_of(["..", ".."]), [most, most, 0.0, 0.0], 1.0)
+  for at, ninths in [7.0, 7.0, 2.0, 2.0] { expect (after[at] / most).is_near(ninths / 9.0, 1e-15) }
 }
 
-// A slow model. The cells that count are those that can be walked to in two steps or fewer.
+// A slow model. The cells that count are those that can be walked to in two steps or fewer, and the
+// middle one stands in for the rest of the nine.
 fn modeled(space: Space, before: Grid<Amount>, x: Int, y: Int, share: Share) -> F64 {
   if not space.is_fluid(x, y) { return 0.0 }
   steps = [(0, 0), (-1, 0), (1, 0), (0, -1), (0, 1)]
@@ -60,7 +67,8 @@ fn modeled(space: Space, before: Grid<Amount>, x: Int, y: Int, share: Share) -> 
     }
   }
 
-  average = block.keys().sum(((i, j)) => before.at(i, j)) / F64(block.size)
+  left_out = F64(9 - block.size) * before.at(x, y)
+  average = (block.keys().sum(((i, j)) => before.at(i, j)) + left_out) / 9.0
   before.at(x, y) + (average - before.at(x, y)) * share
 }
 
