@@ -108,8 +108,16 @@ rise from 2. They may go past the take's end, and count while a source is off. A
   from its old center. Walls stop that whole stroke, which starts from the cell nearest the new center.
 - **An obstacle stands in the nearest cell,** and gets there by going across, and then up or down. The
   smoke and heat that it passes over are lost, and those cells copy the nearest one that it didn't
-  pass over, without going through a wall. So a full jar stays full if it's carried gently, but one
-  that jumps by its own width comes out clear.
+  pass over, without going through a wall. That puts two limits on a carried jar:
+  - **A full jar comes out clear if one frame's move is as long as its inside.** To keep a square-sided
+    jar full, move it fewer cells across in each frame than its inside is wide, and fewer up or down
+    than its inside is tall. Round the speed up, since 2.5 cells a frame has moves of 3. An inside
+    that's one cell wide is emptied by any move across, however slow, so make it at least two each way.
+  - **A puff grows if it's within one frame's move of the front wall,** which draws it out into a
+    streak. One of radius 5, in the middle of a jar that's 24 cells wide inside, keeps its total at 6
+    cells a frame, and gains a fifth at 7. Smoke that touches the back wall is wiped away instead. So
+    keep clear air all round a puff, wider than the jar's longest move, by a larger jar or a slower
+    trip. Leave more for a long trip, since a puff blurs and drifts toward the walls.
 - **An obstacle pushes the air** at its own speed, whatever a fan blows. Air can't be squeezed, so in a
   room with no open side, the moving faces' average inward speed is taken from each. A lone piston
   there pushes nothing.
@@ -172,7 +180,8 @@ fresh random numbers. The limits on a scene's values are checked as it's read.
 - A room's smoke, heat and air are the same to the last bit, whatever goes on in the other rooms. So
   one whose walls never move, and that no source reaches, stays perfectly still.
 - Values follow their keys, a trail has the disc's greatest strength, the cells behind an obstacle
-  copy the nearest, and an obstacle pushes the air at the right speed.
+  copy the nearest, and an obstacle pushes the air at the right speed. A carried jar keeps its smoke
+  within the two limits above.
 - A source whose `radius` is keyed flickers at about its usual pace, wherever it stands.
 - An enlarged mask has the same ways through it, and no others.
 - An enlarged picture shows no smoke or heat through a wall.

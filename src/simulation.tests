@@ -322,6 +322,35 @@ test "a full jar that's carried gently stays full, and spills nothing" {
   expect heat.values == inside.values.map(is_inside => if is_inside { 0.5 } else { 0.0 })
 }
 
+// The jar's inside starts at (8, 8), and it goes by the same move in each step.
+fn jar_on_a_trip(source: Source, width: Int, height: Int, right: Int, down: Int) -> Scene {
+  lid: List<Text> = ["#".repeat(width + 2)]
+  mask = lid + List.filled_by(height, _ => "#" + ".".repeat(width) + "#") + lid
+  keys: List<ObstacleKey> = [ObstacleKey { frame: 3, x: i32(7 + 2 * right), y: i32(7 + 2 * down) }]
+  Scene {
+    width: 10 + width + 2 * right.abs(),
+    height: 10 + height + 2 * down.abs(),
+    frames: 3,
+    sources: [source],
+    obstacles: [Obstacle { mask, x: 7, y: 7, width: none, height: none, keys }],
+    air: calm,
+  }
+}
+
+test "a full jar stays full if each move is shorter than its inside, and otherwise is emptied" {
+  (width, height, right, down) = (each(1, 3), each(1, 2), each(-3..=3), each(-2..=2))
+  density = finished(jar_on_a_trip(haze_at(8.5, 8.5), width, height, right, down)).density
+  is_gentle = right.abs() < width and down.abs() < height
+  expect density.values.sum() == if is_gentle { F64(width * height) } else { 0.0 }
+}
+
+test "a carried puff keeps its total, unless it's within a move of the front wall" {
+  (right, gain) = each((1, 1.0), (6, 1.0), (7, 1.23))
+  scene = jar_on_a_trip(Source { ..haze_at(20.0, 20.0), radius: 5.0 }, 24, 24, right, 0)
+  at_first = finished(Scene { ..scene, frames: 1 }).density.values.sum()
+  expect (finished(scene).density.values.sum() / at_first - gain).abs() < 0.01
+}
+
 test "a clear jar that's carried through smoke stays clear, and leaves no hole" {
   Simulation { density, .. } = finished(carried_jar(haze_at(0.5, 0.5), 12, 9))
   expect density == Grid.filled_by<Amount>(24, 24, (x, y) => if 12 <= x < 22 and 9 <= y < 19 {
