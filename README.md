@@ -176,7 +176,7 @@ fresh random numbers. The limits on a scene's values are checked as it's read.
 
 - The same scene gives the same frames, on one core or several.
 - Being carried by the air never raises a room's total of smoke or of heat, beyond rounding, even in a
-  frame that fails. It may lower it.
+  frame that fails. Where it would, the whole room is thinned back to its total. It may lose some.
 - A room's smoke, heat and air are the same to the last bit, whatever goes on in the other rooms. So
   one whose walls never move, and that no source reaches, stays perfectly still.
 - Values follow their keys, a trail has the disc's greatest strength, the cells behind an obstacle

@@ -235,8 +235,7 @@ fn Stroke.flicker(self, point: Vector, seconds: F64, seed: u64) -> Share {
   noise = perlin.Noise { grid_spacing: 1.0, seed, octaves: 3 }
 
   // Puffs grow and shrink about the center, which keeps the place in the noise that it has when the
-  // source is widest. Otherwise, a new radius would sweep them past a source that's far from (0,
-  // 0).
+  // source is widest. Otherwise, a new radius would sweep them past a source that's far out.
   (width, widest) = (max(@radius, 1.0), max(@widest, 1.0))
   place = point / width + (@line.to / widest - @line.to / width)
   lull = saturate(0.5 + 1.5 * noise.sample_3d(place.x, place.y, seconds * puffs_per_second))

@@ -48,8 +48,7 @@ pub fn spread(edit amounts: Grid<Amount>, space: Space, share: Share) {
 const sixteenth = 0.0625
 
 // The average of the three by three block around a cell. A place that it isn't joined to counts as
-// holding the cell's own amount. So two cells trade the same share both ways, and the total is
-// kept.
+// holding the cell's own amount. So two cells trade equal shares, which keeps the total.
 fn average_around(space: Space, amounts: Grid<Amount>, x: Int, y: Int) -> Amount {
   require space.is_fluid(x, y)
 
