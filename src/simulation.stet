@@ -18,7 +18,7 @@ pub type Simulation {
   pub readonly space: Space,
   rooms: List<Room>,
   pub readonly frame: Size,  // how many steps have been taken
-  flow: Flow,
+  pub readonly flow: Flow,
   pub readonly density: Grid<Amount>,
   pub readonly heat: Grid<Amount>,
 }

@@ -4,21 +4,9 @@ import ./obstacle { Obstacle, ObstacleKey }
 import ./projection { Quality }
 import ./samples { Maze, room_around, rooms_of, spliced, total_in }
 import ./scene { Air }
-import ./source { Finite, Positive, Source, SourceKey }
+import ./source { Positive, Source, SourceKey }
 import ./space { Side }
-
-const puff = Source { x: 8.0, y: 12.0, radius: 3.0, last_frame: 1 }
-
-fn scene_of(source: Source, air: Air = Air {}) -> Scene {
-  Scene { width: 16, height: 24, frames: 12, sources: [source], air }
-}
-
-// Runs a whole scene, in which every frame has to converge.
-fn finished(scene: Scene) -> Simulation {
-  var simulation = Simulation.new(scene)
-  for _ in 0..scene.frames { expect simulation.step().is_converged }
-  simulation
-}
+import ./takes/helpers { finished, is_outside_jar, jar_with, jet_in, puff, scene_of }
 
 fn mean_y(density: Grid<Amount>) -> F64 {
   var moment = 0.0, total = 0.0
@@ -170,46 +158,6 @@ test "the report is true of the flow that a step keeps, even while a fan blows" 
   }
 }
 
-test "nothing passes a slanted wall that's one cell thick" {
-  mask: List<Text> = List.filled_by(16, y => ".".repeat(y) + "#" + ".".repeat(15 - y))
-  jet = Source { x: 3.0, y: 13.0, radius: 2.0, velocity: (each(30.0, 3000.0), -300.0) }
-  air = Air { spread: each(0.0, 24.0) }
-  wall = Obstacle { mask, width: none, height: none }
-  simulation =
-    finished(Scene { ..scene_of(jet, air), height: 16, obstacles: [wall], open_sides: [:left] })
-  expect simulation.density.at(3, 13) > 0.0
-  for y in 0..16 {
-    for x in y..16 {
-      expect simulation.density.at(x, y) == 0.0 and simulation.heat.at(x, y) == 0.0
-      expect simulation.flow.right.at(x, y) == 0.0 and simulation.flow.down.at(x, y) == 0.0
-    }
-  }
-}
-
-// The inside of the jar is the cells from (4, 4) to (11, 11), and its floor is row 12.
-fn jar_with(source: Source) -> Scene {
-  lid: List<Text> = ["#".repeat(10)]
-  mask = lid + List.filled_by(8, _ => "#" + ".".repeat(8) + "#") + lid
-  Scene {
-    ..scene_of(source),
-    obstacles: [Obstacle { mask, x: 3, y: 3, width: none, height: none }],
-  }
-}
-
-fn is_outside_jar(x: Int, y: Int) -> Bool { not (4 <= x <= 11 and 4 <= y <= 11) }
-
-test "a sealed jar keeps the smoke of a source whose disc stops at its floor" {
-  jet = Source { x: 8.0, y: 10.0, radius: 3.0, velocity: (0.0, each(-3000.0, 0.0, 3000.0)) }
-  simulation = finished(jar_with(jet))
-  expect simulation.density.at(8, 11) > 0.0
-  for y in 0..24 {
-    for x in 0..16 {
-      if not is_outside_jar(x, y) { continue }
-      expect simulation.density.at(x, y) == 0.0 and simulation.heat.at(x, y) == 0.0
-    }
-  }
-}
-
 test "a jar's floor stops a source whose disc reaches past it, even if the jar has no lid" {
   var scene = Scene { ..jar_with(Source { x: 8.0, y: 10.5, radius: 3.0 }), frames: 1 }
   if each(false, true) { scene.obstacles[0].mask[0] = "#........#" }
@@ -217,86 +165,6 @@ test "a jar's floor stops a source whose disc reaches past it, even if the jar h
   expect density.at(8, 11) > 0.0
   for y in 12..24 {
     for x in 0..16 { expect density.at(x, y) == 0.0 and heat.at(x, y) == 0.0 }
-  }
-}
-
-test "a fire under a sealed jar leaves the air in it still" {
-  // The solver used to leave a breath in this jar, which swirl spun up to 20 cells a second.
-  var scene = jar_with(Source { x: 8.0, y: 19.0, radius: 3.0 })
-  scene.obstacles[0] = Obstacle { ..scene.obstacles[0], x: 2, y: 2 }
-  flow = finished(scene).flow
-  for y in 3..=10 {
-    for x in 3..=10 {
-      expect flow.right.at(x, y) == 0.0 and flow.down.at(x, y) == 0.0
-    }
-  }
-}
-
-// A source that reaches only one cell and its faces.
-fn jet_in(x: Int, y: Int, speed: Finite) -> Source {
-  Source { x: F64(x) + 0.5, y: F64(y) + 0.5, radius: 0.1, velocity: (speed, -40.0) }
-}
-
-fn run_in(maze: Maze, sources: List<Source>, solver: Quality, air: Air) -> Simulation {
-  Maze { width, height, open_sides, .. } = maze
-  obstacles: List<Obstacle> = [Obstacle { mask: maze.mask(), width: none, height: none }]
-  var simulation =
-    Simulation.new(Scene { width, height, frames: 3, open_sides, sources, obstacles, air, solver })
-  for _ in 0..3 { _ = simulation.step() }
-  simulation
-}
-
-test "a jet in one room of a maze leaves the others clear and still" (maze: Maze) {
-  (x, y) = (maze.width / 2, maze.height / 2)
-  air = Air { spread: each(0.0, 12.0) }
-  simulation = run_in(maze, [jet_in(x, y, 90.0)], Quality { max_iterations: each(1, 200) }, air)
-  Simulation { space, flow, density, heat, .. } = simulation
-  expect (density.at(x, y) > 0.0) == space.is_fluid(x, y)
-  room = room_around(space, x, y)
-  for j in 0..maze.height {
-    for i in 0..maze.width {
-      if room.has((i, j)) { continue }
-      expect density.at(i, j) == 0.0 and heat.at(i, j) == 0.0
-      expect flow.right.at(i, j) == 0.0 and flow.right.at(i + 1, j) == 0.0
-      expect flow.down.at(i, j) == 0.0 and flow.down.at(i, j + 1) == 0.0
-    }
-  }
-}
-
-test "a fire in one sealed room doesn't change the smoke in the next" {
-  wall = Obstacle { mask: ["#"], x: 8, width: none, height: 24 }
-  fire = Source { x: 4.0, y: 20.0, radius: 2.0 }
-  scene = Scene { ..scene_of(fire), open_sides: [], obstacles: [wall] }
-  alone = finished(scene).density
-  beside = finished(Scene { ..scene, sources: [fire, Source { ..fire, x: 13.0 }] }).density
-  expect beside.at(13, 20) > 0.0
-  for y in 0..24 {
-    for x in 0..8 { expect beside.at(x, y) == alone.at(x, y) }
-  }
-}
-
-test "a room's take is the same to the last bit, whatever goes on in the others" (maze: Maze) {
-  rooms = rooms_of(maze.space())
-  room = rooms.max_by(cells => cells.size) else return
-  solver = Quality { max_iterations: each(1, 200) }
-  speed = each(-700.0, 1e15, F64.max_value())
-  var own = List<Source>(), others = List<Source>()
-  for y in 0..maze.height {
-    for x in 0..maze.width {
-      if not room.has((x, y)) {
-        others.push(jet_in(x, y, speed))
-      } else if (x + y) % 3 == 0 {
-        own.push(jet_in(x, y, 90.0))
-      }
-    }
-  }
-
-  air = Air { spread: each(0.0, 12.0) }
-  (alone, beside) = (run_in(maze, own, solver, air), run_in(maze, own + others, solver, air))
-  expect spliced(room, beside.flow, alone.flow) == alone.flow
-  for (x, y) in room {
-    expect beside.density.at(x, y) == alone.density.at(x, y)
-    expect beside.heat.at(x, y) == alone.heat.at(x, y)
   }
 }
 
