@@ -118,67 +118,6 @@ test "a tighter tolerance is met, by more iterations" with scenarios {
   })
 }
 
-test "the sky stays clear behind a wall that a source's disc spans" with scenarios {
-  input = `
-    {"width": 5, "height": 1, "frames": 1, "open_sides": [],
-     "sources": [{"x": 1.5, "y": 0.5, "radius": 3, "density": 50, "heat": 0, "turbulence": 0}],
-     "obstacles": [{"x": 2, "mask": ["#"]}],
-     "look": {"smoke": "#414243", "obstacle": "#313233", "top": "#78797a", "bottom": "#78797a"}}
-    `
-
-  with_tool(() => {
-    expect run_command("- out", input: input).exit_code == 0
-    expect read_file_bytes("out/frame_0001.ppm") == copy "P6\n5 1\n255\nABCABC123xyzxyz".bytes
-  })
-}
-
-// The report of one frame in a sealed grid. With no solver, it shows what the source did to the
-// air.
-fn unsolved(width: Int, height: Int, source: Str, obstacle: Str) -> CommandResult {
-  input = `
-    {"width": WIDTH, "height": HEIGHT, "frames": 1, "open_sides": [], "air": {"swirl": 0},
-     "sources": [{"turbulence": 0, SOURCE}], "obstacles": [{OBSTACLE}]}
-    `
-
-  sized = input.replace("WIDTH", "{width}").replace("HEIGHT", "{height}")
-  run_command(
-    "- out --max-iterations 0",
-    input: sized.replace("SOURCE", source).replace("OBSTACLE", obstacle),
-  )
-}
-
-test "a fire lifts no air behind a wall" with scenarios {
-  with_tool(() => {
-    expect unsolved(1, 4, `"x": 0.5, "y": 0.5, "radius": 8`, `"y": 1, "mask": ["#"]`)
-      == CommandResult { stdout: report_heading + "1\t0\tconverged\t0\n" }
-  })
-}
-
-test "a fan blows on its own side of a wall, and round it only within its disc" with scenarios {
-  (wall, fan, divergence) = each(
-    ("##", `"y": 1.5, "radius": 16, "velocity": [1, 3]`, 1),
-    ("##", `"y": 1.75, "radius": 16, "velocity": [1, -1]`, 2),
-    ("##", `"y": -2, "radius": 16, "velocity": [1, 3]`, 1),
-    ("#######.", `"y": 0.5, "radius": 4, "velocity": [1, 3]`, 1),
-    ("#######.", `"y": 0.5, "radius": 16, "velocity": [1, 3]`, 4),
-  )
-
-  with_tool(() => {
-    source = `"x": 1, "density": 0, "heat": 0, ` + fan
-    result = unsolved(wall.size, 4, source, `"y": 1, "mask": ["` + wall + `"]`)
-    expect result.stdout == report_heading + "1\t0\tFAILED\t{divergence}\n"
-    expect result.exit_code == 1
-  })
-}
-
-test "a fan blows in the gap of an enlarged mask" with scenarios {
-  with_tool(() => {
-    fan = `"x": 4, "y": 0.5, "radius": 16, "density": 0, "heat": 0, "velocity": [2, 0]`
-    result = unsolved(8, 1, fan, `"width": 8, "mask": ["###.###"]`)
-    expect result.stdout == report_heading + "1\t0\tFAILED\t2\n" and result.exit_code == 1
-  })
-}
-
 // Runs a scene with no solver, and checks the divergence that each frame is left with.
 fn expect_unsolved(fields: Str, divergences: [Int]) {
   var report = Text(report_heading)
@@ -192,40 +131,6 @@ fn expect_unsolved(fields: Str, divergences: [Int]) {
       run_command("- out --max-iterations 0", input: "\{\"frames\": {divergences.size}, {fields}}")
     expect result.stdout == report and result.exit_code == 1
   })
-}
-
-test "a fan's wind follows the keys that name it" with scenarios {
-  fields = `
-    "width": 2, "height": 1, "fps": 4, "open_sides": [], "air": {"swirl": 0},
-    "sources": [{"x": 1, "y": 0.5, "radius": 16, "density": 0, "heat": 0, "turbulence": 0,
-                 "velocity": [0, 0],
-                 "keys": [{"frame": 3, "velocity": [4, 0]}, {"frame": 4, "radius": 20},
-                          {"frame": 5, "velocity": [2, 0]}]}]
-    `
-
-  expect_unsolved(fields, [0, 2, 4, 3, 2, 2])
-}
-
-test "a thrown source heats the air all along its trail" with scenarios {
-  fields = `
-    "width": 9, "height": 2, "fps": 4, "open_sides": [], "air": {"swirl": 0, "buoyancy": 16},
-    "sources": [{"x": 0.5, "y": 0.5, "radius": 0.25, "density": 0, "heat": 0, "turbulence": 0,
-                 "keys": [{"frame": 2, "x": 8.5}, {"frame": 3, "heat": 2}]}],
-    "obstacles": [{"y": 1, "mask": ["####.####"]}]
-    `
-
-  expect_unsolved(fields, [0, 2])
-}
-
-test "a wall cuts off the part of a trail that's behind it" with scenarios {
-  fields = `
-    "width": 9, "height": 2, "fps": 4, "open_sides": [], "air": {"swirl": 0},
-    "sources": [{"x": 0.5, "y": 0.5, "radius": 0.25, "density": 0, "heat": 0, "turbulence": 0,
-                 "velocity": [0, 0], "keys": [{"frame": 2, "x": 8.5, "velocity": [1, 4]}]}],
-    "obstacles": [{"y": 1, "mask": ["####.####"]}, {"x": 6, "mask": ["#"]}]
-    `
-
-  expect_unsolved(fields, [0, 1])
 }
 
 test "an obstacle that's halfway between two cells stands in the right one" with scenarios {

@@ -1,3 +1,6 @@
+import ./obstacle { ObstacleKey }
+import ./source { SourceKey }
+
 fn with_fields(fields: Str) -> Text { `{"width": 4, "height": 3, "frames": 2, ` + fields + "}" }
 
 fn complaint(text: Str) -> Text {
@@ -23,6 +26,32 @@ test "the defaults are the ones in README.md" {
     `
 
   expect parse(with_fields(`"sources": [{"x": 1, "y": 2, "radius": 3}]`)) == parse(spelled_out)
+}
+
+// Tests that write a scene out by `json.encode` would still pass if one of these names changed.
+test "the optional names of a source, an obstacle and their keys are the ones in README.md" {
+  fields = `
+    "sources": [{"x": 1, "y": 2, "radius": 3, "velocity": [4, 5], "last_frame": 6, "keys": [
+      {"frame": 2, "x": 3, "y": 4, "radius": 5, "density": 6, "heat": 7, "velocity": [8, 9]}]}],
+    "obstacles": [{"mask": ["#"], "x": 1, "y": 2, "width": 3, "height": 4,
+                   "keys": [{"frame": 5, "x": 6, "y": 7}]}]
+    `
+
+  key = SourceKey {
+    frame: 2,
+    x: 3.0,
+    y: 4.0,
+    radius: 5.0,
+    density: 6.0,
+    heat: 7.0,
+    velocity: (8.0, 9.0),
+  }
+
+  moves: List<ObstacleKey> = [ObstacleKey { frame: 5, x: 6, y: 7 }]
+  scene = parse(with_fields(fields))
+  expect scene.sources
+    == [Source { x: 1.0, y: 2.0, radius: 3.0, velocity: (4.0, 5.0), last_frame: 6, keys: [key] }]
+  expect scene.obstacles == [Obstacle { mask: ["#"], x: 1, y: 2, width: 3, height: 4, keys: moves }]
 }
 
 fn source_complaint(fields: Str) -> Text {

@@ -102,14 +102,6 @@ test "every rate is per second: twice the pace at twice the frame rate gives the
   expect first.density == second.density and first.heat == second.heat
 }
 
-test "there's no smoke before a source's first frame" {
-  var simulation = Simulation.new(scene_of(Source { ..puff, first_frame: 3, last_frame: 3 }))
-  for frame in 1..=4 {
-    _ = simulation.step()
-    expect simulation.density.values.any(amount => amount > 0.0) == (frame >= 3)
-  }
-}
-
 test "a scene repeats exactly, and another seed changes it" {
   scene = scene_of(puff)
   expect finished(scene).density == finished(scene).density
@@ -155,16 +147,6 @@ test "the report is true of the flow that a step keeps, even while a fan blows" 
     expect left.values.max() == report.worst_divergence
     expect report.is_converged == left.values.all(divergence => divergence < solver.tolerance)
     if solver.max_iterations == 200 { expect report.is_converged }
-  }
-}
-
-test "a jar's floor stops a source whose disc reaches past it, even if the jar has no lid" {
-  var scene = Scene { ..jar_with(Source { x: 8.0, y: 10.5, radius: 3.0 }), frames: 1 }
-  if each(false, true) { scene.obstacles[0].mask[0] = "#........#" }
-  Simulation { density, heat, .. } = finished(scene)
-  expect density.at(8, 11) > 0.0
-  for y in 12..24 {
-    for x in 0..16 { expect density.at(x, y) == 0.0 and heat.at(x, y) == 0.0 }
   }
 }
 

@@ -1,17 +1,26 @@
 // The tests in this folder run whole takes, with a file for each subject. These are the pieces that
 // they make their scenes from, and the ways that they run them.
+import json
+import server/scenarios { CommandResult, read_file_bytes, run_command }
 import ../keys { Frame }
+import ../main
 import ../obstacle { Obstacle, ObstacleKey }
 import ../samples { Maze }
 import ../scene { Air, Scene }
 import ../simulation { Simulation }
-import ../source { Finite, Source }
+import ../source { Finite, Positive, Source }
+import ../space { Length }
 
 pub const puff = Source { x: 8.0, y: 12.0, radius: 3.0, last_frame: 1 }
 
 // A source that reaches only one cell and its faces.
 pub fn jet_in(x: Int, y: Int, speed: Finite) -> Source {
   Source { x: F64(x) + 0.5, y: F64(y) + 0.5, radius: 0.1, velocity: (speed, -40.0) }
+}
+
+// A steady source that gives no smoke or heat.
+pub fn fan_at(x: Finite, y: Finite, radius: Positive, velocity: (Finite, Finite)?) -> Source {
+  Source { x, y, radius, density: 0.0, heat: 0.0, turbulence: 0.0, velocity }
 }
 
 // An obstacle with a cell for each character.
@@ -34,6 +43,11 @@ pub fn scene_of(source: Source, air: Air = Air {}) -> Scene {
   Scene { width: 16, height: 24, frames: 12, sources: [source], air }
 }
 
+// An empty, sealed grid with no swirl, in which the air's speeds can be worked out by hand.
+pub fn plain_box(width: Length, height: Length) -> Scene {
+  Scene { width, height, frames: 1, open_sides: [], sources: [], air: Air { swirl: 0.0 } }
+}
+
 // The inside of the jar is the cells from (4, 4) to (11, 11), and its floor is row 12.
 pub fn jar_with(source: Source) -> Scene {
   Scene { ..scene_of(source), obstacles: [solid(jar_mask(8, 8), 3, 3)] }
@@ -52,4 +66,42 @@ pub fn finished(scene: Scene, may_fail: Bool = false) -> Simulation {
   var simulation = Simulation.new(scene)
   for _ in 0..scene.frames { expect simulation.step().is_converged or may_fail }
   simulation
+}
+
+// Runs the real command with no solver, for as many frames as there are divergences, and checks
+// that it reports just those.
+//
+// Nothing evens the air out, so a cell's divergence is what was blown or pushed out of its faces,
+// less what came in. A face that's a wall has nothing, so a wind shows as its own speed in the cell
+// that it blows into a wall, or away from one. A force adds to each face the mean of its two cells'
+// (`weight` * smoke - `buoyancy` * heat) / `fps`.
+pub fn expect_unsolved(scene: Scene, divergences: [Int]) {
+  var stdout = "frame\titerations\tstatus\tworst_divergence\n"
+  for at, divergence in divergences {
+    status = if divergence == 0 { "converged" } else { "FAILED" }
+    stdout.add("{at + 1}\t0\t{status}\t{divergence}\n")
+  }
+
+  (frames, failures) = (divergences.size, divergences.count(divergence => divergence > 0))
+  stderr = "smoke: {failures} of {frames} frames failed to converge\n"
+  scenarios.run(main.main, autostart: false, () => {
+    expect run_command("- out --max-iterations 0", input: json.encode(Scene { ..scene, frames }))
+      == if failures == 0 {
+        CommandResult { stdout }
+      } else {
+        CommandResult { exit_code: 1, stdout, stderr }
+      }
+  })
+}
+
+// Runs the real command on a scene that's one pixel high, and checks the pixels of each frame. The
+// tests choose colors whose bytes are letters or digits.
+pub fn expect_rows(scene_json: Str, rows: [Str]) {
+  scenarios.run(main.main, autostart: false, () => {
+    expect run_command("- out", input: scene_json).exit_code == 0
+    for at, row in rows {
+      expect read_file_bytes("out/frame_000{at + 1}.ppm")
+        == concat(["P6\n{row.size / 3} 1\n255\n", row])
+    }
+  })
 }
