@@ -133,65 +133,6 @@ fn expect_unsolved(fields: Str, divergences: [Int]) {
   })
 }
 
-test "an obstacle that's halfway between two cells stands in the right one" with scenarios {
-  fields = `
-    "width": 3, "height": 1, "fps": 4, "open_sides": [], "air": {"swirl": 0},
-    "sources": [{"x": 0.5, "y": 0.5, "radius": 16, "density": 0, "heat": 0, "turbulence": 0,
-                 "velocity": [2, 0]}],
-    "obstacles": [{"x": 2, "mask": ["#"], "keys": [{"frame": 3, "x": 1}]}]
-    `
-
-  expect_unsolved(fields, [2, 2, 0])
-}
-
-test "smoke fills in behind an obstacle, and weighs on the air there" with scenarios {
-  fields = `
-    "width": 6, "height": 2, "fps": 4, "open_sides": [],
-    "air": {"swirl": 0, "weight": 16, "fading": 0},
-    "sources": [{"x": 1.5, "y": 0.5, "radius": 16, "heat": 0, "turbulence": 0, "last_frame": 1}],
-    "obstacles": [{"y": 1, "mask": ["###.##"]},
-                  {"x": 3, "mask": ["#"], "keys": [{"frame": 2, "x": 5}]}]
-    `
-
-  expect_unsolved(fields, [0, 2])
-}
-
-test "each frame shows an obstacle where it then stands" with scenarios {
-  input = `
-    {"width": 3, "height": 1, "frames": 3, "sources": [],
-     "obstacles": [{"mask": ["#"], "keys": [{"frame": 3, "x": 2}]}],
-     "look": {"obstacle": "#313233", "top": "#78797a", "bottom": "#78797a"}}
-    `
-
-  with_tool(() => {
-    expect run_command("- out", input: input).exit_code == 0
-    for at, row in ["123xyzxyz", "xyz123xyz", "xyzxyz123"] {
-      expect read_file_bytes("out/frame_000{at + 1}.ppm") == concat(["P6\n3 1\n255\n", row])
-    }
-  })
-}
-
-test "the last of two obstacles that overlap gives the speed" with scenarios {
-  fields = `
-    "width": 5, "height": 1, "fps": 8, "open_sides": ["left", "right"], "air": {"swirl": 0},
-    "sources": [],
-    "obstacles": [{"x": 2, "mask": ["#"], "keys": [{"frame": 2, "x": 4}]},
-                  {"x": 2, "mask": ["#"], "keys": [{"frame": 5, "x": 3}]}]
-    `
-
-  expect_unsolved(fields, [2])
-}
-
-test "two pistons in a sealed pipe push the air between them at their mean speed" with scenarios {
-  fields = `
-    "width": 8, "height": 1, "fps": 4, "open_sides": [], "air": {"swirl": 0}, "sources": [],
-    "obstacles": [{"x": 1, "mask": ["#"], "keys": [{"frame": 2, "x": 2}]},
-                  {"x": 4, "mask": ["#"], "keys": [{"frame": 3, "x": 5}]}]
-    `
-
-  expect_unsolved(fields, [3])
-}
-
 // Two frames, in the first of which a source gives as much heat as smoke. Their forces cancel
 // until one of them decays, so the second frame's divergence shows how the other has spread.
 fn expect_spread(air: Str, source: Str, others: Str, divergence: F64) {

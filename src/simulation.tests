@@ -1,12 +1,10 @@
 import random
-import ./keys { KeyFrame }
 import ./obstacle { Obstacle, ObstacleKey }
 import ./projection { Quality }
-import ./samples { Maze, room_around, rooms_of, spliced, total_in }
+import ./samples { Maze, rooms_of, total_in }
 import ./scene { Air }
 import ./source { Positive, Source, SourceKey }
-import ./space { Side }
-import ./takes/helpers { finished, is_outside_jar, jar_with, jet_in, puff, scene_of }
+import ./takes/helpers { calm, finished, haze_at, lasting, jet_in, puff, scene_of }
 
 fn mean_y(density: Grid<Amount>) -> F64 {
   var moment = 0.0, total = 0.0
@@ -149,237 +147,6 @@ test "the report is true of the flow that a step keeps, even while a fan blows" 
     if solver.max_iterations == 200 { expect report.is_converged }
   }
 }
-
-// A source that fills the whole of its room evenly, in the first frame.
-fn haze_at(x: F64, y: F64) -> Source {
-  Source { x, y, radius: 1000.0, heat: 0.5, turbulence: 0.0, last_frame: 1 }
-}
-
-const lasting = Air { cooling: 0.0, fading: 0.0 }
-
-// The jar of `jar_with`, carried from its place in frame 1 to another in frame 12.
-fn carried_jar(source: Source, x: i32, y: i32) -> Scene {
-  var scene = Scene { ..jar_with(source), width: 24, air: lasting, open_sides: [] }
-  scene.obstacles[0].keys = [ObstacleKey { frame: 12, x, y }]
-  scene
-}
-
-test "a full jar that's carried gently stays full, and spills nothing" {
-  (x, y) = each((13, 3), (3, 12), (12, 9), (1, 1))
-  Simulation { density, heat, .. } = finished(carried_jar(haze_at(8.0, 8.0), i32(x), i32(y)))
-  inside = Grid.filled_by(24, 24, (i, j) => not is_outside_jar(i - x + 3, j - y + 3))
-  expect density.values == inside.values.map(is_inside => if is_inside { 1.0 } else { 0.0 })
-  expect heat.values == inside.values.map(is_inside => if is_inside { 0.5 } else { 0.0 })
-}
-
-// The jar's inside starts at (8, 8), and it goes by the same move in each step.
-fn jar_on_a_trip(source: Source, width: Int, height: Int, right: Int, down: Int) -> Scene {
-  lid: List<Text> = ["#".repeat(width + 2)]
-  mask = lid + List.filled_by(height, _ => "#" + ".".repeat(width) + "#") + lid
-  keys: List<ObstacleKey> = [ObstacleKey { frame: 3, x: i32(7 + 2 * right), y: i32(7 + 2 * down) }]
-  Scene {
-    width: 10 + width + 2 * right.abs(),
-    height: 10 + height + 2 * down.abs(),
-    frames: 3,
-    sources: [source],
-    obstacles: [Obstacle { mask, x: 7, y: 7, width: none, height: none, keys }],
-    air: calm,
-  }
-}
-
-test "a full jar stays full if each move is shorter than its inside, and otherwise is emptied" {
-  (width, height, right, down) = (each(1, 3), each(1, 2), each(-3..=3), each(-2..=2))
-  density = finished(jar_on_a_trip(haze_at(8.5, 8.5), width, height, right, down)).density
-  is_gentle = right.abs() < width and down.abs() < height
-  expect density.values.sum() == if is_gentle { F64(width * height) } else { 0.0 }
-}
-
-test "a carried puff keeps its total, unless it's within a move of the front wall" {
-  (right, gain) = each((1, 1.0), (6, 1.0), (7, 1.23))
-  scene = jar_on_a_trip(Source { ..haze_at(20.0, 20.0), radius: 5.0 }, 24, 24, right, 0)
-  at_first = finished(Scene { ..scene, frames: 1 }).density.values.sum()
-  expect (finished(scene).density.values.sum() / at_first - gain).abs() < 0.01
-}
-
-test "a clear jar that's carried through smoke stays clear, and leaves no hole" {
-  Simulation { density, .. } = finished(carried_jar(haze_at(0.5, 0.5), 12, 9))
-  expect density == Grid.filled_by<Amount>(24, 24, (x, y) => if 12 <= x < 22 and 9 <= y < 19 {
-    0.0
-  } else {
-    1.0
-  })
-}
-
-test "a source acts after the obstacles have moved" {
-  wall = Obstacle { mask: ["#"], x: 1, width: none, height: none }
-  scene = Scene {
-    width: 5,
-    height: 1,
-    frames: 2,
-    sources: [Source { ..haze_at(2.5, 0.5), first_frame: 2, last_frame: 2 }],
-    obstacles: [Obstacle { ..wall, keys: [ObstacleKey { frame: 2, x: 3 }] }],
-  }
-
-  expect finished(scene).density.values == [1.0, 1.0, 1.0, 0.0, 0.0]
-}
-
-test "no wind gets through a wall that jumps" {
-  wall = Obstacle { mask: ["#"], x: 2, width: none, height: 24 }
-  fan = Source { x: 8.0, y: 12.0, radius: 4.0, velocity: (9.0, -30.0), last_frame: 1 }
-  obstacles: List<Obstacle> = [Obstacle { ..wall, keys: [ObstacleKey { frame: 2, x: 12 }] }]
-  flow = finished(Scene { ..scene_of(fan), frames: 2, open_sides: [], obstacles }).flow
-  expect flow.speeds_around(each(0, 3, 8, 11), each(3, 12)) == [0.0; 4]
-  expect flow.down.at(13, 12) != 0.0
-}
-
-// Takes a mask to a new place every frame or few, on the grid and off it, by steps and by leaps.
-fn wandering(mask: List<Text>, edit rng: random.Rng) -> Obstacle {
-  var keys = List<ObstacleKey>(), frame = 1
-  for _ in 0..6 {
-    frame += 1 + rng.below(3)
-    keys.push(ObstacleKey { frame, x: i32(rng.below(16) - 5), y: i32(rng.below(16) - 5) })
-  }
-
-  Obstacle { mask, x: 4, y: 4, width: none, height: none, keys }
-}
-
-// The jar's wall is one cell thick and has no corners, and a paddle passes through it.
-test "no smoke or heat gets into or out of a sealed jar, however it's thrown" (
-  seed: u64,
-  open_sides: List<Side>,
-) {
-  var rng = random.new(seed)
-  (width, height) = (1 + rng.below(5), 1 + rng.below(5))
-  lid: List<Text> = ["." + "#".repeat(width) + "."]
-  jar = wandering(lid + List.filled_by(height, _ => "#" + ".".repeat(width) + "#") + lid, edit rng)
-  is_full = each(false, true)
-  source = if is_full { haze_at(5.5, 5.5) } else { haze_at(0.5, 0.5) }
-  var simulation = Simulation.new(Scene {
-    width: 12,
-    height: 12,
-    frames: 8,
-    open_sides,
-    sources: [Source { ..source, velocity: (70.0, -50.0) }],
-    obstacles: [Obstacle { ..wandering(["###"], edit rng), y: 0 }, jar],
-    air: Air { spread: each(0.0, 12.0) },
-  })
-
-  for frame in 1..=8 {
-    expect simulation.step().is_converged
-    (left, top) = jar.place(frame)
-    for at, amount in simulation.density.values {
-      is_inside = left < at % 12 <= left + width and top < at / 12 <= top + height
-      if is_inside != is_full { expect amount == 0.0 and simulation.heat.values[at] == 0.0 }
-      if is_inside and is_full and frame == 1 { expect amount == 1.0 }
-    }
-  }
-}
-
-// A piston in a pipe that's open at both ends. It goes a cell a frame, until frame 3.
-fn pipe_with(sources: List<Source>) -> Scene {
-  keys: List<ObstacleKey> = [ObstacleKey { frame: 3, x: 3 }]
-  obstacles: List<Obstacle> = [Obstacle { mask: ["#"], x: 1, width: none, height: none, keys }]
-  air = Air { ..lasting, buoyancy: 0.0, weight: 0.0 }
-  Scene {
-    width: 8,
-    height: 1,
-    frames: 1,
-    fps: 4.0,
-    open_sides: [:left, :right],
-    sources,
-    obstacles,
-    air,
-  }
-}
-
-test "a piston pushes the air at its own speed until it stops, whatever a fan blows" {
-  var simulation = Simulation.new(pipe_with([Source { ..jet_in(4, 0, -90.0), radius: 9.0 }]))
-  for speed in [4.0, 4.0, 0.0] {
-    expect simulation.step().is_converged
-    expect simulation.flow.right.values.all(found => (found - speed).abs() < 0.001)
-  }
-}
-
-test "smoke moves ahead of a piston" {
-  speck = Source { ..haze_at(3.5, 0.5), radius: 0.1 }
-  expect finished(Scene { ..pipe_with([speck]), frames: 3 }).density.at(5, 0) > 0.999
-}
-
-test "an obstacle that stands still, and is later in the list, hides one that moves" {
-  var scene = pipe_with([])
-  scene.obstacles.push(Obstacle { ..scene.obstacles[0], keys: [] })
-  expect finished(scene).flow.right.values.all(speed => speed == 0.0)
-}
-
-test "lifting a lid makes no frame fail, and lets the smoke out" {
-  var scene = Scene { ..jar_with(haze_at(8.0, 8.0)), frames: 30 }
-  scene.obstacles[0].mask[0] = ".".repeat(10)
-  keys: List<ObstacleKey> = [ObstacleKey { frame: 3, y: 3 }, ObstacleKey { frame: 20, y: -2 }]
-  scene.obstacles.push(Obstacle { mask: ["#"], x: 3, y: 3, width: 10, height: none, keys })
-  expect finished(Scene { ..scene, frames: 4 }).density.at(8, 2) == 0.0
-  expect finished(scene).density.at(8, 2) > 0.0
-}
-
-// The piston changes the average in its room, and so the speeds on that side of the wall.
-test "a piston in one room doesn't change the next, through a slanted wall that moves" {
-  mask: List<Text> = List.filled_by(8, y => ".".repeat(y) + "#" + ".".repeat(7 - y))
-  keys: List<ObstacleKey> = [ObstacleKey { frame: 20, x: 1, y: -1 }]
-  wall = Obstacle { mask, width: none, height: none, keys }
-  piston = Obstacle { mask: ["#"], x: 7, width: none, height: none, keys }
-  jet = Source { x: 2.0, y: 6.0, radius: 2.0, velocity: (30.0, -20.0) }
-  scene = Scene {
-    width: 8,
-    height: 8,
-    frames: 5,
-    open_sides: [],
-    sources: [jet],
-    obstacles: [wall],
-  }
-
-  (alone, beside) = (finished(scene), finished(Scene { ..scene, obstacles: [wall, piston] }))
-  expect spliced(room_around(alone.space, 0, 7), beside.flow, alone.flow) == alone.flow
-  expect beside.density == alone.density
-}
-
-test "any moves keep the density in range and out of solids, with a true report" (
-  from: (i32, i32),
-  to: (i32, i32),
-  last: KeyFrame,
-  key: SourceKey,
-  rate: Positive?,
-) {
-  keys: List<ObstacleKey> = [ObstacleKey { frame: last, x: to.0, y: to.1 }]
-  train = Obstacle {
-    mask: ["##.", "#.#"],
-    x: from.0,
-    y: from.1,
-    width: each(3, 65_535),
-    height: 4,
-    keys,
-  }
-
-  flare = Source { x: 1.0, y: 1.0, radius: 2.0, velocity: (1.0, 2.0), keys: [key] }
-  fps = rate else 24.0
-  var simulation = Simulation.new(Scene {
-    width: 5,
-    height: 4,
-    frames: 3,
-    fps,
-    sources: [flare],
-    obstacles: [train],
-  })
-
-  for _ in 0..3 {
-    report = simulation.step()
-    expect report.is_converged == (report.worst_divergence < 0.0001)
-    for at, amount in simulation.density.values {
-      most = if simulation.space.solid.values[at] { 0.0 } else { max(1.0, key.density else 0.0) }
-      expect 0.0 <= amount <= most
-    }
-  }
-}
-
-const calm = Air { ..lasting, buoyancy: 0.0, weight: 0.0 }
 
 test "in calm air, smoke and heat spread by spread / fps, or all the way, and the air stays still" {
   (spread, middle, beside) =

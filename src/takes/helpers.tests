@@ -2,7 +2,7 @@
 // they make their scenes from, and the ways that they run them.
 import json
 import server/scenarios { CommandResult, read_file_bytes, run_command }
-import ../keys { Frame }
+import ../keys { Frame, KeyFrame }
 import ../main
 import ../obstacle { Obstacle, ObstacleKey }
 import ../samples { Maze }
@@ -12,6 +12,17 @@ import ../source { Finite, Positive, Source }
 import ../space { Length }
 
 pub const puff = Source { x: 8.0, y: 12.0, radius: 3.0, last_frame: 1 }
+
+// Air in which nothing decays.
+pub const lasting = Air { cooling: 0.0, fading: 0.0 }
+
+// Nor does anything rise or sink.
+pub const calm = Air { ..lasting, buoyancy: 0.0, weight: 0.0 }
+
+// A source that fills the whole of its room evenly, in the first frame.
+pub fn haze_at(x: F64, y: F64) -> Source {
+  Source { x, y, radius: 1000.0, heat: 0.5, turbulence: 0.0, last_frame: 1 }
+}
 
 // A source that reaches only one cell and its faces.
 pub fn jet_in(x: Int, y: Int, speed: Finite) -> Source {
@@ -26,6 +37,12 @@ pub fn fan_at(x: Finite, y: Finite, radius: Positive, velocity: (Finite, Finite)
 // An obstacle with a cell for each character.
 pub fn solid(mask: List<Text>, x: i32 = 0, y: i32 = 0, keys: List<ObstacleKey> = []) -> Obstacle {
   Obstacle { mask, x, y, width: none, height: none, keys }
+}
+
+// One solid cell, which goes along the top row from its place in frame 1 to another in a later
+// frame.
+pub fn piston(from: i32, to: i32, frame: KeyFrame) -> Obstacle {
+  solid(["#"], x: from, keys: [ObstacleKey { frame, x: to }])
 }
 
 // The size is that of its inside. Its wall is one cell thick, and `corner` draws its four corners.
