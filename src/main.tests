@@ -133,83 +133,8 @@ fn expect_unsolved(fields: Str, divergences: [Int]) {
   })
 }
 
-// Two frames, in the first of which a source gives as much heat as smoke. Their forces cancel
-// until one of them decays, so the second frame's divergence shows how the other has spread.
-fn expect_spread(air: Str, source: Str, others: Str, divergence: F64) {
-  input = `
-    {"frames": 2, "fps": 4, "air": {"swirl": 0, "buoyancy": 4, "weight": 4, AIR},
-     "sources": [{"turbulence": 0, SOURCE}], OTHERS}
-    `
-
-  with_tool(() => {
-    result = run_command(
-      "- out --max-iterations 0",
-      input: input.replace("AIR", air).replace("SOURCE", source).replace("OTHERS", others),
-    )
-
-    expect result.stdout == report_heading + "1\t0\tconverged\t0\n2\t0\tFAILED\t{divergence}\n"
-    expect result.exit_code == 1
-  })
-}
-
 fn only_smoke(spread: Int) -> Text { `"cooling": 1000000, "fading": 0, "spread": ` + "{spread}" }
 fn only_heat(spread: Int) -> Text { `"cooling": 0, "fading": 1000000, "spread": ` + "{spread}" }
-
-const speck = `"x": 2.5, "y": 2.5, "radius": 0.25, "density": 72, "heat": 72`
-const once = `, "last_frame": 1`
-const five_square = `"width": 5, "height": 5`
-
-test "smoke weighs on the air where it has spread to, which is at most all the way" with scenarios {
-  (spread, divergence) = each((2, 20.0), (100, 4.0))
-  expect_spread(only_smoke(spread), speck + once, five_square, divergence)
-}
-
-test "heat in a corner loses none to the places off the grid" with scenarios {
-  expect_spread(only_heat(1), speck.replace("2.5", "0.5") + once, `"width": 4, "height": 4`, 33.0)
-}
-
-test "nor does heat by an open side" with scenarios {
-  corner = `"x": 0.5, "y": 2.5, "radius": 0.25, "density": 144, "heat": 144`
-  others = `"width": 3, "height": 3, "open_sides": ["left", "right"]`
-  expect_spread(only_heat(2), corner + once, others, 64.0)
-}
-
-test "smoke at the end of a pipe gives a ninth to the next cell" with scenarios {
-  others = `"width": 1, "height": 3, "open_sides": []`
-  expect_spread(only_smoke(4), speck.replace("2.5", "0.5") + once, others, 36.0)
-}
-
-test "smoke gives nothing to a cell that it only touches between two solids" with scenarios {
-  others = `
-    "width": 3, "height": 3, "open_sides": [], "obstacles": [{"mask": ["...", "..#", ".#."]}]
-    `
-
-  expect_spread(only_smoke(4), speck.replace("2.5", "1.5") + once, others, 20.0)
-}
-
-test "smoke loses none to the solids beside it" with scenarios {
-  others = five_square + `, "obstacles": [{"x": 1, "y": 3, "mask": ["###"]}]`
-  expect_spread(only_smoke(4), speck.replace("72", "2520") + once, others, 700.0)
-}
-
-test "a source tops up its cells after they've spread" with scenarios {
-  expect_spread(only_smoke(2), speck, five_square, 2.0)
-}
-
-test "smoke spreads before an obstacle lands on it" with scenarios {
-  obstacles = `, "obstacles": [{"x": 2, "y": -1, "mask": ["#"], "keys": [{"frame": 2, "y": 2}]}]`
-  expect_spread(only_smoke(3), speck + once, five_square + obstacles, 3.0)
-}
-
-test "an even haze stays even beside solids and open sides" with scenarios {
-  haze = `"x": 2.5, "y": 1.5, "radius": 100, "density": 6, "heat": 6`
-  others = `
-    "width": 5, "height": 4, "open_sides": ["left", "right", "top", "bottom"],
-    "obstacles": [{"x": 2, "y": 2, "mask": ["#", "#"]}]
-    `
-
-  expect_spread(only_smoke(3), haze + once, others, 6.0)
-}
 
 // In frame 1, a speck gives as much heat as smoke, and a fan blows along its room. No solver evens
 // that wind out, so in frame 2 it would copy the speck to the room's other cell.

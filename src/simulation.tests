@@ -4,7 +4,7 @@ import ./projection { Quality }
 import ./samples { Maze, rooms_of, total_in }
 import ./scene { Air }
 import ./source { Positive, Source, SourceKey }
-import ./takes/helpers { calm, finished, haze_at, lasting, jet_in, puff, scene_of }
+import ./takes/helpers { finished, lasting, jet_in, puff, scene_of }
 
 fn mean_y(density: Grid<Amount>) -> F64 {
   var moment = 0.0, total = 0.0
@@ -146,41 +146,6 @@ test "the report is true of the flow that a step keeps, even while a fan blows" 
     expect report.is_converged == left.values.all(divergence => divergence < solver.tolerance)
     if solver.max_iterations == 200 { expect report.is_converged }
   }
-}
-
-test "in calm air, smoke and heat spread by spread / fps, or all the way, and the air stays still" {
-  (spread, middle, beside) =
-    each((0.0, 72.0, 0.0), (12.0, 40.0, 4.0), (24.0, 8.0, 8.0), (1e300, 8.0, 8.0))
-  speck = Source { ..haze_at(8.5, 8.5), radius: 0.25, density: 72.0, heat: 36.0 }
-  Simulation { density, heat, flow, space, .. } =
-    finished(Scene { ..scene_of(speck, Air { ..calm, spread }), frames: 2 })
-  expect density.at(8, 8) == middle and density.at(7, 8) == beside and density.at(9, 9) == beside
-  expect density.values.sum() == 72.0
-  expect heat.values == density.values.map(amount => amount / 2.0)
-  expect flow == Flow.still(space)
-}
-
-test "a speck ends as a haze of the same total, from a corner or from the middle" {
-  at = each(0.5, 4.5)
-  speck = Source { ..haze_at(at, at), radius: 0.25, density: 81.0, heat: 81.0 }
-  air = Air { ..calm, spread: 24.0 }
-  Simulation { density, heat, .. } =
-    finished(Scene { width: 9, height: 9, frames: 300, sources: [speck], air })
-  expect (density.values.sum() - 81.0).abs() < 1e-9 and heat == density
-  expect density.values.all(amount => (amount - 1.0).abs() < 0.001)
-}
-
-test "a puff in a quiet room thins into an even haze" {
-  scene = Scene { ..scene_of(puff, Air { ..calm, spread: 24.0 }), height: 16, open_sides: [] }
-  var simulation = finished(Scene { ..scene, frames: 1 })
-  for _ in 0..600 {
-    thickest = simulation.density.values.max() else panic("it has no cells")
-    _ = simulation.step()
-    expect simulation.density.values.all(amount => amount <= thickest)
-  }
-
-  haze = simulation.density.at(0, 0)
-  expect haze > 0.01 and simulation.density.values.all(amount => amount.is_near(haze, 0.001))
 }
 
 test "a small puff on the floor only fades after its last frame" {

@@ -2,6 +2,7 @@
 // they make their scenes from, and the ways that they run them.
 import json
 import server/scenarios { CommandResult, read_file_bytes, run_command }
+import ../amount { Amount }
 import ../keys { Frame, KeyFrame }
 import ../main
 import ../obstacle { Obstacle, ObstacleKey }
@@ -22,6 +23,11 @@ pub const calm = Air { ..lasting, buoyancy: 0.0, weight: 0.0 }
 // A source that fills the whole of its room evenly, in the first frame.
 pub fn haze_at(x: F64, y: F64) -> Source {
   Source { x, y, radius: 1000.0, heat: 0.5, turbulence: 0.0, last_frame: 1 }
+}
+
+// Puts as much heat as smoke in one cell, in the first frame.
+pub fn speck_in(x: Int, y: Int, amount: Amount) -> Source {
+  Source { ..haze_at(F64(x) + 0.5, F64(y) + 0.5), radius: 0.25, density: amount, heat: amount }
 }
 
 // A source that reaches only one cell and its faces.
@@ -63,6 +69,22 @@ pub fn scene_of(source: Source, air: Air = Air {}) -> Scene {
 // An empty, sealed grid with no swirl, in which the air's speeds can be worked out by hand.
 pub fn plain_box(width: Length, height: Length) -> Scene {
   Scene { width, height, frames: 1, open_sides: [], sources: [], air: Air { swirl: 0.0 } }
+}
+
+pub type Weighed = smoke | heat
+
+// A plain box in which `expect_unsolved` shows where the smoke or the heat is in frame 2. The
+// source has to give as much of each, so that their forces cancel in frame 1. Then the other one
+// decays at once, and each open face above or below a cell gets the mean of the amounts on its two
+// sides.
+pub fn weighing(weighed: Weighed, width: Length, height: Length, sources: List<Source>) -> Scene {
+  (fading, cooling) = match weighed {
+    :smoke => (0.0, 1e6)
+    :heat => (1e6, 0.0)
+  }
+
+  air = Air { swirl: 0.0, buoyancy: 4.0, weight: 4.0, fading, cooling }
+  Scene { ..plain_box(width, height), fps: 4.0, sources, air }
 }
 
 // The inside of the jar is the cells from (4, 4) to (11, 11), and its floor is row 12.
