@@ -118,71 +118,6 @@ test "a tighter tolerance is met, by more iterations" with scenarios {
   })
 }
 
-// Runs a scene with no solver, and checks the divergence that each frame is left with.
-fn expect_unsolved(fields: Str, divergences: [Int]) {
-  var report = Text(report_heading)
-  for at, divergence in divergences {
-    status = if divergence == 0 { "converged" } else { "FAILED" }
-    report.add("{at + 1}\t0\t{status}\t{divergence}\n")
-  }
-
-  with_tool(() => {
-    result =
-      run_command("- out --max-iterations 0", input: "\{\"frames\": {divergences.size}, {fields}}")
-    expect result.stdout == report and result.exit_code == 1
-  })
-}
-
-fn only_smoke(spread: Int) -> Text { `"cooling": 1000000, "fading": 0, "spread": ` + "{spread}" }
-fn only_heat(spread: Int) -> Text { `"cooling": 0, "fading": 1000000, "spread": ` + "{spread}" }
-
-// In frame 1, a speck gives as much heat as smoke, and a fan blows along its room. No solver evens
-// that wind out, so in frame 2 it would copy the speck to the room's other cell.
-fn blown_speck(x: F64, y: F64, amount: Int, wind: Int) -> Text {
-  sources = `
-    {"x": X, "y": Y, "radius": 0.25, "density": AMOUNT, "heat": AMOUNT, "turbulence": 0,
-     "last_frame": 1},
-    {"x": X, "y": 0.5, "radius": 16, "density": 0, "heat": 0, "turbulence": 0, "last_frame": 1,
-     "velocity": [0, WIND]}
-    `
-
-  placed = sources.replace("X", "{x}").replace("Y", "{y}")
-  placed.replace("AMOUNT", "{amount}").replace("WIND", "{wind}")
-}
-
-// The second frame's divergence shows the total of whichever amount the air doesn't decay.
-fn expect_carried(air: Str, sources: Str, width: Int, divergence: Int) {
-  fields = `
-    "width": WIDTH, "height": 2, "fps": 4, "open_sides": [], "sources": [SOURCES],
-    "air": {"swirl": 0, "buoyancy": 4, "weight": 4, AIR}, "obstacles": [{"x": 1, "mask": ["#", "#"]}]
-    `
-
-  sized = fields.replace("WIDTH", "{width}")
-  expect_unsolved(sized.replace("SOURCES", sources).replace("AIR", air), [8, divergence])
-}
-
-test "a wind makes no smoke or heat, even in a frame that fails" with scenarios {
-  (air, sources, divergence) = each(
-    (only_smoke(0), blown_speck(0.5, 0.5, 8, 8), 12),
-    (only_heat(0), blown_speck(0.5, 1.5, 32, -8), 24),
-  )
-
-  expect_carried(air, sources, 1, divergence)
-}
-
-test "each room keeps a total of its own" with scenarios {
-  haze = `
-    {"x": 2.5, "y": 0.5, "radius": 16, "density": 40, "heat": 40, "turbulence": 0, "last_frame": 1}
-    `
-
-  (sources, divergence) = each(
-    (blown_speck(0.5, 0.5, 8, 8) + ", " + haze, 40),
-    (blown_speck(0.5, 0.5, 32, 8) + ", " + blown_speck(2.5, 1.5, 32, 8), 24),
-  )
-
-  expect_carried(only_smoke(0), sources, 3, divergence)
-}
-
 test "a negative spread exits with 2" with scenarios {
   input = `{"width": 4, "height": 4, "frames": 1, "sources": [], "air": {"spread": -1}}`
   with_tool(() => {

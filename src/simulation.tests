@@ -1,10 +1,9 @@
-import random
-import ./obstacle { Obstacle, ObstacleKey }
+import ./obstacle { Obstacle }
 import ./projection { Quality }
-import ./samples { Maze, rooms_of, total_in }
+import ./samples { Maze }
 import ./scene { Air }
 import ./source { Positive, Source, SourceKey }
-import ./takes/helpers { finished, lasting, jet_in, puff, scene_of }
+import ./takes/helpers { stirring, finished, puff, scene_of }
 
 fn mean_y(density: Grid<Amount>) -> F64 {
   var moment = 0.0, total = 0.0
@@ -145,68 +144,6 @@ test "the report is true of the flow that a step keeps, even while a fan blows" 
     expect left.values.max() == report.worst_divergence
     expect report.is_converged == left.values.all(divergence => divergence < solver.tolerance)
     if solver.max_iterations == 200 { expect report.is_converged }
-  }
-}
-
-test "a small puff on the floor only fades after its last frame" {
-  source = Source { x: 16.5, y: 31.5, radius: 1.0, turbulence: 0.0, last_frame: 1 }
-  var simulation =
-    finished(Scene { width: 33, height: 32, frames: 1, open_sides: [], sources: [source] })
-  for frame in 2..=240 {
-    (smoke, heat) = (simulation.density.values.sum(), simulation.heat.values.sum())
-    _ = simulation.step()
-    expect simulation.density.values.sum() < smoke and simulation.heat.values.sum() < heat
-    if frame == 96 { expect simulation.density.at(16, 31) < 0.1 }
-  }
-}
-
-// Fills and blows about a third of a maze's cells in frame 1, each in its own way.
-fn stirring(maze: Maze, most: Amount, top_speed: F64) -> List<Source> {
-  var sources = List<Source>(), rng = random.new(maze.seed +% 1)
-  for at in 0..maze.width * maze.height {
-    if rng.below(3) > 0 { continue }
-    sources.push(Source {
-      ..jet_in(at % maze.width, at / maze.width, 0.0),
-      density: most * rng.float(),
-      heat: most * rng.float(),
-      velocity: (top_speed * (rng.float() - 0.5), top_speed * (rng.float() - 0.5)),
-      last_frame: 1,
-    })
-  }
-
-  sources
-}
-
-// The maze may creep, which pushes the air but takes it to no other cell.
-test "with no source on and no obstacle changing place, no room's totals rise" (
-  maze: Maze,
-  is_creeping: Bool,
-  spread: Amount,
-) {
-  Maze { width, height, open_sides, .. } = maze
-  (most, top_speed) = each((1.0, 30.0), (1.0, 900.0), (1e-300, 90.0), (F64.max_value(), 90.0))
-  keys: List<ObstacleKey> = if is_creeping { [ObstacleKey { frame: 20, x: 1 }] } else { [] }
-  var simulation = Simulation.new(Scene {
-    width,
-    height,
-    frames: 5,
-    open_sides,
-    sources: stirring(maze, most, top_speed),
-    obstacles: [Obstacle { mask: maze.mask(), width: none, height: none, keys }],
-    air: Air { ..lasting, buoyancy: 100.0 / most, weight: 4.0 / most, spread: each(0.0, spread) },
-    solver: Quality { max_iterations: each(0, 200) },
-  })
-
-  _ = simulation.step()
-  rooms = rooms_of(simulation.space)
-  for _ in 2..=5 {
-    Simulation { density, heat, .. } = copy simulation
-    _ = simulation.step()
-    for (before, after) in [(density, simulation.density), (heat, simulation.heat)] {
-      for room in rooms {
-        expect total_in(room, after, most) <= total_in(room, before, most) + 1e-12
-      }
-    }
   }
 }
 

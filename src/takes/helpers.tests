@@ -1,6 +1,7 @@
 // The tests in this folder run whole takes, with a file for each subject. These are the pieces that
 // they make their scenes from, and the ways that they run them.
 import json
+import random
 import server/scenarios { CommandResult, read_file_bytes, run_command }
 import ../amount { Amount }
 import ../keys { Frame, KeyFrame }
@@ -38,6 +39,23 @@ pub fn jet_in(x: Int, y: Int, speed: Finite) -> Source {
 // A steady source that gives no smoke or heat.
 pub fn fan_at(x: Finite, y: Finite, radius: Positive, velocity: (Finite, Finite)?) -> Source {
   Source { x, y, radius, density: 0.0, heat: 0.0, turbulence: 0.0, velocity }
+}
+
+// Fills and blows about a third of a maze's cells in frame 1, each in its own way.
+pub fn stirring(maze: Maze, most: Amount, top_speed: F64) -> List<Source> {
+  var sources = List<Source>(), rng = random.new(maze.seed +% 1)
+  for at in 0..maze.width * maze.height {
+    if rng.below(3) > 0 { continue }
+    sources.push(Source {
+      ..jet_in(at % maze.width, at / maze.width, 0.0),
+      density: most * rng.float(),
+      heat: most * rng.float(),
+      velocity: (top_speed * (rng.float() - 0.5), top_speed * (rng.float() - 0.5)),
+      last_frame: 1,
+    })
+  }
+
+  sources
 }
 
 // An obstacle with a cell for each character.
