@@ -1,39 +1,8 @@
-import ./obstacle { Obstacle }
+// The step as a whole. src/takes has the tests of each subject.
 import ./projection { Quality }
-import ./samples { Maze }
 import ./scene { Air }
-import ./source { Positive, Source, SourceKey }
-import ./takes/helpers { stirring, finished, puff, scene_of }
-
-fn mean_y(density: Grid<Amount>) -> F64 {
-  var moment = 0.0, total = 0.0
-  for at, amount in density.values {
-    moment += amount * (F64(at / density.width) + 0.5)
-    total += amount
-  }
-
-  moment / total
-}
-
-test "hot smoke rises, and cold smoke sinks" {
-  expect mean_y(finished(scene_of(puff)).density) < 11.0
-  expect mean_y(finished(scene_of(Source { ..puff, heat: 0.0 }, Air { weight: 60.0 })).density)
-    > 13.0
-}
-
-test "with no forces, smoke stays put and decays at the scene's rates" {
-  air = Air { buoyancy: 0.0, weight: 0.0, fading: 1.0, cooling: 3.0 }
-  fps = each(2, 10)
-  scene = Scene {
-    ..scene_of(Source { ..puff, turbulence: 0.0 }, air),
-    fps: F64(fps),
-    frames: fps + 1,
-  }
-
-  simulation = finished(scene)
-  expect simulation.density.at(8, 12).is_near((-1.0).exp(), 1e-12)
-  expect simulation.heat.at(8, 12).is_near((-3.0).exp(), 1e-12)
-}
+import ./source { Positive, Source }
+import ./takes/helpers { finished, puff, scene_of }
 
 test "a step advects, decays, spreads, emits, adds the scene's forces and projects, in that order" {
   spread = each(0.0, 3.0)
@@ -66,12 +35,18 @@ test "a step advects, decays, spreads, emits, adds the scene's forces and projec
   expect simulation.density == density and simulation.heat == heat and simulation.flow == flow
 }
 
-test "more swirl leaves a fast flow livelier, up to half of the frame rate" {
-  gust = Source { ..puff, velocity: (30.0, -90.0) }
-  energies =
-    [0.0, 4.0, 12.0, 500.0].map(swirl => { energy(finished(scene_of(gust, Air { swirl })).flow) })
+test "with no forces, smoke stays put and decays at the scene's rates" {
+  air = Air { buoyancy: 0.0, weight: 0.0, fading: 1.0, cooling: 3.0 }
+  fps = each(2, 10)
+  scene = Scene {
+    ..scene_of(Source { ..puff, turbulence: 0.0 }, air),
+    fps: F64(fps),
+    frames: fps + 1,
+  }
 
-  expect energies[0] < energies[1] < energies[2] and energies[2] == energies[3]
+  simulation = finished(scene)
+  expect simulation.density.at(8, 12).is_near((-1.0).exp(), 1e-12)
+  expect simulation.heat.at(8, 12).is_near((-3.0).exp(), 1e-12)
 }
 
 // Doubling is exact in floats, so the frames have to be the same to the last bit.
@@ -105,17 +80,22 @@ test "a scene repeats exactly, and another seed changes it" {
   expect finished(scene).density != finished(Scene { ..scene, seed: 1 }).density
 }
 
+test "the report is true of the flow that a step keeps, even while a fan blows" {
+  solver = Quality { tolerance: each(0.5, 1e-7), max_iterations: each(1, 200) }
+  fan = Source { ..puff, velocity: (40.0, -10.0), last_frame: none }
+  var simulation = Simulation.new(Scene { ..scene_of(fan), solver })
+  for _ in 0..3 {
+    report = simulation.step()
+    left = Grid.filled_by(16, 24, (x, y) => simulation.flow.divergence(x, y).abs())
+    expect left.values.max() == report.worst_divergence
+    expect report.is_converged == left.values.all(divergence => divergence < solver.tolerance)
+    if solver.max_iterations == 200 { expect report.is_converged }
+  }
+}
+
 test "a very long step is stable" {
   simulation = finished(Scene { ..scene_of(Source { ..puff, last_frame: none }), fps: 0.1 })
   expect simulation.density.values.all(amount => amount <= 1.0)
-}
-
-test "strong swirl doesn't blow up a sealed room, at any frame rate" {
-  gust = Source { ..puff, velocity: (30.0, -90.0) }
-  scene = scene_of(each(puff, gust), Air { swirl: 1000.0 })
-  fps = each(0.5, 24.0)
-  flow = finished(Scene { ..scene, fps, frames: 150, open_sides: [] }).flow
-  expect flow.down.values.all(speed => speed.abs() / fps < 24.0)
 }
 
 test "any sources, air and frame rate keep the density in range" (
@@ -131,96 +111,5 @@ test "any sources, air and frame rate keep the density in range" (
     report = simulation.step()
     expect report.is_converged == (report.worst_divergence < 0.0001)
     expect simulation.density.values.all(amount => 0.0 <= amount <= most)
-  }
-}
-
-test "the report is true of the flow that a step keeps, even while a fan blows" {
-  solver = Quality { tolerance: each(0.5, 1e-7), max_iterations: each(1, 200) }
-  fan = Source { ..puff, velocity: (40.0, -10.0), last_frame: none }
-  var simulation = Simulation.new(Scene { ..scene_of(fan), solver })
-  for _ in 0..3 {
-    report = simulation.step()
-    left = Grid.filled_by(16, 24, (x, y) => simulation.flow.divergence(x, y).abs())
-    expect left.values.max() == report.worst_divergence
-    expect report.is_converged == left.values.all(divergence => divergence < solver.tolerance)
-    if solver.max_iterations == 200 { expect report.is_converged }
-  }
-}
-
-// How far each cell stands out from the two beside it, as a share of all the smoke.
-fn roughness(density: Grid<Amount>) -> F64 {
-  var found = 0.0
-  for y in 0..density.height {
-    for x in 1..density.width - 1 {
-      found += (2.0 * density.at(x, y) - density.at(x - 1, y) - density.at(x + 1, y)).abs()
-    }
-  }
-
-  found / density.values.sum()
-}
-
-test "cold fog lies on the floor, and isn't combed into stripes" {
-  set_time_limit(120s)
-  keys: List<SourceKey> = [SourceKey { frame: 2, x: 96.0 }]
-  fog = Source { x: 0.0, y: 96.0, radius: 12.0, heat: 0.0, last_frame: 2, keys }
-  var simulation =
-    Simulation.new(Scene { width: 96, height: 96, frames: 240, open_sides: [], sources: [fog] })
-  for frame in 1..=240 {
-    _ = simulation.step()
-    expect simulation.density.values[..96 * 72].sum() < 0.01 * simulation.density.values.sum()
-
-    // With no swirl it's 0.08, and stripes take it to 0.27.
-    if frame >= 72 { expect roughness(simulation.density) < 0.1 }
-  }
-}
-
-fn energy(flow: Flow) -> F64 {
-  (flow.right.values + flow.down.values).sum(speed => speed * speed)
-}
-
-test "air that's nearly calm, and that nothing pushes, never gets livelier" (maze: Maze) {
-  Maze { width, height, open_sides, .. } = maze
-  mask = Maze { ..maze, percent_solid: maze.percent_solid / 4 }.mask()
-  (fps, swirl, cells_a_frame) =
-    each((24.0, 6.0, 0.2), (24.0, 12.0, 0.002), (4.0, 1000.0, 0.2), (120.0, 1000.0, 0.1))
-  var simulation = finished(Scene {
-    width,
-    height,
-    frames: 1,
-    fps,
-    open_sides,
-    sources: stirring(maze, 0.0, cells_a_frame * fps),
-    obstacles: [Obstacle { mask, width: none, height: none }],
-    air: Air { swirl },
-    solver: Quality { tolerance: 1e-9 },
-  })
-
-  at_first = energy(simulation.flow)
-  for _ in 0..30 {
-    _ = simulation.step()
-    expect energy(simulation.flow) <= at_first + 1e-12
-  }
-}
-
-// Carrying can copy the fastest face's speed to all the others, so the energy may rise that far.
-test "no gust runs away, however far it goes in a step" (maze: Maze) {
-  Maze { width, height, open_sides, .. } = maze
-  mask = Maze { ..maze, percent_solid: maze.percent_solid / 4 }.mask()
-  (fps, swirl, cells_a_frame) = each((0.5, 6.0, 1e3), (24.0, 6.0, 1e6), (24.0, 1000.0, 1e4))
-  var simulation = Simulation.new(Scene {
-    width,
-    height,
-    frames: 60,
-    fps,
-    open_sides,
-    sources: stirring(maze, 0.0, cells_a_frame * fps),
-    obstacles: [Obstacle { mask, width: none, height: none }],
-    air: Air { swirl },
-  })
-
-  faces = F64(simulation.flow.right.values.size + simulation.flow.down.values.size)
-  for _ in 0..60 {
-    expect simulation.step().is_converged
-    expect energy(simulation.flow) <= faces * (cells_a_frame * fps).powi(2)
   }
 }
