@@ -1,7 +1,10 @@
-// These tests run the real main on a simulated machine.
+// The command itself, which these tests run on a simulated machine: its frames, its report, what it
+// refuses, and the other files in its folder. src/takes has the tests of how the smoke behaves.
+import json
 import system { FakeDisk, FakeStdout }
 import server/scenarios { CommandResult, read_file_bytes, run_command, write_file }
 
+// Two frames of two pixels, whose bytes are "ABC" and "abc".
 const empty = `
   {"width": 1, "height": 2, "frames": 2, "sources": [],
    "look": {"top": "#414243", "bottom": "#616263"}}
@@ -12,6 +15,11 @@ const plume = `
    "sources": [{"x": 6, "y": 8, "radius": 3, "first_frame": 2}]}
   `
 
+// Adds fields to the front of a scene.
+fn with_fields(fields: Str, scene_json: Str) -> Text { "\{{fields}, {scene_json.trim()[1..]}" }
+
+fn empty_for(frames: Int) -> Text { json.encode(Scene { ..scene.parse(empty), frames }) }
+
 fn with_tool(commands: fn()) {
   scenarios.run(main, autostart: false, files: [("empty", empty), ("plume", plume)], commands)
 }
@@ -19,6 +27,8 @@ fn with_tool(commands: fn()) {
 fn column(report: Str, at: Int) -> List<Text> {
   report.lines()[1..].map(line => Text(line.split('\t').get(at) else panic("a column is missing")))
 }
+
+// The frames
 
 test "each step saves a frame and reports on it" with scenarios {
   with_tool(() => {
@@ -35,7 +45,7 @@ test "each step saves a frame and reports on it" with scenarios {
 
 test "a saved frame shows smoke, heat and solids, each in the scene's color" with scenarios {
   input = `
-    {"width": 4, "height": 1, "frames": 1, "scale": SCALE, "open_sides": [],
+    {"width": 4, "height": 1, "frames": 1, "open_sides": [],
      "sources": [{"x": 0.5, "y": 0.5, "radius": 0.1, "density": 50, "heat": 0},
                  {"x": 2.5, "y": 0.5, "radius": 0.1, "density": 0, "heat": 50}],
      "obstacles": [{"mask": [".#.#"]}],
@@ -44,12 +54,35 @@ test "a saved frame shows smoke, heat and solids, each in the scene's color" wit
 
   with_tool(() => {
     scale = each(1, 3)
-    expect run_command("- out", input: input.replace("SCALE", "{scale}")).exit_code == 0
+    expect run_command("- out", input: with_fields("\"scale\": {scale}", input)).exit_code == 0
     row = ["ABC", "123", "xyz", "123"].map(pixel => pixel.repeat(scale)).join("")
     expect read_file_bytes("out/frame_0001.ppm")
       == concat(["P6\n{4 * scale} {scale}\n255\n", row.repeat(scale)])
   })
 }
+
+test "smoke that's paler than the background gets a warning" with scenarios {
+  with_tool(() => {
+    color = each("#420000", "#004300", "#000044")
+    result = run_command("- out", input: empty.replace(`"top"`, `"smoke": "` + color + `", "top"`))
+    expect result.exit_code == 0 and result.stderr.starts_with("smoke: warning: smoke only darkens")
+  })
+}
+
+test "a frame that can't be saved ends the take, and isn't reported" with scenarios {
+  with_tool(() => {
+    write_file("out/frame_0002.ppm/in_the_way", "")
+    result = run_command("plume out")
+    expect result.exit_code == 3
+    expect column(result.stdout, 0) == ["1"]
+    expect read_file_bytes("out/frame_0003.ppm") is none
+  })
+}
+
+expect frame_name(7, 9999) == "frame_0007.ppm"
+expect frame_name(7, 10_000) == "frame_00007.ppm"
+
+// The report and the solver's settings
 
 test "each frame and each line of the report comes from its own step" with scenarios {
   with_tool(() => {
@@ -68,7 +101,7 @@ test "each frame and each line of the report comes from its own step" with scena
 
 // A jet of 0.5 out of the only cell, which leaves a divergence of exactly 0.5 until it's projected.
 const leak = `
-  {"width": 1, "height": 1, "frames": 1, "open_sides": ["right"], "solver": {SOLVER},
+  {"width": 1, "height": 1, "frames": 1, "open_sides": ["right"],
    "sources": [{"x": 0.5, "y": 0.5, "radius": 9, "velocity": [0.5, 0]}]}
   `
 
@@ -87,7 +120,8 @@ test "the scene's solver settings count, unless an option replaces one" with sce
   )
 
   with_tool(() => {
-    result = run_command("- out {options}", input: leak.replace("SOLVER", solver))
+    input = with_fields(`"solver": {` + solver + "}", leak)
+    result = run_command("- out {options}", input: input)
     expect result.stdout == report_heading + line
     expect result.exit_code == if line == failed { 1 } else { 0 }
   })
@@ -118,54 +152,39 @@ test "a tighter tolerance is met, by more iterations" with scenarios {
   })
 }
 
-test "a negative spread exits with 2" with scenarios {
-  input = `{"width": 4, "height": 4, "frames": 1, "sources": [], "air": {"spread": -1}}`
+// What's refused
+
+test "a bad scene exits with 2, and its mistake is named" with scenarios {
+  (input, mistake) = each(
+    (`{"width": 0, "height": 2, "frames": 2, "sources": []}`, `"width": must be 1 to 65535`),
+    (
+      `{"width": 4, "height": 4, "frames": 1, "sources": [], "air": {"spread": -1}}`,
+      `"air.spread": can't be negative`,
+    ),
+    (
+      `{"width": 8, "height": 8, "frames": 2, "sources": [{"x": 4, "y": 4, "radius": 1, `
+        + `"keys": [{"frame": 5, "x": 1}, {"frame": 5, "y": 1}]}]}`,
+      `"sources[0]": each key's frame must be after the one before it`,
+    ),
+  )
+
   with_tool(() => {
-    stderr = "smoke: \"air.spread\": can't be negative\n"
-    expect run_command("- out", input: input) == CommandResult { exit_code: 2, stderr }
+    expect run_command("- out", input: input)
+      == CommandResult { exit_code: 2, stderr: "smoke: {mistake}\n" }
   })
 }
 
-test "keys that are out of order exit with 2" with scenarios {
-  input = `
-    {"width": 8, "height": 8, "frames": 2,
-     "sources": [{"x": 4, "y": 4, "radius": 1, "keys": [{"frame": 5, "x": 1}, {"frame": 5, "y": 1}]}]}
-    `
-
-  with_tool(() => {
-    stderr = "smoke: \"sources[0]\": each key's frame must be after the one before it\n"
-    expect run_command("- out", input: input) == CommandResult { exit_code: 2, stderr }
-  })
-}
-
-test "smoke that's paler than the background gets a warning" with scenarios {
-  with_tool(() => {
-    color = each("#420000", "#004300", "#000044")
-    result = run_command("- out", input: empty.replace(`"top"`, `"smoke": "` + color + `", "top"`))
-    expect result.exit_code == 0 and result.stderr.starts_with("smoke: warning: smoke only darkens")
-  })
-}
-
-test "bad input exits with 2, and a folder that can't be made with 3" with scenarios {
+test "a missing scene or a bad option exits with 2, and a folder that can't be made with 3"
+    with scenarios {
   with_tool(() => {
     expect run_command("absent out")
       == CommandResult { exit_code: 2, stderr: "smoke: \"absent\": no such file or folder\n" }
-    expect run_command("- out", input: empty.replace(`"width": 1`, `"width": 0`))
-      == CommandResult { exit_code: 2, stderr: "smoke: \"width\": must be 1 to 65535\n" }
     expect run_command("plume out --tolerance 0").exit_code == 2
     expect run_command("plume empty").exit_code == 3
   })
 }
 
-test "a frame that can't be saved ends the take, and isn't reported" with scenarios {
-  with_tool(() => {
-    write_file("out/frame_0002.ppm/in_the_way", "")
-    result = run_command("plume out")
-    expect result.exit_code == 3
-    expect column(result.stdout, 0) == ["1"]
-    expect read_file_bytes("out/frame_0003.ppm") is none
-  })
-}
+// Frames that another take left
 
 fn warning(count: Int, first: Str) -> Text {
   "smoke: warning: frames left from another take: {count}, starting with {first}\n"
@@ -173,7 +192,7 @@ fn warning(count: Int, first: Str) -> Text {
 
 test "the end of an earlier, longer take is kept, with a warning" with scenarios {
   with_tool(() => {
-    expect run_command("- out", input: empty.replace(`"frames": 2`, `"frames": 5`)).stderr == ""
+    expect run_command("- out", input: empty_for(5)).stderr == ""
     write_file("out/frame_.ppm", "mine")
     write_file("out/frame_0001.png", "mine")
     report = run_command("empty elsewhere").stdout
@@ -240,7 +259,7 @@ test "a take warns of just the frames that it didn't write, and changes no other
   frames = each(1, 3)
   with_tool(() => {
     for entry in planted { write_file("out/{entry.path}", "old") }
-    result = run_command("- out", input: empty.replace(`"frames": 2`, `"frames": ` + "{frames}"))
+    result = run_command("- out", input: empty_for(frames))
     expect result.exit_code == 0
 
     own = [Planted.first, :second, :third]
@@ -260,6 +279,3 @@ test "a take warns of just the frames that it didn't write, and changes no other
     expect result.stderr == if left.min() is some(first) { warning(left.size, first) } else { "" }
   })
 }
-
-expect frame_name(7, 9999) == "frame_0007.ppm"
-expect frame_name(7, 10_000) == "frame_00007.ppm"
