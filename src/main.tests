@@ -63,9 +63,10 @@ test "a saved frame shows smoke, heat and solids, each in the scene's color" wit
 
 test "smoke that's paler than the background gets a warning" with scenarios {
   with_tool(() => {
-    color = each("#420000", "#004300", "#000044")
+    color = each("#420000", "#004300", "#000044", "#ffffff")
     result = run_command("- out", input: empty.replace(`"top"`, `"smoke": "` + color + `", "top"`))
     expect result.exit_code == 0 and result.stderr.starts_with("smoke: warning: smoke only darkens")
+    expect result.stdout == run_command("empty elsewhere").stdout
   })
 }
 
@@ -73,8 +74,9 @@ test "a frame that can't be saved ends the take, and isn't reported" with scenar
   with_tool(() => {
     write_file("out/frame_0002.ppm/in_the_way", "")
     result = run_command("plume out")
-    expect result.exit_code == 3
-    expect column(result.stdout, 0) == ["1"]
+    expect result.exit_code == 3 and result.stderr.contains("frame_0002.ppm")
+    expect result.stdout == report_heading + "1\t0\tconverged\t0\n"
+    expect read_file_bytes("out/frame_0001.ppm") is not none
     expect read_file_bytes("out/frame_0003.ppm") is none
   })
 }
@@ -114,6 +116,8 @@ test "the scene's solver settings count, unless an option replaces one" with sce
     (`"tolerance": 0.6`, "--max-iterations 5", left_alone),
     (`"tolerance": 0.6`, "--tolerance 0.5", solved),
     (`"tolerance": 0.5, "max_iterations": 0`, "", failed),
+    (`"tolerance": 0.5, "max_iterations": 0`, "--tolerance 0.75", left_alone),
+    (`"tolerance": 0.5, "max_iterations": 0`, "--max-iterations 5", solved),
     (`"max_iterations": 0`, "--tolerance 0.5", failed),
     (`"max_iterations": 0`, "--tolerance 0.6", left_alone),
     (`"max_iterations": 0`, "--max-iterations 5", solved),
@@ -124,6 +128,7 @@ test "the scene's solver settings count, unless an option replaces one" with sce
     result = run_command("- out {options}", input: input)
     expect result.stdout == report_heading + line
     expect result.exit_code == if line == failed { 1 } else { 0 }
+    expect result.stderr.contains("failed to converge") == (line == failed)
   })
 }
 
@@ -160,6 +165,10 @@ test "a bad scene exits with 2, and its mistake is named" with scenarios {
     (
       `{"width": 4, "height": 4, "frames": 1, "sources": [], "air": {"spread": -1}}`,
       `"air.spread": can't be negative`,
+    ),
+    (
+      `{"width": 2, "height": 2, "frames": 3, "sources": [], "air": {"bouyancy": 1}}`,
+      `"air": line 1: bouyancy isn't allowed here. Did you mean buoyancy?`,
     ),
     (
       `{"width": 8, "height": 8, "frames": 2, "sources": [{"x": 4, "y": 4, "radius": 1, `

@@ -1,4 +1,5 @@
 // Heat lifts the air and smoke weighs it down. Swirl keeps its eddies turning, but never runs away.
+import server/scenarios
 import ../amount { Amount }
 import ../flow { Flow }
 import ../grid { Grid }
@@ -7,7 +8,9 @@ import ../samples { Maze }
 import ../scene { Air, Scene }
 import ../simulation { Simulation }
 import ../source { Positive, Source, SourceKey }
-import ./helpers { finished, maze_with, puff, scene_of, stirring }
+import ./helpers {
+  expect_unsolved, fan_at, finished, maze_with, plain_box, puff, scene_of, stirring,
+}
 
 fn mean_y(density: Grid<Amount>) -> F64 {
   var moment = 0.0, total = 0.0
@@ -54,6 +57,13 @@ test "cold fog lies on the floor, and isn't combed into stripes" {
     // With no swirl it's 0.08, and stripes take it to 0.27.
     if frame >= 72 { expect roughness(simulation.density) < 0.1 }
   }
+}
+
+// A wind of 4 blows along the upper of two rows. Its middle cell has a spin of 2, and its air moves
+// a cell in the step, so it gets a quarter of that. Each of its two faces takes half.
+test "the default swirl speeds up a wind beside still air" with scenarios {
+  fans = [0.5, 1.5, 2.5].map(x => fan_at(x, 0.5, 0.25, (4.0, 0.0)))
+  expect_unsolved(Scene { ..plain_box(3, 2), fps: 4.0, sources: fans, air: Air {} }, [4.0 + 0.25])
 }
 
 test "more swirl leaves a fast flow livelier, up to half of the frame rate" {

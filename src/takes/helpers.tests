@@ -132,14 +132,14 @@ pub fn finished(scene: Scene, may_fail: Bool = false) -> Simulation {
 // less what came in. A face that's a wall has nothing, so a wind shows as its own speed in the cell
 // that it blows into a wall, or away from one. A force adds to each face the mean of its two cells'
 // (`weight` * smoke - `buoyancy` * heat) / `fps`.
-pub fn expect_unsolved(scene: Scene, divergences: [Int]) {
+pub fn expect_unsolved(scene: Scene, divergences: [F64]) {
   var stdout = "frame\titerations\tstatus\tworst_divergence\n"
   for at, divergence in divergences {
-    status = if divergence == 0 { "converged" } else { "FAILED" }
+    status = if divergence == 0.0 { "converged" } else { "FAILED" }
     stdout.add("{at + 1}\t0\t{status}\t{divergence}\n")
   }
 
-  (frames, failures) = (divergences.size, divergences.count(divergence => divergence > 0))
+  (frames, failures) = (divergences.size, divergences.count(divergence => divergence > 0.0))
   stderr = "smoke: {failures} of {frames} frames failed to converge\n"
   scenarios.run(main.main, autostart: false, () => {
     expect run_command("- out --max-iterations 0", input: json.encode(Scene { ..scene, frames }))

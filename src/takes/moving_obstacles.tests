@@ -28,9 +28,8 @@ test "each frame shows an obstacle where it then stands" with scenarios {
 // obstacle's place is 1.5.
 test "an obstacle that's halfway between two cells stands in the right one" with scenarios {
   (fan, wall) = (fan_at(0.5, 0.5, 16.0, (2.0, 0.0)), piston(2, 1, frame: 3))
-  expect_unsolved(Scene { ..plain_box(3, 1), fps: 4.0, sources: [fan], obstacles: [wall] }, [
-    2, 2, 0,
-  ])
+  scene = Scene { ..plain_box(3, 1), fps: 4.0, sources: [fan], obstacles: [wall] }
+  expect_unsolved(scene, [2.0, 2.0, 0.0])
 }
 
 // The obstacle uncovers a pit. The cell over it copies a smoke of 1 from its left, and there's none
@@ -44,7 +43,7 @@ test "smoke fills in behind an obstacle, and weighs on the air there" with scena
     air: Air { swirl: 0.0, weight: 16.0, fading: 0.0 },
   }
 
-  expect_unsolved(scene, [0, 2])
+  expect_unsolved(scene, [0.0, 2.0])
 }
 
 test "a source acts after the obstacles have moved" {

@@ -37,16 +37,15 @@ test "an obstacle that stands still, and is later in the list, hides one that mo
 // At 8 frames a second, the first goes at 16 cells a second, and the second at 2.
 test "the last of two obstacles that overlap gives the speed" with scenarios {
   obstacles: List<Obstacle> = [piston(2, 4, frame: 2), piston(2, 3, frame: 5)]
-  expect_unsolved(Scene { ..plain_box(5, 1), fps: 8.0, open_sides: [:left, :right], obstacles }, [
-    2,
-  ])
+  scene = Scene { ..plain_box(5, 1), fps: 8.0, open_sides: [:left, :right], obstacles }
+  expect_unsolved(scene, [2.0])
 }
 
 // They go at 4 and 2 cells a second. Each is alone in the room at its own end, and pushes nothing
 // there.
 test "two pistons in a sealed pipe push the air between them at their mean speed" with scenarios {
   obstacles: List<Obstacle> = [piston(1, 2, frame: 2), piston(4, 5, frame: 3)]
-  expect_unsolved(Scene { ..plain_box(8, 1), fps: 4.0, obstacles }, [(4 + 2) / 2])
+  expect_unsolved(Scene { ..plain_box(8, 1), fps: 4.0, obstacles }, [(4.0 + 2.0) / 2.0])
 }
 
 // The piston changes the average in its room, and so the speeds on that side of the wall.

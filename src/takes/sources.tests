@@ -25,7 +25,8 @@ test "a fan's wind follows the keys that name it" with scenarios {
   ]
 
   fan = Source { ..fan_at(1.0, 0.5, 16.0, (0.0, 0.0)), keys }
-  expect_unsolved(Scene { ..plain_box(2, 1), fps: 4.0, sources: [fan] }, [0, 2, 4, 3, 2, 2])
+  scene = Scene { ..plain_box(2, 1), fps: 4.0, sources: [fan] }
+  expect_unsolved(scene, [0.0, 2.0, 4.0, 3.0, 2.0, 2.0])
 }
 
 test "a jar's floor stops a source whose disc reaches past it, even if the jar has no lid" {
@@ -53,20 +54,19 @@ test "the sky stays clear behind a wall that a source's disc spans" with scenari
 // The fire's own room is one cell, which has no open face.
 test "a fire lifts no air behind a wall" with scenarios {
   fire = Source { x: 0.5, y: 0.5, radius: 8.0, turbulence: 0.0 }
-  expect_unsolved(Scene { ..plain_box(1, 4), sources: [fire], obstacles: [solid(["#"], y: 1)] }, [
-    0,
-  ])
+  scene = Scene { ..plain_box(1, 4), sources: [fire], obstacles: [solid(["#"], y: 1)] }
+  expect_unsolved(scene, [0.0])
 }
 
 // Above the wall is one row, where only the wind across shows. Below it are two, so a corner there
 // shows the sum of the speeds across and down.
 test "a fan blows on its own side of a wall, and round it only within its disc" with scenarios {
   (wall, y, radius, down, divergence) = each(
-    ("##", 1.5, 16.0, 3.0, 1),            // It's in the middle of the wall, so the upper side wins.
-    ("##", 1.75, 16.0, -1.0, 1 + 1),      // It's nearer to the lower side.
-    ("##", -2.0, 16.0, 3.0, 1),           // It's above the grid.
-    ("#######.", 0.5, 4.0, 3.0, 1),       // Its disc doesn't reach the gap.
-    ("#######.", 0.5, 16.0, 3.0, 1 + 3),  // This one does.
+    ("##", 1.5, 16.0, 3.0, 1.0),  // It's in the middle of the wall, so the upper side wins.
+    ("##", 1.75, 16.0, -1.0, 1.0 + 1.0),  // It's nearer to the lower side.
+    ("##", -2.0, 16.0, 3.0, 1.0),  // It's above the grid.
+    ("#######.", 0.5, 4.0, 3.0, 1.0),  // Its disc doesn't reach the gap.
+    ("#######.", 0.5, 16.0, 3.0, 1.0 + 3.0),  // This one does.
   )
 
   fan = fan_at(1.0, y, radius, (1.0, down))
@@ -77,7 +77,15 @@ test "a fan blows on its own side of a wall, and round it only within its disc" 
 // The gap becomes two cells wide, so it has a face to blow across.
 test "a fan blows in the gap of an enlarged mask" with scenarios {
   (fan, wall) = (fan_at(4.0, 0.5, 16.0, (2.0, 0.0)), Obstacle { ..solid(["###.###"]), width: 8 })
-  expect_unsolved(Scene { ..plain_box(8, 1), sources: [fan], obstacles: [wall] }, [2])
+  expect_unsolved(Scene { ..plain_box(8, 1), sources: [fan], obstacles: [wall] }, [2.0])
+}
+
+// The mask's one # is in the second of its four cells. That leaves the stronger fan a room of one
+// cell, with no face to blow across.
+test "a shrunken mask's thin wall keeps two fans apart" with scenarios {
+  fans: List<Source> = [fan_at(3.5, 0.5, 16.0, (2.0, 0.0)), fan_at(0.5, 0.5, 16.0, (5.0, 0.0))]
+  wall = Obstacle { ..solid(["....#..........."]), width: 4 }
+  expect_unsolved(Scene { ..plain_box(4, 1), sources: fans, obstacles: [wall] }, [2.0])
 }
 
 // A small source starts at the left end of a corridor that's nine cells long. Air can only go up or
@@ -91,12 +99,12 @@ fn corridor_with(keys: List<SourceKey>, velocity: (Finite, Finite)? = none) -> S
 // between them gets half of 16 * 1 / 4.
 test "a thrown source heats the air all along its trail" with scenarios {
   scene = corridor_with([SourceKey { frame: 2, x: 8.5 }, SourceKey { frame: 3, heat: 2.0 }])
-  expect_unsolved(Scene { ..scene, air: Air { ..scene.air, buoyancy: 16.0 } }, [0, 2])
+  expect_unsolved(Scene { ..scene, air: Air { ..scene.air, buoyancy: 16.0 } }, [0.0, 2.0])
 }
 
 // Only the wind of 1 past the wall shows. A trail that reached the pit would blow 4 down it.
 test "a wall cuts off the part of a trail that's behind it" with scenarios {
   var scene = corridor_with([SourceKey { frame: 2, x: 8.5, velocity: (1.0, 4.0) }], (0.0, 0.0))
   scene.obstacles.push(solid(["#"], x: 6))
-  expect_unsolved(scene, [0, 1])
+  expect_unsolved(scene, [0.0, 1.0])
 }

@@ -62,28 +62,27 @@ fn spreading_at(spread: Amount, scene: Scene) -> Scene {
 
 // The speck keeps 40 at half a share, and 8 at a full one. Two cells above it, there's nothing.
 test "smoke weighs on the air where it has spread to, which is at most all the way" with scenarios {
-  (spread, kept) = each((2.0, 40), (100.0, 8))
-  expect_unsolved(spreading_at(spread, open_square(:smoke, 5, speck_in(2, 2, 72.0))), [0, kept / 2])
+  (spread, kept) = each((2.0, 40.0), (100.0, 8.0))
+  scene = spreading_at(spread, open_square(:smoke, 5, speck_in(2, 2, 72.0)))
+  expect_unsolved(scene, [0.0, kept / 2.0])
 }
 
 // At a quarter of a share, three neighbors get 2 each, and it keeps 66. Two cells below, there's
 // nothing.
 test "heat in a corner loses none to the places off the grid" with scenarios {
-  expect_unsolved(spreading_at(1.0, open_square(:heat, 4, speck_in(0, 0, 72.0))), [0, 66 / 2])
+  expect_unsolved(spreading_at(1.0, open_square(:heat, 4, speck_in(0, 0, 72.0))), [0.0, 66.0 / 2.0])
 }
 
 // At half a share, three neighbors get 8 each, and it keeps 120. It's on the floor.
 test "heat on the floor loses none by an open side" with scenarios {
   scene = Scene { ..weighing(:heat, 3, 3, [speck_in(0, 2, 144.0)]), open_sides: [:left, :right] }
-  expect_unsolved(spreading_at(2.0, scene), [0, (120 + 8) / 2])
+  expect_unsolved(spreading_at(2.0, scene), [0.0, (120.0 + 8.0) / 2.0])
 }
 
 // Its one neighbor gets 8, and it keeps 64. It's under the ceiling.
 test "smoke at the end of a pipe gives a ninth to the next cell" with scenarios {
-  expect_unsolved(spreading_at(4.0, weighing(:smoke, 1, 3, [speck_in(0, 0, 72.0)])), [
-    0,
-    (64 + 8) / 2,
-  ])
+  scene = spreading_at(4.0, weighing(:smoke, 1, 3, [speck_in(0, 0, 72.0)]))
+  expect_unsolved(scene, [0.0, (64.0 + 8.0) / 2.0])
 }
 
 // Five neighbors get 8 each, and it keeps 32. It's on top of a solid.
@@ -93,7 +92,7 @@ test "smoke gives nothing to a cell that it only touches between two solids" wit
     obstacles: [solid(["...", "..#", ".#."])],
   }
 
-  expect_unsolved(spreading_at(4.0, scene), [0, (32 + 8) / 2])
+  expect_unsolved(spreading_at(4.0, scene), [0.0, (32.0 + 8.0) / 2.0])
 }
 
 // Five neighbors get 280 each, and it keeps 1,120. It's on top of the solids.
@@ -103,20 +102,20 @@ test "smoke loses none to the solids beside it" with scenarios {
     obstacles: [solid(["###"], 1, 3)],
   }
 
-  expect_unsolved(spreading_at(4.0, scene), [0, (1120 + 280) / 2])
+  expect_unsolved(spreading_at(4.0, scene), [0.0, (1120.0 + 280.0) / 2.0])
 }
 
 // Its own cell has 72 of each again, which cancel. That leaves the 4 in each neighbor.
 test "a source tops up its cells after they've spread" with scenarios {
   source = Source { ..speck_in(2, 2, 72.0), last_frame: none }
-  expect_unsolved(spreading_at(2.0, open_square(:smoke, 5, source)), [0, 4 / 2])
+  expect_unsolved(spreading_at(2.0, open_square(:smoke, 5, source)), [0.0, 4.0 / 2.0])
 }
 
 // At three quarters of a share, each neighbor gets 6. The rest is lost under the obstacle.
 test "smoke spreads before an obstacle lands on it" with scenarios {
   falling = solid(["#"], 2, -1, [ObstacleKey { frame: 2, y: 2 }])
   scene = Scene { ..open_square(:smoke, 5, speck_in(2, 2, 72.0)), obstacles: [falling] }
-  expect_unsolved(spreading_at(3.0, scene), [0, 6 / 2])
+  expect_unsolved(spreading_at(3.0, scene), [0.0, 6.0 / 2.0])
 }
 
 // The cell on top of the solids still has 6, and so has the one above it.
@@ -128,5 +127,5 @@ test "an even haze stays even beside solids and open sides" with scenarios {
     obstacles: [solid(["#", "#"], 2, 2)],
   }
 
-  expect_unsolved(spreading_at(3.0, scene), [0, (6 + 6) / 2])
+  expect_unsolved(spreading_at(3.0, scene), [0.0, (6.0 + 6.0) / 2.0])
 }

@@ -68,22 +68,22 @@ fn narrow_rooms(weighed: Weighed, width: Length, sources: List<Source>) -> Scene
 // The copy alone would double each total.
 test "a wind makes no smoke or heat, even in a frame that fails" with scenarios {
   (scene, total) = each(
-    (narrow_rooms(:smoke, 1, blown_speck(0, 0, 8.0, 8.0)), 8),
-    (narrow_rooms(:heat, 1, blown_speck(0, 1, 32.0, -8.0)), 32),
+    (narrow_rooms(:smoke, 1, blown_speck(0, 0, 8.0, 8.0)), 8.0),
+    (narrow_rooms(:heat, 1, blown_speck(0, 1, 32.0, -8.0)), 32.0),
   )
 
-  expect_unsolved(scene, [8, 8 + total / 2])
+  expect_unsolved(scene, [8.0, 8.0 + total / 2.0])
 }
 
 test "each room keeps a total of its own" with scenarios {
   haze = Source { ..haze_at(2.5, 0.5), radius: 16.0, density: 40.0, heat: 40.0 }
   (sources, divergence) = each(
     // The haze in the second room isn't thinned for what the first would gain.
-    (blown_speck(0, 0, 8.0, 8.0) + [haze], (40 + 40) / 2),
+    (blown_speck(0, 0, 8.0, 8.0) + [haze], (40.0 + 40.0) / 2.0),
 
     // The second room loses its speck, which is downwind. The first still can't keep its copy.
-    (blown_speck(0, 0, 32.0, 8.0) + blown_speck(2, 1, 32.0, 8.0), 8 + 32 / 2),
+    (blown_speck(0, 0, 32.0, 8.0) + blown_speck(2, 1, 32.0, 8.0), 8.0 + 32.0 / 2.0),
   )
 
-  expect_unsolved(narrow_rooms(:smoke, 3, sources), [8, divergence])
+  expect_unsolved(narrow_rooms(:smoke, 3, sources), [8.0, divergence])
 }
