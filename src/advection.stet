@@ -4,9 +4,11 @@ import vectors { vec2 }
 import ./amount { Amount, Share, saturate, scaled }
 import ./flow { Flow, Vector }
 import ./grid { Extent, Grid }
-import ./sampling { Place, amount_at, down_at, is_nowhere_more, right_at }
+import ./sampling { Place, amount_at, down_at, right_at }
 import ./space { Room, Space }
-import ./walls { Cells, is_at_most, is_out_of_solids, is_walled_off, no_room_gains }
+import ./walls {
+  Cells, is_at_most, is_nowhere_more, is_out_of_solids, is_walled_off, no_peak_rises,
+}
 
 // Where some air came from. `inside_share` is how much of it was on the grid. The rest came in by
 // an open side, and is clean, cold and still.
@@ -95,7 +97,7 @@ pub fn carry(
   claim is_out_of_solids(result, space)
 
   // No flow takes smoke through a wall: a room gets no thicker than its own thickest cell.
-  claim no_room_gains(space, amounts, result)
+  claim no_peak_rises(space, amounts, result)
 
   // Cells copy from one another, so a room can come out with more than it had. It's thinned evenly.
   var carried = copy_along(space, flow, amounts, seconds)
@@ -136,11 +138,7 @@ fn copy_along(space: Space, flow: Flow, amounts: Grid<Amount>, seconds: F64) -> 
   require amounts.width == space.width(), amounts.height == space.height()
 
   claim is_out_of_solids(result, space)
-  claim every room: Cells, most: Amount {
-    if is_walled_off(room, space) and is_at_most(amounts, room, most) {
-      is_at_most(result, room, most)
-    }
-  }
+  claim no_peak_rises(space, amounts, result)
 
   carried = Grid.filled_by<Amount>(space.width(), space.height(), (x, y) => {
     if space.is_fluid(x, y) { arriving(space, flow, amounts, x, y, seconds) } else { 0.0 }

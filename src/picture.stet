@@ -2,9 +2,10 @@
 import vectors { vec2 }
 import ./amount { Amount }
 import ./grid { Grid }
-import ./sampling { Place, is_nowhere_more, more_never_shows_as_less, shown_at }
+import ./sampling { Place, more_never_shows_as_less, shown_at }
 import ./space { Length, Space }
 import ./tonemap { Look, Palette, Pixel, more_smoke_is_never_lighter }
+import ./walls { is_nowhere_more }
 
 // All that a frame shows. Each cell is `scale` pixels on a side.
 data View {

@@ -3,7 +3,7 @@ import ./amount { Amount, Share, blend, limited, more_blends_to_more }
 import ./flow { Flow, Vector }
 import ./grid { Extent, Grid, mix, sample_where, span_around }
 import ./space { Space }
-import ./walls { Cells, is_at_most, is_walled_off }
+import ./walls { Cells, is_at_most, is_nowhere_more, is_walled_off }
 
 // `point` is in cell (x, y), or on its outline.
 pub data Place { x: Int, y: Int, point: Vector }
@@ -71,13 +71,6 @@ pub fn shown_at(space: Space, amounts: Grid<Amount>, place: Place) -> Amount {
 
   Patch { a, b, c, d, across, down } = patch_around(space, amounts, place)
   blend(blend(a, b, across), blend(c, d, across), down)
-}
-
-// Whether two grids have the same cells, and none has less in the second than in the first.
-pub spec fn is_nowhere_more(thin: Grid<Amount>, dense: Grid<Amount>) -> Bool {
-  thin.width == dense.width
-    and thin.height == dense.height
-    and every at, amount in thin.values { amount <= dense.values[at] }
 }
 
 pub proof fn more_never_shows_as_less(

@@ -5,13 +5,14 @@ import ./flow { Flow }
 import ./forces
 import ./grid { Grid }
 import ./keys { Frame }
+import ./leakproof { is_leakproof, no_unfed_peak_rises, stages_make_a_leakproof_step }
 import ./projection { Report, Tolerance, is_below }
 import ./pushing { stops_at_still_walls }
 import ./scene { Scene }
 import ./space { Room, Space }
 import ./spreading
 import ./wake
-import ./walls { is_out_of_solids, neither_gains, step_holds, step_keeps_walls, walls_hold }
+import ./walls { is_nowhere_more, is_out_of_solids, no_peak_rises_over_both }
 
 pub type Simulation {
   scene: Scene,
@@ -62,8 +63,8 @@ pub fn Simulation.step(edit self) -> Report uses nothing {
   claim stops_at_still_walls(@flow, @space, @scene.velocities(@frame))
 
   // No smoke or heat gets through an obstacle.
-  claim step_holds(@scene, old @space, @space, @frame, :density, old @density, @density)
-  claim step_holds(@scene, old @space, @space, @frame, :heat, old @heat, @heat)
+  claim is_leakproof(@scene, old @space, @space, @frame, :density, old @density, @density)
+  claim is_leakproof(@scene, old @space, @space, @frame, :heat, old @heat, @heat)
 
   seconds = 1.0 / @scene.fps
   @frame += 1
@@ -77,8 +78,8 @@ pub fn Simulation.step(edit self) -> Report uses nothing {
   spreading.spread(edit @density, @space, share)
   spreading.spread(edit @heat, @space, share)
   spec carried = (@density, @heat)
-  proof neither_gains(@space, old @density, decayed.0, carried.0)
-  proof neither_gains(@space, old @heat, decayed.1, carried.1)
+  proof no_peak_rises_over_both(@space, old @density, decayed.0, carried.0)
+  proof no_peak_rises_over_both(@space, old @heat, decayed.1, carried.1)
   if @scene.changes_space(@frame) {
     @space = @scene.space(@frame)
     @rooms = @space.rooms()
@@ -92,7 +93,7 @@ pub fn Simulation.step(edit self) -> Report uses nothing {
   add_sources(@scene, @space, @frame, edit @density, edit @heat, edit @flow)
 
   // Carrying, spreading, refilling and the sources each keep to the walls, so together they do.
-  proof step_keeps_walls(
+  proof stages_make_a_leakproof_step(
     @scene,
     old @space,
     @space,
@@ -103,7 +104,7 @@ pub fn Simulation.step(edit self) -> Report uses nothing {
     refilled.0,
     @density,
   )
-  proof step_keeps_walls(
+  proof stages_make_a_leakproof_step(
     @scene,
     old @space,
     @space,
@@ -133,15 +134,15 @@ fn add_sources(
 
   claim flow.stops_at_walls(space)
   claim is_out_of_solids(density, space) and is_out_of_solids(heat, space)
-  claim walls_hold(space, scene.sources, frame, :density, old density, density)
-  claim walls_hold(space, scene.sources, frame, :heat, old heat, heat)
+  claim no_unfed_peak_rises(space, scene.sources, frame, :density, old density, density)
+  claim no_unfed_peak_rises(space, scene.sources, frame, :heat, old heat, heat)
 
   seconds = 1.0 / scene.fps
   for index, source in scene.sources {
     invariant flow.stops_at_walls(space)
     invariant is_out_of_solids(density, space) and is_out_of_solids(heat, space)
-    invariant walls_hold(space, scene.sources, frame, :density, old density, density)
-    invariant walls_hold(space, scene.sources, frame, :heat, old heat, heat)
+    invariant no_unfed_peak_rises(space, scene.sources, frame, :density, old density, density)
+    invariant no_unfed_peak_rises(space, scene.sources, frame, :heat, old heat, heat)
 
     if not source.is_on(frame) { continue }
     seed = scene.seed *% seed_spacing +% u64(index)
@@ -166,8 +167,7 @@ fn add_pushes(scene: Scene, space: Space, rooms: [Room], frame: Frame, edit flow
 const seed_spacing: u64 = 0x9e37_79b9_7f4a_7c15
 
 fn decay(edit amounts: Grid<Amount>, exponent: F64) {
-  claim amounts.width == old amounts.width and amounts.height == old amounts.height
-  claim every at, amount in amounts.values { amount <= (old amounts).values[at] }
+  claim is_nowhere_more(amounts, old amounts)
 
   kept = saturate((-exponent).exp())
   for edit amount in amounts.values { amount = scaled(amount, kept) }

@@ -115,7 +115,8 @@ pub spec fn Stroke.may_fill(self, space: Space, x: Int, y: Int) -> Bool {
   }
 }
 
-// Whether each cell that has gained is one that the source may fill, and has at most `level`.
+// Whether each cell that has more than before is one that the source may fill, and has at most
+// `level`.
 pub spec fn Stroke.only_tops_up(
   self,
   space: Space,

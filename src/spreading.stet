@@ -2,7 +2,7 @@
 import ./amount { Amount, Share, blend }
 import ./grid { Grid }
 import ./space { Space }
-import ./walls { Cells, is_at_most, is_out_of_solids, is_walled_off, no_room_gains }
+import ./walls { Cells, is_at_most, is_out_of_solids, is_walled_off, no_peak_rises }
 
 // Whether each cell of a room has just this much.
 spec fn is_even(amounts: Grid<Amount>, room: Cells, haze: Amount) -> Bool {
@@ -27,7 +27,7 @@ pub fn spread(edit amounts: Grid<Amount>, space: Space, share: Share) {
   claim if share == 0.0 { identical(amounts, old amounts) }
 
   // No cell gets thicker than its room's thickest was, so nothing comes through a wall.
-  claim no_room_gains(space, old amounts, amounts)
+  claim no_peak_rises(space, old amounts, amounts)
 
   // An even haze stays even, whatever is in the other rooms.
   claim every room: Cells, haze: Amount {

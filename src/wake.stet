@@ -6,7 +6,7 @@ import ./amount { Amount }
 import ./flow { Flow }
 import ./grid { Grid }
 import ./space { Space }
-import ./walls { comes_from_spared, is_out_of_solids, no_room_gains }
+import ./walls { comes_from_spared, is_out_of_solids, no_peak_rises }
 
 // Each fluid cell that was passed over copies the nearest one that wasn't, or is clear if it's
 // joined to none.
@@ -43,7 +43,7 @@ fn Front.spread(edit self, i: Int, j: Int, space: Space, edit amounts: Grid<Amou
   proved require is_out_of_solids(amounts, space)
 
   claim is_out_of_solids(amounts, space)
-  claim no_room_gains(space, old amounts, amounts)
+  claim no_peak_rises(space, old amounts, amounts)
 
   for (x, y) in [(i, j - 1), (i, j + 1), (i - 1, j), (i + 1, j)] {
     if not space.is_fluid(x, y) or not @is_unfilled.at(x, y) { continue }

@@ -1,9 +1,9 @@
-// What it means for smoke or heat to keep out of obstacles. Only claims use these.
+// The words in which each stage claims to keep smoke and heat out of solids, and in their own
+// rooms.
+//
+// A room's peak is the amount in its fullest cell. Nothing here is about a room's total.
 import ./amount { Amount }
 import ./grid { Grid }
-import ./keys { Frame }
-import ./scene { Scene }
-import ./source { Source, Stroke }
 import ./space { Space }
 
 // Whether there's an amount for each cell of the space, and the solid ones have none.
@@ -13,6 +13,13 @@ pub spec fn is_out_of_solids(amounts: Grid<Amount>, space: Space) -> Bool {
     and every y in 0..space.height() {
       every x in 0..space.width() { not space.solid.at(x, y) or amounts.at(x, y) == 0.0 }
     }
+}
+
+// Whether two grids have the same cells, and none has less in the second than in the first.
+pub spec fn is_nowhere_more(thin: Grid<Amount>, dense: Grid<Amount>) -> Bool {
+  thin.width == dense.width
+    and thin.height == dense.height
+    and every at, amount in thin.values { amount <= dense.values[at] }
 }
 
 // Each is an (x, y).
@@ -34,8 +41,8 @@ pub spec fn is_at_most(amounts: Grid<Amount>, room: Cells, most: Amount) -> Bool
   every (x, y) in room { amounts.contains(x, y) and amounts.at(x, y) <= most }
 }
 
-// Whether no room that's walled off has more in any cell than its fullest one had before.
-pub spec fn no_room_gains(space: Space, before: Grid<Amount>, after: Grid<Amount>) -> Bool {
+// Whether no room that's walled off has a higher peak than it had before.
+pub spec fn no_peak_rises(space: Space, before: Grid<Amount>, after: Grid<Amount>) -> Bool {
   every room: Cells, most: Amount {
     if is_walled_off(room, space) and is_at_most(before, room, most) {
       is_at_most(after, room, most)
@@ -43,16 +50,16 @@ pub spec fn no_room_gains(space: Space, before: Grid<Amount>, after: Grid<Amount
   }
 }
 
-// If no room gains in either of two stages, none gains in both.
-pub proof fn neither_gains(
+// If no peak rises in either of two stages, none rises over both.
+pub proof fn no_peak_rises_over_both(
   space: Space,
   before: Grid<Amount>,
   between: Grid<Amount>,
   after: Grid<Amount>,
 ) {
-  require no_room_gains(space, before, between), no_room_gains(space, between, after)
+  require no_peak_rises(space, before, between), no_peak_rises(space, between, after)
 
-  claim no_room_gains(space, before, after)
+  claim no_peak_rises(space, before, after)
 }
 
 // Like `is_at_most`, for just the cells that nothing passed over, which are fluid in `spared`.
@@ -62,7 +69,7 @@ spec fn is_spared_at_most(amounts: Grid<Amount>, room: Cells, spared: Space, mos
   }
 }
 
-// Like `no_room_gains`, but what was in the cells that were passed over doesn't count.
+// Like `no_peak_rises`, but what was in the cells that were passed over doesn't count.
 pub spec fn comes_from_spared(
   space: Space,
   spared: Space,
@@ -74,147 +81,4 @@ pub spec fn comes_from_spared(
       is_at_most(after, room, most)
     }
   }
-}
-
-pub type Layer = density | heat
-
-spec fn Layer.level(self, stroke: Stroke) -> Amount {
-  match self {
-    :density => stroke.density
-    :heat => stroke.heat
-  }
-}
-
-// Whether a source is on, has more than `most` to give, and both covers and starts in a room.
-spec fn feeds(
-  source: Source,
-  space: Space,
-  frame: Frame,
-  layer: Layer,
-  room: Cells,
-  most: Amount,
-) -> Bool {
-  stroke = source.stroke(frame)
-  source.is_on(frame)
-    and layer.level(stroke) > most
-    and stroke.starts_in(space, room)
-    and any (x, y) in room { stroke.covers(x, y) }
-}
-
-// Whether each room that's walled off, and that no source feeds, has no more in any cell than its
-// fullest one had before. So a clear room stays clear, whatever is outside it.
-pub spec fn walls_hold(
-  space: Space,
-  sources: [Source],
-  frame: Frame,
-  layer: Layer,
-  before: Grid<Amount>,
-  after: Grid<Amount>,
-) -> Bool {
-  every room: Cells, most: Amount {
-    is_unfed = every source in sources { not feeds(source, space, frame, layer, room, most) }
-    if is_walled_off(room, space) and is_unfed and is_at_most(before, room, most) {
-      is_at_most(after, room, most)
-    }
-  }
-}
-
-// The same, when obstacles have moved. Of a room's cells, those that nothing passed over were in
-// `earlier`, which was walled off then. The room has no more in any cell than the fullest of that
-// had.
-spec fn moving_walls_hold(
-  earlier_space: Space,
-  space: Space,
-  spared: Space,
-  sources: [Source],
-  frame: Frame,
-  layer: Layer,
-  before: Grid<Amount>,
-  after: Grid<Amount>,
-) -> Bool {
-  every earlier: Cells, room: Cells, most: Amount {
-    is_unfed = every source in sources { not feeds(source, space, frame, layer, room, most) }
-    is_left_of_it = every (x, y) in room { earlier.has((x, y)) or not spared.is_fluid(x, y) }
-    if is_walled_off(earlier, earlier_space) and is_at_most(before, earlier, most) {
-      if is_walled_off(room, space) and is_left_of_it and is_unfed { is_at_most(after, room, most) }
-    }
-  }
-}
-
-// The step relies on this for each source, without naming it.
-pub proof fn topping_up_keeps_walls(
-  space: Space,
-  sources: [Source],
-  frame: Frame,
-  index: Int,
-  layer: Layer,
-  level: Amount,
-  first: Grid<Amount>,
-  before: Grid<Amount>,
-  after: Grid<Amount>,
-) {
-  require 0 <= index < sources.size, sources[index].is_on(frame)
-  require level == layer.level(sources[index].stroke(frame))
-  require sources[index].stroke(frame).only_tops_up(space, level, before, after)
-  require walls_hold(space, sources, frame, layer, first, before)
-
-  about walls_hold(space, sources, frame, layer, first, before),
-    sources[index].stroke(frame).only_tops_up(space, level, before, after)
-  claim walls_hold(space, sources, frame, layer, first, after)
-
-  prove every room: Cells, most: Amount {
-    if not feeds(sources[index], space, frame, layer, room, most)
-        and is_walled_off(room, space)
-        and is_at_most(before, room, most) {
-      is_at_most(after, room, most)
-    }
-  } by {
-    prove every (x, y) in room { after.contains(x, y) and after.at(x, y) <= most } by {
-      prove before.contains(x, y) and before.at(x, y) <= most and room.has((x, y))
-
-      // A source that may fill this cell starts in the room, and so it has no more than `most`.
-      prove if sources[index].stroke(frame).may_fill(space, x, y) { level <= most }
-    }
-  }
-}
-
-// Whether the walls held through a step, from `earlier_space` to `space`.
-pub spec fn step_holds(
-  scene: Scene,
-  earlier_space: Space,
-  space: Space,
-  frame: Frame,
-  layer: Layer,
-  before: Grid<Amount>,
-  after: Grid<Amount>,
-) -> Bool {
-  if not scene.changes_space(frame) {
-    return walls_hold(space, scene.sources, frame, layer, before, after)
-  }
-
-  spared = scene.spared(space, frame)
-  moving_walls_hold(earlier_space, space, spared, scene.sources, frame, layer, before, after)
-}
-
-pub proof fn step_keeps_walls(
-  scene: Scene,
-  earlier_space: Space,
-  space: Space,
-  frame: Frame,
-  layer: Layer,
-  before: Grid<Amount>,
-  carried: Grid<Amount>,
-  refilled: Grid<Amount>,
-  after: Grid<Amount>,
-) {
-  require no_room_gains(earlier_space, before, carried)
-  require if scene.changes_space(frame) {
-    comes_from_spared(space, scene.spared(space, frame), carried, refilled)
-  } else {
-    identical(space, earlier_space) and identical(refilled, carried)
-  }
-
-  require walls_hold(space, scene.sources, frame, layer, refilled, after)
-
-  claim step_holds(scene, earlier_space, space, frame, layer, before, after)
 }
