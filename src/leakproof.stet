@@ -130,7 +130,7 @@ pub spec fn is_leakproof(
   )
 }
 
-// Carrying, refilling and the sources each keep to the walls, so together they do.
+// Drifting, refilling and the sources each keep to the walls, so together they do.
 pub proof fn stages_make_a_leakproof_step(
   scene: Scene,
   earlier_space: Space,
@@ -138,15 +138,15 @@ pub proof fn stages_make_a_leakproof_step(
   frame: Frame,
   layer: Layer,
   before: Grid<Amount>,
-  carried: Grid<Amount>,
+  drifted: Grid<Amount>,
   refilled: Grid<Amount>,
   after: Grid<Amount>,
 ) {
-  require no_peak_rises(earlier_space, before, carried)
+  require no_peak_rises(earlier_space, before, drifted)
   require if scene.changes_space(frame) {
-    comes_from_spared(space, scene.spared(space, frame), carried, refilled)
+    comes_from_spared(space, scene.spared(space, frame), drifted, refilled)
   } else {
-    identical(space, earlier_space) and identical(refilled, carried)
+    identical(space, earlier_space) and identical(refilled, drifted)
   }
 
   require no_unfed_peak_rises(space, scene.sources, frame, layer, refilled, after)

@@ -37,6 +37,8 @@ pub data Air is Json {
 // A misspelled name is refused, since it would otherwise spoil a take without a word.
 pub fn parse(text: [u8]) -> Scene { json.decode_strict<Scene>(text, accepts_non_finite: false) }
 
+pub fn Scene.step_seconds(self) -> F64 { 1.0 / @fps }
+
 pub fn Scene.space(self, frame: Frame) -> Space {
   var space = Space.empty(@width, @height, @open_sides)
   for obstacle in @obstacles { obstacle.place_in(edit space, frame) }

@@ -4,15 +4,16 @@ import ./amount { Amount, saturate, scaled }
 import ./flow { Flow }
 import ./forces
 import ./grid { Grid }
-import ./keys { Frame }
-import ./leakproof { is_leakproof, no_unfed_peak_rises, stages_make_a_leakproof_step }
+import ./leakproof { Layer, is_leakproof, no_unfed_peak_rises, stages_make_a_leakproof_step }
 import ./projection { Report, Tolerance, is_below }
 import ./pushing { stops_at_still_walls }
 import ./scene { Scene }
 import ./space { Room, Space }
 import ./spreading
 import ./wake
-import ./walls { is_nowhere_more, is_out_of_solids, no_peak_rises_over_both }
+import ./walls {
+  comes_from_spared, is_nowhere_more, is_out_of_solids, no_peak_rises, no_peak_rises_over_both,
+}
 
 pub type Simulation {
   scene: Scene,
@@ -63,112 +64,132 @@ pub fn Simulation.step(edit self) -> Report uses nothing {
   claim stops_at_still_walls(@flow, @space, @scene.velocities(@frame))
 
   // No smoke or heat gets through an obstacle.
-  claim is_leakproof(@scene, old @space, @space, @frame, :density, old @density, @density)
-  claim is_leakproof(@scene, old @space, @space, @frame, :heat, old @heat, @heat)
+  claim every layer: Layer { @is_leakproof_since(old self, layer) }
 
-  seconds = 1.0 / @scene.fps
   @frame += 1
-  @density = advection.carry(@space, @rooms, @flow, @density, seconds)
-  @heat = advection.carry(@space, @rooms, @flow, @heat, seconds)
-  @flow = advection.carry_flow(@space, @flow, seconds)
-  decay(edit @density, @scene.air.fading * seconds)
-  decay(edit @heat, @scene.air.cooling * seconds)
-  spec decayed = (@density, @heat)
-  share = saturate(@scene.air.spread / @scene.fps)
-  spreading.spread(edit @density, @space, share)
-  spreading.spread(edit @heat, @space, share)
-  spec carried = (@density, @heat)
-  proof no_peak_rises_over_both(@space, old @density, decayed.0, carried.0)
-  proof no_peak_rises_over_both(@space, old @heat, decayed.1, carried.1)
-  if @scene.changes_space(@frame) {
-    @space = @scene.space(@frame)
-    @rooms = @space.rooms()
-    spared = @scene.spared(@space, @frame)
-    wake.refill(edit @density, @space, spared)
-    wake.refill(edit @heat, @space, spared)
-    wake.calm(edit @flow, @space, spared)
+  @advect_decay_and_spread()
+  spec drifted = self
+  @move_obstacles()
+  spec moved = self
+  @emit()
+  @add_forces()
+  report = projection.project(edit @flow, @space, @rooms, @scene.solver)
+
+  // One proof serves for both the smoke and the heat.
+  prove every layer: Layer { @is_leakproof_since(old self, layer) } by {
+    stages_make_a_leakproof_step(
+      @scene,
+      old @space,
+      @space,
+      @frame,
+      layer,
+      (old self).amounts(layer),
+      drifted.amounts(layer),
+      moved.amounts(layer),
+      @amounts(layer),
+    )
   }
 
-  spec refilled = (@density, @heat)
-  add_sources(@scene, @space, @frame, edit @density, edit @heat, edit @flow)
-
-  // Carrying, spreading, refilling and the sources each keep to the walls, so together they do.
-  proof stages_make_a_leakproof_step(
-    @scene,
-    old @space,
-    @space,
-    @frame,
-    :density,
-    old @density,
-    carried.0,
-    refilled.0,
-    @density,
-  )
-  proof stages_make_a_leakproof_step(
-    @scene,
-    old @space,
-    @space,
-    @frame,
-    :heat,
-    old @heat,
-    carried.1,
-    refilled.1,
-    @heat,
-  )
-  forces.add_swirl(edit @flow, @space, @scene.air.swirl, seconds)
-  forces.add_buoyancy(edit @flow, @space, @density, @heat, @scene.air, seconds)
-  add_pushes(@scene, @space, @rooms, @frame, edit @flow)
-  projection.project(edit @flow, @space, @rooms, @scene.solver)
+  report
 }
 
-fn add_sources(
-  scene: Scene,
-  space: Space,
-  frame: Frame,
-  edit density: Grid<Amount>,
-  edit heat: Grid<Amount>,
-  edit flow: Flow,
-) {
-  proved require flow.stops_at_walls(space)
-  proved require is_out_of_solids(density, space) and is_out_of_solids(heat, space)
-
-  claim flow.stops_at_walls(space)
-  claim is_out_of_solids(density, space) and is_out_of_solids(heat, space)
-  claim no_unfed_peak_rises(space, scene.sources, frame, :density, old density, density)
-  claim no_unfed_peak_rises(space, scene.sources, frame, :heat, old heat, heat)
-
-  seconds = 1.0 / scene.fps
-  for index, source in scene.sources {
-    invariant flow.stops_at_walls(space)
-    invariant is_out_of_solids(density, space) and is_out_of_solids(heat, space)
-    invariant no_unfed_peak_rises(space, scene.sources, frame, :density, old density, density)
-    invariant no_unfed_peak_rises(space, scene.sources, frame, :heat, old heat, heat)
-
-    if not source.is_on(frame) { continue }
-    seed = scene.seed *% seed_spacing +% u64(index)
-    stroke = source.stroke(frame)
-    stroke.emit(space, edit density, edit heat, F64(frame) * seconds, seed)
-    stroke.blow(space, edit flow)
+spec fn Simulation.amounts(self, layer: Layer) -> Grid<Amount> {
+  match layer {
+    :density => @density
+    :heat => @heat
   }
 }
 
-fn add_pushes(scene: Scene, space: Space, rooms: [Room], frame: Frame, edit flow: Flow) {
-  proved require flow.stops_at_walls(space)
-
-  claim scene.pushes_air(frame) or flow.stops_at_walls(space)
-  claim stops_at_still_walls(flow, space, scene.velocities(frame))
-
-  if not scene.pushes_air(frame) { return }
-  velocities = scene.velocities(frame)
-  for room in rooms { pushing.push_air(edit flow, space, room, velocities) }
+spec fn Simulation.is_leakproof_since(self, start: Simulation, layer: Layer) -> Bool {
+  is_leakproof(@scene, start.space, @space, @frame, layer, start.amounts(layer), @amounts(layer))
 }
 
-// Each source has its own seed, and neighboring seeds of the scene don't share any.
-const seed_spacing: u64 = 0x9e37_79b9_7f4a_7c15
+fn Simulation.advect_decay_and_spread(edit self) {
+  claim @flow.stops_at_walls(@space)
+  claim no_peak_rises(@space, old @density, @density) and no_peak_rises(@space, old @heat, @heat)
+
+  // The air goes last, since it's the old flow that carries the other two.
+  @density = @drifted(@density, @scene.air.fading)
+  @heat = @drifted(@heat, @scene.air.cooling)
+  @flow = advection.carry_flow(@space, @flow, @scene.step_seconds())
+}
+
+// The smoke or the heat, after it has been carried, has decayed and has spread for one step.
+fn Simulation.drifted(self, before: Grid<Amount>, decay_rate: Amount) -> Grid<Amount> {
+  require before.width == @space.width(), before.height == @space.height()
+
+  claim is_out_of_solids(result, @space)
+  claim no_peak_rises(@space, before, result)
+
+  var amounts = advection.carry(@space, @rooms, @flow, before, @scene.step_seconds())
+  decay(edit amounts, decay_rate * @scene.step_seconds())
+  spec decayed = amounts
+  spreading.spread(edit amounts, @space, saturate(@scene.air.spread / @scene.fps))
+  proof no_peak_rises_over_both(@space, before, decayed, amounts)
+  amounts
+}
 
 fn decay(edit amounts: Grid<Amount>, exponent: F64) {
   claim is_nowhere_more(amounts, old amounts)
 
   kept = saturate((-exponent).exp())
   for edit amount in amounts.values { amount = scaled(amount, kept) }
+}
+
+fn Simulation.move_obstacles(edit self) {
+  proved require @frame >= 1 and @flow.stops_at_walls(@space)
+
+  claim @flow.stops_at_walls(@space)
+  claim @scene.changes_space(@frame) or identical(self, old self)
+  claim if @scene.changes_space(@frame) {
+    spared = @scene.spared(@space, @frame)
+    comes_from_spared(@space, spared, old @density, @density)
+      and comes_from_spared(@space, spared, old @heat, @heat)
+  }
+
+  if not @scene.changes_space(@frame) { return }
+  @space = @scene.space(@frame)
+  @rooms = @space.rooms()
+  spared = @scene.spared(@space, @frame)
+  wake.refill(edit @density, @space, spared)
+  wake.refill(edit @heat, @space, spared)
+  wake.calm(edit @flow, @space, spared)
+}
+
+// Each source has its own seed, and neighboring seeds of the scene don't share any.
+const seed_spacing: u64 = 0x9e37_79b9_7f4a_7c15
+
+fn Simulation.emit(edit self) {
+  proved require @frame >= 1 and @flow.stops_at_walls(@space)
+
+  claim @flow.stops_at_walls(@space)
+  claim no_unfed_peak_rises(@space, @scene.sources, @frame, :density, old @density, @density)
+  claim no_unfed_peak_rises(@space, @scene.sources, @frame, :heat, old @heat, @heat)
+
+  for index, source in @scene.sources {
+    invariant @flow.stops_at_walls(@space)
+    invariant is_out_of_solids(@density, @space) and is_out_of_solids(@heat, @space)
+    invariant no_unfed_peak_rises(@space, @scene.sources, @frame, :density, old @density, @density)
+    invariant no_unfed_peak_rises(@space, @scene.sources, @frame, :heat, old @heat, @heat)
+
+    if not source.is_on(@frame) { continue }
+    seed = @scene.seed *% seed_spacing +% u64(index)
+    stroke = source.stroke(@frame)
+    stroke.emit(@space, edit @density, edit @heat, F64(@frame) * @scene.step_seconds(), seed)
+    stroke.blow(@space, edit @flow)
+  }
+}
+
+// The obstacles go last, since they set the air's speed whatever else has acted on it.
+fn Simulation.add_forces(edit self) {
+  proved require @frame >= 1 and @flow.stops_at_walls(@space)
+
+  claim @scene.pushes_air(@frame) or @flow.stops_at_walls(@space)
+  claim stops_at_still_walls(@flow, @space, @scene.velocities(@frame))
+
+  forces.add_swirl(edit @flow, @space, @scene.air.swirl, @scene.step_seconds())
+  forces.add_buoyancy(edit @flow, @space, @density, @heat, @scene.air, @scene.step_seconds())
+  if not @scene.pushes_air(@frame) { return }
+  velocities = @scene.velocities(@frame)
+  for room in @rooms { pushing.push_air(edit @flow, @space, room, velocities) }
 }
