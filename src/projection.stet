@@ -4,9 +4,10 @@ import math
 import ./flow { Flow }
 import ./grid
 import ./multigrid { Level }
+import ./numbers { Positive }
 import ./space { Cutout, Room, Space }
 
-pub type Tolerance = F64 where it > 0.0 and it.is_finite(), "must be above 0"
+pub type Tolerance = Positive
 pub type Iterations = Int where it >= 0
 
 pub data Quality is Json { tolerance: Tolerance = 0.0001, max_iterations: Iterations = 200 }

@@ -4,9 +4,10 @@ import ./amount { Amount }
 import ./flow { Vector }
 import ./grid { Grid }
 import ./keys { Frame }
+import ./numbers { Finite, Positive }
 import ./obstacle { Obstacle }
 import ./projection { Quality }
-import ./source { Finite, Positive, Source }
+import ./source { Source }
 import ./space { Length, Side, Space, max_side }
 import ./tonemap { Look }
 

@@ -1,7 +1,8 @@
 // The step as a whole. src/takes has the tests of each subject.
+import ./numbers { Positive }
 import ./projection { Quality }
 import ./scene { Air }
-import ./source { Positive, Source }
+import ./source { Source }
 import ./takes/helpers { finished, puff, scene_of }
 
 test "a step advects, decays, spreads, emits, adds the scene's forces and projects, in that order" {

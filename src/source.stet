@@ -7,11 +7,9 @@ import ./flow { Flow, Vector }
 import ./grid { Extent, Grid, mix }
 import ./keys { Frame, KeyFrame, Keyed, are_in_order, leg_at, value_of }
 import ./line { Line }
+import ./numbers { Finite, Positive }
 import ./space { Space }
 import ./walls { Cells, is_out_of_solids, is_walled_off }
-
-pub type Finite = F64 where it.is_finite(), "must be a finite number"
-pub type Positive = F64 where it > 0.0 and it.is_finite(), "must be above 0"
 
 // A disc that's strongest in its inner half, and fades toward its rim.
 pub data Source is Json {

@@ -3,11 +3,12 @@ import server/scenarios
 import ../amount { Amount }
 import ../flow { Flow }
 import ../grid { Grid }
+import ../numbers { Positive }
 import ../projection { Quality }
 import ../samples { Maze }
 import ../scene { Air, Scene }
 import ../simulation { Simulation }
-import ../source { Positive, Source, SourceKey }
+import ../source { Source, SourceKey }
 import ./helpers {
   expect_unsolved, fan_at, finished, maze_with, plain_box, puff, scene_of, stirring,
 }

@@ -6,11 +6,12 @@ import server/scenarios { CommandResult, read_file_bytes, run_command }
 import ../amount { Amount }
 import ../keys { Frame, KeyFrame }
 import ../main
+import ../numbers { Finite, Positive }
 import ../obstacle { Obstacle, ObstacleKey }
 import ../samples { Maze }
 import ../scene { Air, Scene }
 import ../simulation { Simulation }
-import ../source { Finite, Positive, Source }
+import ../source { Source }
 import ../space { Length }
 
 pub const puff = Source { x: 8.0, y: 12.0, radius: 3.0, last_frame: 1 }

@@ -4,10 +4,11 @@ import server/scenarios
 import ../amount { Amount }
 import ../grid { Grid }
 import ../keys { KeyFrame }
+import ../numbers { Positive }
 import ../obstacle { Obstacle, ObstacleKey }
 import ../scene { Air, Scene }
 import ../simulation { Simulation }
-import ../source { Positive, Source, SourceKey }
+import ../source { Source, SourceKey }
 import ../space { Side }
 import ./helpers {
   calm, expect_rows, expect_unsolved, fan_at, finished, haze_at, is_outside_jar, jar_mask, jar_with,

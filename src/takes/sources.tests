@@ -1,9 +1,10 @@
 // When and where a source acts, and how a wall stops it.
 import server/scenarios
+import ../numbers { Finite }
 import ../obstacle { Obstacle }
 import ../scene { Air, Scene }
 import ../simulation { Simulation }
-import ../source { Finite, Source, SourceKey }
+import ../source { Source, SourceKey }
 import ./helpers {
   expect_rows, expect_unsolved, fan_at, finished, jar_with, plain_box, puff, scene_of, solid,
 }
