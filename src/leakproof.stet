@@ -1,11 +1,14 @@
 // What it means for a whole step to let no smoke or heat through a wall, and why its stages add up
 // to that.
 import ./amount { Amount }
+import ./emitting { only_tops_up }
 import ./grid { Grid }
 import ./keys { Frame }
+import ./reach { may_fill, starts_in }
 import ./scene { Scene }
-import ./source { Source, Stroke }
+import ./source { Source }
 import ./space { Space }
+import ./stroke { Stroke }
 import ./walls { Cells, comes_from_spared, is_at_most, is_walled_off, no_peak_rises }
 
 pub type Layer = density | heat
@@ -29,7 +32,7 @@ spec fn feeds(
   stroke = source.stroke(frame)
   source.is_on(frame)
     and layer.level(stroke) > most
-    and stroke.starts_in(space, room)
+    and starts_in(stroke, space, room)
     and any (x, y) in room { stroke.covers(x, y) }
 }
 
@@ -86,11 +89,11 @@ pub proof fn topping_up_raises_no_unfed_peak(
 ) {
   require 0 <= index < sources.size, sources[index].is_on(frame)
   require level == layer.level(sources[index].stroke(frame))
-  require sources[index].stroke(frame).only_tops_up(space, level, before, after)
+  require only_tops_up(sources[index].stroke(frame), space, level, before, after)
   require no_unfed_peak_rises(space, sources, frame, layer, first, before)
 
   about no_unfed_peak_rises(space, sources, frame, layer, first, before),
-    sources[index].stroke(frame).only_tops_up(space, level, before, after)
+    only_tops_up(sources[index].stroke(frame), space, level, before, after)
   claim no_unfed_peak_rises(space, sources, frame, layer, first, after)
 
   prove every room: Cells, most: Amount {
@@ -104,7 +107,7 @@ pub proof fn topping_up_raises_no_unfed_peak(
       prove before.contains(x, y) and before.at(x, y) <= most and room.has((x, y))
 
       // A source that may fill this cell starts in the room, and so it has no more than `most`.
-      prove if sources[index].stroke(frame).may_fill(space, x, y) { level <= most }
+      prove if may_fill(sources[index].stroke(frame), space, x, y) { level <= most }
     }
   }
 }

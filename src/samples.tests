@@ -1,8 +1,9 @@
-// Random spaces and flows, for the tests of several modules.
+// Sample spaces, flows and sources, for the tests of several modules.
 import random
 import ./amount { Amount }
-import ./flow { Flow }
+import ./flow { Flow, Vector }
 import ./grid { Grid }
+import ./source { Source, SourceKey }
 import ./space { Side, Space }
 
 pub type Small = Int where 1 <= it <= 12
@@ -70,4 +71,11 @@ pub fn spliced(room: Set<(Int, Int)>, inside: Flow, outside: Flow) -> Flow {
   }
 
   flow
+}
+
+pub const steady = Source { x: 8.0, y: 8.0, radius: 4.0, density: 2.0, heat: 3.0, turbulence: 0.0 }
+
+// A source that's at `from` in frame 1, and at `to` in frame 2.
+pub fn thrown(source: Source, from: Vector, to: Vector) -> Source {
+  Source { ..source, x: from.x, y: from.y, keys: [SourceKey { frame: 2, x: to.x, y: to.y }] }
 }

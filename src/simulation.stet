@@ -1,6 +1,7 @@
 // The state of the smoke, and the step from one frame to the next.
 import ./advection
 import ./amount { Amount, saturate, scaled }
+import ./emitting
 import ./flow { Flow }
 import ./forces
 import ./grid { Grid }
@@ -166,6 +167,7 @@ fn Simulation.emit(edit self) {
   claim no_unfed_peak_rises(@space, @scene.sources, @frame, :density, old @density, @density)
   claim no_unfed_peak_rises(@space, @scene.sources, @frame, :heat, old @heat, @heat)
 
+  elapsed = F64(@frame) * @scene.step_seconds()
   for index, source in @scene.sources {
     invariant @flow.stops_at_walls(@space)
     invariant is_out_of_solids(@density, @space) and is_out_of_solids(@heat, @space)
@@ -175,8 +177,8 @@ fn Simulation.emit(edit self) {
     if not source.is_on(@frame) { continue }
     seed = @scene.seed *% seed_spacing +% u64(index)
     stroke = source.stroke(@frame)
-    stroke.emit(@space, edit @density, edit @heat, F64(@frame) * @scene.step_seconds(), seed)
-    stroke.blow(@space, edit @flow)
+    emitting.emit(stroke, @space, edit @density, edit @heat, elapsed, seed)
+    emitting.blow(stroke, @space, edit @flow)
   }
 }
 

@@ -24,8 +24,8 @@ test "a step advects, decays, spreads, emits, adds the scene's forces and projec
   }
 
   for seed in 0..2 {
-    jet.stroke(4).emit(space, edit density, edit heat, 0.5, u64(seed))
-    jet.stroke(4).blow(space, edit flow)
+    emitting.emit(jet.stroke(4), space, edit density, edit heat, 0.5, u64(seed))
+    emitting.blow(jet.stroke(4), space, edit flow)
   }
 
   forces.add_swirl(edit flow, space, 3.0, 0.125)
