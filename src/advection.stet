@@ -23,9 +23,12 @@ fn trace_back(space: Space, flow: Flow, from: Vector, seconds: F64) -> Origin {
     if is_walled_off(room, space) and room.has(cell_at(space, from)) { result.place.is_in(room) }
   }
 
-  halfway = reach(space, from, from - flow.at(from) * (0.5 * seconds))
+  // This can't reach another room. `from` is the middle of a fluid cell or of an open face, so it
+  // takes speeds only from that cell's faces, or from those of the two cells that the face joins.
+  velocity = flow.velocity_through_walls(from)
+  halfway = place_toward(space, from, from - velocity * (0.5 * seconds))
   to = from - vec2(right_at(space, flow, halfway), down_at(space, flow, halfway)) * seconds
-  place = reach(space, from, to)
+  place = place_toward(space, from, to)
   (x, y) = (place.x, place.y)
 
   var beyond = 0.0
@@ -43,7 +46,7 @@ fn trace_back(space: Space, flow: Flow, from: Vector, seconds: F64) -> Origin {
 }
 
 // As near to a point as the walls and the grid's sides allow.
-fn reach(space: Space, from: Vector, to: Vector) -> Place {
+fn place_toward(space: Space, from: Vector, to: Vector) -> Place {
   claim space.solid.contains(result.x, result.y)
   claim every room: Cells {
     if is_walled_off(room, space) and room.has(cell_at(space, from)) { result.is_in(room) }

@@ -132,8 +132,8 @@ test "the wind in one room never stirs another as it carries itself" (maze: Maze
   gust = gusts(space, each(0.6, 3.0, 40.0))
   flow = Flow.filled_by(
     space,
-    face => if room.has(cell_at(space, face)) { gust.right_at(face) } else { 0.0 },
-    face => if room.has(cell_at(space, face)) { gust.down_at(face) } else { 0.0 },
+    face => if room.has(cell_at(space, face)) { gust.right_through_walls(face) } else { 0.0 },
+    face => if room.has(cell_at(space, face)) { gust.down_through_walls(face) } else { 0.0 },
   )
 
   carried = carry_flow(space, flow, 1.0)

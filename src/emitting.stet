@@ -27,12 +27,13 @@ pub spec fn only_tops_up(
 }
 
 // Raises each cell that the source reaches to its level. A cell that already has more keeps it.
+// `elapsed` is the time since the take began, in seconds.
 pub fn emit(
   stroke: Stroke,
   space: Space,
   edit density: Grid<Amount>,
   edit heat: Grid<Amount>,
-  seconds: F64,
+  elapsed: F64,
   seed: u64,
 ) {
   proved require is_out_of_solids(density, space) and is_out_of_solids(heat, space)
@@ -48,7 +49,7 @@ pub fn emit(
 
     if not reach.has(x, y) { return }
     center = center_of(x, y)
-    share = saturate(stroke.strength(center) * flicker(stroke, center, seconds, seed))
+    share = saturate(stroke.strength(center) * flicker(stroke, center, elapsed, seed))
     density.set(x, y, max(density.at(x, y), scaled(stroke.density, share)))
     heat.set(x, y, max(heat.at(x, y), scaled(stroke.heat, share)))
   })

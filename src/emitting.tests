@@ -5,10 +5,10 @@ import ./samples { Maze, room_around, rooms_of, spliced, steady, thrown }
 import ./source { Source, SourceKey }
 import ./space { Side }
 
-fn emitted(source: Source, space: Space, seconds: F64 = 0.0, seed: u64 = 0) -> Grid<Amount> {
+fn emitted(source: Source, space: Space, elapsed: F64 = 0.0, seed: u64 = 0) -> Grid<Amount> {
   var density = Grid.filled<Amount>(space.width(), space.height(), 0.0)
   var heat = copy density
-  emit(source.stroke(1), space, edit density, edit heat, seconds, seed)
+  emit(source.stroke(1), space, edit density, edit heat, elapsed, seed)
   density
 }
 
@@ -94,10 +94,10 @@ test "a source puts nothing into a solid" (source: Source) {
 test "only a source with a velocity blows" {
   var flow = Flow.filled_by(room(), _ => 1.0, _ => 1.0)
   blow(steady.stroke(1), room(), edit flow)
-  expect flow.at(vec2(8.0, 8.0)) == vec2(1.0, 1.0)
+  expect flow.velocity_through_walls(vec2(8.0, 8.0)) == vec2(1.0, 1.0)
   blow(Source { ..steady, velocity: (5.0, -7.0) }.stroke(1), room(), edit flow)
-  expect flow.at(vec2(8.0, 8.0)) == vec2(5.0, -7.0)
-  expect flow.at(vec2(2.0, 8.0)) == vec2(1.0, 1.0)
+  expect flow.velocity_through_walls(vec2(8.0, 8.0)) == vec2(5.0, -7.0)
+  expect flow.velocity_through_walls(vec2(2.0, 8.0)) == vec2(1.0, 1.0)
 }
 
 test "a fan whose disc misses the grid doesn't blow through an open side" {
@@ -181,7 +181,11 @@ test "a source acts as in open air on the cells that it reaches, and on no other
       }
     }
 
-    blown = Flow.filled_by(space, at => free.flow.right_at(at), at => free.flow.down_at(at))
+    blown = Flow.filled_by(
+      space,
+      at => free.flow.right_through_walls(at),
+      at => free.flow.down_through_walls(at),
+    )
     expect found.flow == spliced(reached, blown, breeze(space))
   }
 }
@@ -295,7 +299,11 @@ test "a trail acts as in open air, on what it joins to the cell nearest its new 
       if reached.has((x, y)) { free.density.at(x, y) } else { 0.0 }
     })
 
-    blown = Flow.filled_by(space, at => free.flow.right_at(at), at => free.flow.down_at(at))
+    blown = Flow.filled_by(
+      space,
+      at => free.flow.right_through_walls(at),
+      at => free.flow.down_through_walls(at),
+    )
     expect found.flow == spliced(reached, blown, breeze(space))
   }
 }

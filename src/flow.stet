@@ -67,9 +67,17 @@ pub fn Flow.filled_by(
   }
 }
 
-pub fn Flow.right_at(self, point: Vector) -> F64 { sample(@right, point.x, point.y - 0.5) }
-pub fn Flow.down_at(self, point: Vector) -> F64 { sample(@down, point.x - 0.5, point.y) }
-pub fn Flow.at(self, point: Vector) -> Vector { vec2(@right_at(point), @down_at(point)) }
+// These read the faces around a point even if a wall is in between, so they may give another room's
+// wind. src/sampling.stet has the ones that don't.
+pub fn Flow.right_through_walls(self, point: Vector) -> F64 {
+  sample(@right, point.x, point.y - 0.5)
+}
+
+pub fn Flow.down_through_walls(self, point: Vector) -> F64 { sample(@down, point.x - 0.5, point.y) }
+
+pub fn Flow.velocity_through_walls(self, point: Vector) -> Vector {
+  vec2(@right_through_walls(point), @down_through_walls(point))
+}
 
 // How fast the air in a cell expands, as a share of the cell per second.
 pub fn Flow.divergence(self, x: Int, y: Int) -> F64 {
@@ -84,7 +92,7 @@ pub fn Flow.speeds_around(self, x: Int, y: Int) -> [F64; 4] {
 test "a linear flow is sampled exactly, and has the same divergence everywhere" {
   space = Space.empty(4, 4, [:left, :right, :top, :bottom])
   flow = Flow.filled_by(space, point => 2.0 * point.x + point.y, point => point.x - 5.0 * point.y)
-  expect flow.at(vec2(1.25, 2.5)) == vec2(5.0, -11.25)
+  expect flow.velocity_through_walls(vec2(1.25, 2.5)) == vec2(5.0, -11.25)
   expect flow.divergence(each(0..4), each(0..4)) == -3.0
 }
 

@@ -1,4 +1,4 @@
-// What pushes the air.
+// The forces on the air. Each gives a cell a boost, which is its change of velocity in one step.
 import vectors { vec2 }
 import ./amount { Amount }
 import ./flow { Flow, Vector }
@@ -19,11 +19,11 @@ pub fn add_buoyancy(
 
   claim flow.stops_at_walls(space)
 
-  pushes = Grid.filled_by(space.width(), space.height(), (x, y) => {
+  boosts = Grid.filled_by(space.width(), space.height(), (x, y) => {
     vec2(0.0, (air.weight * density.at(x, y) - air.buoyancy * heat.at(x, y)) * seconds)
   })
 
-  push(edit flow, space, pushes)
+  accelerate(edit flow, space, boosts)
 }
 
 // One step adds at most this share of an eddy's spin. More would outrun what a step wears away, and
@@ -32,7 +32,7 @@ const max_swirl_gain = 0.5
 
 // Nor does a step speed the air up by more than this many cells a frame. A gust that crosses its
 // whole room in a step may lose nothing, so any share of its spin would compound.
-const max_swirl_push = 4.0
+const max_swirl_boost = 4.0
 
 // The share of its spin that a step adds to a cell's air. Slow air wears little away, so it gets
 // little back. More would build on itself, until the faintest stir was a gale.
@@ -61,29 +61,28 @@ pub fn add_swirl(edit flow: Flow, space: Space, swirl: Amount, seconds: F64) {
     (flow.down.at(x, y) - flow.down.at(x - 1, y)) - (flow.right.at(x, y) - flow.right.at(x, y - 1))
   })
 
-  pushes = Grid.filled_by(width, height, (x, y) => {
+  boosts = Grid.filled_by(width, height, (x, y) => {
     (a, b) = (spins.at(x, y), spins.at(x + 1, y))
     (c, d) = (spins.at(x, y + 1), spins.at(x + 1, y + 1))
     inward = vec2(b.abs() + d.abs() - a.abs() - c.abs(), c.abs() + d.abs() - a.abs() - b.abs())
     if inward.length() == 0.0 { return Vector.zero() }
     gain = swirl_gain(flow, x, y, swirl, seconds)
-    (wanted, most) = ((a + b + c + d) / 4.0 * gain, max_swirl_push / seconds)
+    (wanted, most) = ((a + b + c + d) / 4.0 * gain, max_swirl_boost / seconds)
     vec2(inward.y, -inward.x) / inward.length() * min(max(wanted, -most), most)
   })
 
-  push(edit flow, space, pushes)
+  accelerate(edit flow, space, boosts)
 }
 
-// Each open face speeds up by the mean of the pushes on its two sides. Nothing pushes the air
-// outside.
-fn push(edit flow: Flow, space: Space, pushes: Grid<Vector>) {
+// Each open face speeds up by the mean of the boosts on its two sides. The air outside gets none.
+fn accelerate(edit flow: Flow, space: Space, boosts: Grid<Vector>) {
   proved require flow.stops_at_walls(space)
 
   claim flow.stops_at_walls(space)
 
   for y in 0..space.height() {
     for x in 0..space.width() {
-      half = pushes.at(x, y) * 0.5
+      half = boosts.at(x, y) * 0.5
       for side in 0..=1 {
         // Without this, the proof needs the longer search.
         invariant flow.stops_at_walls(space)

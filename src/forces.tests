@@ -22,7 +22,8 @@ test "swirl speeds up an eddy, whichever way it turns" {
   var flow = copy eddy
   add_swirl(edit flow, space, 2.0, 0.1)
   point = each(vec2(7.0, 6.0), vec2(5.0, 6.0), vec2(6.0, 7.0), vec2(6.0, 5.0))
-  expect flow.at(point).dot(eddy.at(point)) > 1.1 * eddy.at(point).length_squared()
+  expect flow.velocity_through_walls(point).dot(eddy.velocity_through_walls(point))
+    > 1.1 * eddy.velocity_through_walls(point).length_squared()
 }
 
 fn bump(point: Vector) -> F64 { (-(point - vec2(6.0, 6.0)).length_squared() / 8.0).exp() }
@@ -84,7 +85,7 @@ test "swirl does the same in a mirror, so it favors no side of a wall" (maze: Ma
 fn reflected(flow: Flow, mirror: Space, far: Vector, turn: Vector) -> Flow {
   Flow.filled_by(
     mirror,
-    point => turn.x * flow.right_at(far + point * turn),
-    point => turn.y * flow.down_at(far + point * turn),
+    point => turn.x * flow.right_through_walls(far + point * turn),
+    point => turn.y * flow.down_through_walls(far + point * turn),
   )
 }

@@ -97,7 +97,7 @@ fn project_room(edit flow: Flow, space: Space, room: Room, quality: Quality) -> 
   }
 
   (pressure, iterations) = solve(levels, sealed, wanted, target, quality.max_iterations)
-  push(edit flow, space, cutout, finest, pressure)
+  apply_pressure(edit flow, space, cutout, finest, pressure)
   iterations
 }
 
@@ -179,7 +179,7 @@ simd fn add_scaled(edit totals: [F64], values: [F64], scale: F64) {
 
 // Speeds up the air at each open face, from the higher pressure toward the lower. There's none
 // outside the room, so this adds nothing to another room's faces.
-fn push(edit flow: Flow, space: Space, cutout: Cutout, finest: Level, pressure: [F64]) {
+fn apply_pressure(edit flow: Flow, space: Space, cutout: Cutout, finest: Level, pressure: [F64]) {
   claim if (old flow).fits(space) { flow.fits(space) }
   claim if (old flow).fits(space) { flow.agrees_at_walls(old flow, space) }
 

@@ -27,18 +27,18 @@ pub fn refill(edit amounts: Grid<Amount>, space: Space, spared: Space) {
   var front = Front { is_unfilled: spared.solid, waiting: Deque() }
   for y in 0..space.height() {
     for x in 0..space.width() {
-      if spared.is_fluid(x, y) { front.spread(x, y, space, edit amounts) }
+      if spared.is_fluid(x, y) { front.fill_around(x, y, space, edit amounts) }
     }
   }
 
-  while front.waiting.pop_front() is some((x, y)) { front.spread(x, y, space, edit amounts) }
+  while front.waiting.pop_front() is some((x, y)) { front.fill_around(x, y, space, edit amounts) }
 }
 
 // `waiting` has the cells that are filled, and whose neighbors may not be.
 data Front { is_unfilled: Grid<Bool>, waiting: Deque<(Int, Int)> }
 
 // Copies a cell's amount to each fluid neighbor that's still unfilled.
-fn Front.spread(edit self, i: Int, j: Int, space: Space, edit amounts: Grid<Amount>) {
+fn Front.fill_around(edit self, i: Int, j: Int, space: Space, edit amounts: Grid<Amount>) {
   require space.is_fluid(i, j)
   proved require is_out_of_solids(amounts, space)
 
