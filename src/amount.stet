@@ -2,11 +2,13 @@
 // none is negative, infinite or NaN.
 must not panic
 
+import ./numbers { keep_within }
+
 pub type Amount = F64 where 0.0 <= it <= F64.max_value(), "can't be negative"
 pub type Share = F64 where 0.0 <= it <= 1.0, "must be from 0 to 1"
 
 // The nearest number from 0 to 1. NaN gives 0.
-pub inline fn saturate(x: F64) -> Share { x.max_ignoring_nan(0.0).min_ignoring_nan(1.0) }
+pub inline fn saturate(x: F64) -> Share { keep_within(x, 0.0, 1.0) }
 
 pub inline fn scaled(amount: Amount, share: Share) -> Amount {
   claim 0.0 <= result <= amount
@@ -24,7 +26,7 @@ pub inline fn limited(estimate: F64, a: Amount, b: Amount, c: Amount, d: Amount)
 
   least = min(min(a, b), min(c, d))
   most = max(max(a, b), max(c, d))
-  estimate.max_ignoring_nan(least).min_ignoring_nan(most)
+  keep_within(estimate, least, most)
 }
 
 // The amount that's a share of the way from one to another. It weighs each end separately, because
@@ -33,7 +35,7 @@ pub inline fn blend(from: Amount, to: Amount, share: Share) -> Amount {
   claim min(from, to) <= result <= max(from, to)
 
   (least, most) = (from.min_ignoring_nan(to), from.max_ignoring_nan(to))
-  (from * (1.0 - share) + to * share).max_ignoring_nan(least).min_ignoring_nan(most)
+  keep_within(from * (1.0 - share) + to * share, least, most)
 }
 
 pub proof fn more_blends_to_more(

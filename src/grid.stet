@@ -1,5 +1,6 @@
 // Rectangles of values, and reading them between their cells. x runs right and y runs down.
 import parallel
+import ./numbers { keep_within }
 
 // A million is far more than memory allows, and keeps the count of cells from overflowing.
 pub type Extent = Int where 1 <= it <= 1_000_000
@@ -66,7 +67,7 @@ pub inline fn span_around(position: F64, size: Extent) -> Span {
   }
 
   low = position.to_int_clamped(0, size - 1)
-  fraction = (position - F64(low)).max_ignoring_nan(0.0).min_ignoring_nan(1.0)
+  fraction = keep_within(position - F64(low), 0.0, 1.0)
   Span { low, high: min(low + 1, size - 1), fraction }
 }
 

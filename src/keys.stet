@@ -1,4 +1,5 @@
 // Keys, which change a value evenly from one frame to another.
+import ./numbers { keep_within }
 
 pub type Frame = Int where it >= 1
 
@@ -44,7 +45,7 @@ pub fn value_of(leg: Leg<F64>) -> F64 {
   (done, length) = (F64(leg.done), F64(leg.length))
   var value = from + (to - from) * done / length
   if not value.is_finite() { value = from * (1.0 - done / length) + to * (done / length) }
-  value.max_ignoring_nan(min(from, to)).min_ignoring_nan(max(from, to))
+  keep_within(value, min(from, to), max(from, to))
 }
 
 // A half goes up. This is exact, since a float could land on the wrong side of a half.

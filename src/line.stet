@@ -1,6 +1,7 @@
 // The straight line that a source's center follows from one frame to the next.
 import vectors { vec2 }
 import ./flow { Vector }
+import ./numbers { keep_within }
 
 pub data Line { from: Vector, to: Vector }
 
@@ -12,10 +13,7 @@ pub inline fn Line.nearest_to_square(self, center: Vector) -> Vector {
 fn Line.nearest_between_ends(self, center: Vector) -> Vector {
   // A point that's past one end goes back to it.
   (foot, least, most) = (@foot_for(center), @from.min(@to), @from.max(@to))
-  vec2(
-    foot.x.max_ignoring_nan(least.x).min_ignoring_nan(most.x),
-    foot.y.max_ignoring_nan(least.y).min_ignoring_nan(most.y),
-  )
+  vec2(keep_within(foot.x, least.x, most.x), keep_within(foot.y, least.y, most.y))
 }
 
 // The same, for a line that goes on past both of its ends.
@@ -28,6 +26,6 @@ fn Line.foot_for(self, center: Vector) -> Vector {
 
   // Go along the square's diagonal toward the line, as far as the corner, and then straight to it.
   corner = vec2(normal.x.sign(), normal.y.sign()) * 0.5
-  within = gap.max_ignoring_nan(-normal.dot(corner)).min_ignoring_nan(normal.dot(corner))
+  within = keep_within(gap, -normal.dot(corner), normal.dot(corner))
   center + corner * (within / normal.dot(corner)) + normal * ((gap - within) / normal.dot(normal))
 }

@@ -1,6 +1,7 @@
 // Smoke and heat spread to the cells around them, even where the air is calm.
 import ./amount { Amount, Share, blend }
 import ./grid { Grid }
+import ./numbers { keep_within }
 import ./space { Space }
 import ./walls { Cells, is_at_most, is_out_of_solids, is_walled_off, no_peak_rises }
 
@@ -75,7 +76,7 @@ fn average_around(space: Space, amounts: Grid<Amount>, x: Int, y: Int) -> Amount
   }
 
   // Rounding can take an average past all of its amounts, which would make an even haze uneven.
-  (total / (9.0 * sixteenth)).max_ignoring_nan(least).min_ignoring_nan(most)
+  keep_within(total / (9.0 * sixteenth), least, most)
 }
 
 proof fn joined_is_from_the_room(
