@@ -4,6 +4,7 @@ import vectors { vec2 }
 import ./flow { Vector }
 import ./grid { Extent, Grid }
 import ./keys { Frame, KeyFrame, Keyed, Leg, are_in_order, change_per_frame, leg_at, nearest_whole }
+import ./numbers { Positive }
 import ./space { Length, Space }
 
 pub type Mask = List<Text> where is_drawing(it), "must be equally long rows of # and ."
@@ -44,11 +45,13 @@ pub fn Obstacle.place(self, frame: Frame) -> (Int, Int) {
 
 // Whether it stands somewhere else than in the frame before.
 pub fn Obstacle.changes_place(self, frame: Frame) -> Bool {
-  not @keys.is_empty() and frame > 1 and @place(frame) != @place(frame - 1)
+  frame > 1 and @place(frame) != @place(frame - 1)
 }
 
 // In cells per second.
-pub fn Obstacle.velocity(self, frame: Frame, fps: F64) -> Vector {
+pub fn Obstacle.velocity(self, frame: Frame, fps: Positive) -> Vector {
+  claim if @keys.is_empty() { result == Vector.zero() }
+
   (across, down) = @legs(frame)
   vec2(change_per_frame(across), change_per_frame(down)) * fps
 }

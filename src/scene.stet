@@ -66,9 +66,7 @@ pub fn Scene.spared(self, space: Space, frame: Frame) -> Space {
 pub fn Scene.pushes_air(self, frame: Frame) -> Bool {
   claim if result { @obstacles.any(obstacle => not obstacle.keys.is_empty()) }
 
-  @obstacles.any(obstacle => {
-    not obstacle.keys.is_empty() and obstacle.velocity(frame, @fps) != Vector.zero()
-  })
+  @obstacles.any(obstacle => obstacle.velocity(frame, @fps) != Vector.zero())
 }
 
 // Each solid cell has the velocity of the last obstacle that covers it, and each fluid one has 0.
