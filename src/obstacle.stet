@@ -60,7 +60,7 @@ pub fn Obstacle.velocity(self, frame: Frame, fps: Positive) -> Vector {
 pub fn Obstacle.paint<T: Plain>(self, edit cells: Grid<T>, frame: Frame, value: T) {
   place = @place(frame)
   @each_cell_along(place, place, cells.width, cells.height, (x, y, block) => {
-    if block.has_solid(@mask) { cells.set(x, y, value) }
+    if has_solid(@mask, block) { cells.set(x, y, value) }
   })
 }
 
@@ -79,7 +79,7 @@ pub fn Obstacle.sweep(self, edit space: Space, frame: Frame) {
   totals = Totals.of(@mask)
   for end in [from, to] {
     @each_cell_along(turn, end, space.width(), space.height(), (x, y, block) => {
-      if totals.solids_in(block) > 0 { space.solid.set(x, y, true) }
+      if totals.has_solid(block) { space.solid.set(x, y, true) }
     })
   }
 }
@@ -110,12 +110,15 @@ fn Obstacle.each_cell_along(
 // A rectangle of a mask's characters. It ends just before `right` and `bottom`.
 data Block { left: Int, top: Int, right: Int, bottom: Int }
 
-fn Block.has_solid(self, mask: Mask) -> Bool {
-  mask[@top..@bottom].any(row => row.bytes[@left..@right].has('#'))
+// Reads the block's characters. That's quickest for painting, where blocks hardly overlap, and most
+// end at their first #.
+fn has_solid(mask: Mask, block: Block) -> Bool {
+  mask[block.top..block.bottom].any(row => row.bytes[block.left..block.right].has('#'))
 }
 
-// How many # are above and to the left of each corner of a mask's characters. With these, a long
-// move takes no more time for each cell than a short one.
+// How many # are above and to the left of each corner of a mask's characters. A sweep needs these,
+// since each of its blocks is as long as the move, and reading them all would be slow. They take a
+// pass over the whole mask to make, which would slow painting down in the same way.
 type Totals { rows: List<List<Int>> }
 
 fn Totals.of(mask: Mask) -> Totals {
@@ -134,9 +137,10 @@ fn Totals.of(mask: Mask) -> Totals {
   Totals { rows }
 }
 
-fn Totals.solids_in(self, block: Block) -> Int {
+// The same answer as `has_solid`, in a time that doesn't depend on the block's size.
+fn Totals.has_solid(self, block: Block) -> Bool {
   (above, below) = (@rows[block.top], @rows[block.bottom])
-  (below[block.right] - below[block.left]) - (above[block.right] - above[block.left])
+  below[block.right] - below[block.left] > above[block.right] - above[block.left]
 }
 
 // The range of characters that the cells from `first` to `last` go by, where they're in the mask.

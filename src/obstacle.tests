@@ -159,6 +159,18 @@ test "a place is the nearest whole one, however far its keys are" (
   expect -length < 2 * excess <= length
 }
 
+test "a mask's totals find a # in just the blocks that have one" (maze: Maze) {
+  mask = Maze { ..maze, percent_solid: maze.percent_solid / 4 }.mask()
+  var rng = random.new(maze.seed +% 1)
+  for _ in 0..20 {
+    (left, top) = (rng.below(maze.width), rng.below(maze.height))
+    (right, bottom) =
+      (left + 1 + rng.below(maze.width - left), top + 1 + rng.below(maze.height - top))
+    block = Block { left, top, right, bottom }
+    expect Totals.of(mask).has_solid(block) == has_solid(mask, block)
+  }
+}
+
 fn swept(obstacle: Obstacle, width: Length, height: Length) -> Space {
   var space = Space.empty(width, height, [])
   obstacle.sweep(edit space, 2)
