@@ -1,29 +1,55 @@
 # smoke
 
-Simulates smoke on a 2D grid by the stable fluids method, and saves a PPM picture for each step.
+`smoke` is for an animator who needs plausible smoke for a short film, and has no effects package.
+You describe a shot in a JSON file, called a scene: a 2D grid of cells, the sources that give off smoke
+and heat, and the solid obstacles in their way. The program simulates the air by the stable fluids
+method, and saves a PPM picture for each frame. One run of a scene is called a take.
+
+## Making a take
+
+Build the program, and give it a scene and a folder for the frames:
 
     stet build -o smoke
     ./smoke examples/campfire.json frames/campfire
-    ./smoke examples/chimney.json frames/chimney --tolerance 0.01 --max-iterations 20
-    ./smoke examples/jar.json frames/jar
 
-The frames are named frame_0001.ppm and so on. A script can pass its scene on standard input:
+That saves ten seconds of a campfire, as frames/campfire/frame_0001.ppm to frame_0240.ppm. There are
+two more scenes to start from, examples/chimney.json and examples/jar.json.
 
-    echo '{"width": 64, "height": 96, "frames": 48, "sources": [{"x": 32, "y": 86, "radius": 6}]}' |
+A script can pass its scene on standard input, by giving `-` in place of the file:
+
+    echo '{"width": 64, "height": 96, "frames": 3, "sources": [{"x": 32, "y": 86, "radius": 6}]}' |
       ./smoke - frames/quick
 
-The report goes to standard output, with tabs between its columns: `frame`, `iterations`, `status`
-and `worst_divergence`. The status is `converged` if every fluid cell's divergence is below the
-tolerance, and otherwise `FAILED`. If frames fail, allow more iterations or loosen the tolerance.
-If walls divide the grid into rooms, each is solved alone, and `iterations` is the most that any took.
+Each take prints a report, with a line for each frame and tabs between the columns. That one prints:
 
-The exit code is 0 if every frame converged, 1 if any failed (they're all still saved), 2 for a bad
-scene or option, 3 if a frame or the report couldn't be written, and 102 if memory was refused.
+    frame	iterations	status	worst_divergence
+    1	4	converged	0.00001386798515445875
+    2	4	converged	0.000015912556575944925
+    3	4	converged	0.00001693498244946523
+
+A cell that isn't solid is called fluid, and a **room** is a group of fluid cells that walls shut off
+from the rest, such as the inside of a closed jar. A grid with no obstacles is one room. A room is
+sealed if it reaches none of the grid's open sides.
+
+Air shouldn't be squeezed or stretched, and a cell's divergence says how much it still is. In each
+frame, a solver works that down in each room, and `iterations` is the most that any room took. The
+status is `converged` if every fluid cell's divergence is below the tolerance, and otherwise `FAILED`.
+If frames fail, allow more iterations or loosen the tolerance. You can set both in the scene, or
+replace them for one take:
+
+    ./smoke examples/chimney.json frames/chimney --tolerance 0.01 --max-iterations 20
+
+The exit code is 0 if every frame converged, and 1 if any failed, though they're all still saved. It's
+2 for a bad scene or option, 3 if a frame or the report couldn't be written, and 102 if memory was
+refused.
 
 A take removes nothing from its folder, so the end of an earlier, longer take stays there. It warns
 of such frames on standard error, which changes neither the report nor the exit code:
 
     smoke: warning: frames left from another take: 3, starting with frame_0003.ppm
+
+**A scene is refused, with exit code 2, if it's a link that's in the output folder and leads out of
+it.** To get round that, pass it on standard input, as in `./smoke - . < scene.json`.
 
 ## The scene
 
@@ -64,6 +90,8 @@ second. A name with no default is required, and an unknown name is refused.
 | `solver` | `{}` | An object with: |
 | - `tolerance` | 0.0001 | The limit on divergence, as a share of a cell per second |
 | - `max_iterations` | 200 | The most that a room may take in one frame |
+
+## Limits to know
 
 **A wall stops a source.** It starts from the nearest fluid cell that its disc overlaps, and fills
 and blows only what's joined to that cell within the disc. So a fire on a jar's floor stays above
@@ -118,6 +146,7 @@ rise from 2. They may go past the take's end, and count while a source is off. A
     cells a frame, and gains a fifth at 7. Smoke that touches the back wall is wiped away instead. So
     keep clear air all round a puff, wider than the jar's longest move, by a larger jar or a slower
     trip. Leave more for a long trip, since a puff blurs and drifts toward the walls.
+- **A jar isn't sealed while it sticks out of an open side,** and can lose its smoke there.
 - **An obstacle pushes the air** at its own speed, whatever a fan blows. Air can't be squeezed, so in a
   room with no open side, the moving faces' average inward speed is taken from each. A lone piston
   there pushes nothing.
@@ -132,62 +161,67 @@ a fan blows it or an obstacle pushes it.
 
 ## What's proved
 
-A room is a group of fluid cells that walls shut off from the rest.
+The compiler proves these for every scene. Each is about the steps and pictures that finish.
 
-- **The verdict.** A step's report gives the worst divergence that's left in any fluid cell, says
+- **A step's verdict is true.** It gives the worst divergence that's left in any fluid cell, says
   "converged" exactly when they're all below the tolerance, and counts no more iterations than the
-  limit. That the solver gets there is only tested.
-- **Samples.** For any velocity, even an infinite or NaN one, a trace ends in a cell of the grid, and
-  a sample reads only indexes from 0 to size minus 1 on each axis.
-- **Density** is never negative after a step.
-- **Smoke never lightens.** With the same `look`, obstacles and heat, more smoke in any cells raises
-  no byte of the PPM, at any scale. Each channel is a byte by its type. That smoke shows at all is
-  only tested.
-- **Solids** hold no smoke or heat after any step. No air crosses a closed side or a solid's face,
+  limit.
+- **Samples stay on the grid.** For any velocity, even an infinite or NaN one, tracing the air back
+  ends in a cell of the grid, and a sample reads only indexes from 0 to size minus 1 on each axis.
+- **Density is never negative** after a step.
+- **Smoke never lightens a picture.** With the same `look`, obstacles and heat, more smoke in any cells
+  raises no byte of the PPM, at any scale. Each channel is a byte by its type.
+- **Solids hold no smoke or heat** after any step. No air crosses a closed side or a solid's face,
   except where a moving obstacle pushes or pulls it.
-- **Walls keep smoke and heat out.** The proof is of a limit: a step leaves no cell with more than the
-  fullest in its room had, unless a stronger source starts in that room. So a clear room with no
-  source stays clear, whatever the wind. That nothing seeps into a room that's already smoky is only
-  tested.
-- **Moving walls** change that limit, in a step where an obstacle changes place. Take the cells of a
-  room that nothing passed over: the limit is the fullest cell of the rooms that they were in before.
-  That no smoke crosses the wall of a thrown jar is only tested. A jar isn't sealed while it sticks
-  out of an open side, and can lose its smoke there.
-- **Spreading** makes no cell thicker or hotter than the thickest or hottest in its room was, and leaves
-  a room's even haze exactly as it is. That it keeps each room's totals, how far it moves smoke and
-  heat, when in the step, and that it doesn't cut through a slanted wall inside a room, are only tested.
+- **Walls limit the smoke and heat in each cell.** A step leaves no cell with more than the fullest in
+  its room had, unless a stronger source starts in that room. So a clear room with no source stays
+  clear, whatever the wind.
+- **Moving walls have a limit too.** In a step where an obstacle changes place, take the cells of a room
+  that nothing passed over. The limit is then the fullest cell of the rooms that they were in before.
+- **Spreading makes no cell thicker or hotter** than the thickest or hottest in its room was, and it
+  leaves a room's even haze exactly as it is.
 - **A source keeps to one room.** In a frame, it adds smoke or heat, and sets the air's speed, only in
-  the room of the cell that it starts from. Which cell that is, and which cells of the room it reaches,
-  such as none under an open jar's floor, are only tested.
-
-These gaps are common to the proofs:
-
-- That a whole step or picture never panics is only tested. Each proof is about the calls that return.
-- That a step follows your scene and options is only tested. That includes the tolerance and the limit
-  on iterations, the open sides, which cells are solid, moving or passed over, how fast they move,
-  and when a source is on and how strong it is.
-- That the printed line and the saved picture are that step's own is only tested.
-- The limits on smoke and heat are for each cell. What happens to a room's total is only tested.
+  the room of the cell that it starts from.
 
 The compiler also checks that stepping and drawing use nothing from outside, such as the clock or
 fresh random numbers. The limits on a scene's values are checked as it's read.
 
 ## What's only tested
 
-- The same scene gives the same frames, on one core or several.
-- Being carried by the air never raises a room's total of smoke or of heat, beyond rounding, even in a
+Everything else is only tested.
+
+- **A take runs to its end.** No step or picture panics, the solver converges, and long steps are
+  stable. The same scene gives the same frames, on one core or several.
+- **A step follows your scene and options.** That includes the tolerance and the limit on iterations,
+  the open sides, which cells are solid, moving or passed over, how fast they move, when a source is
+  on, where it is and how strong, and the values between keys.
+- **The air behaves as the scene's `air` and `fps` say,** and smoke moves with it. Swirl doesn't stir up
+  air that's nearly calm, cold fog lies on the floor, and a fire billows more roughly with more swirl.
+- **Rooms don't affect each other.** A room's smoke, heat and air are the same to the last bit, whatever
+  goes on in the others. So nothing seeps into a room that's already smoky, and one whose walls never
+  move, and that no source reaches, stays perfectly still.
+- **The air never raises a room's total** of smoke or of heat by carrying it, beyond rounding, even in a
   frame that fails. Where it would, the whole room is thinned back to its total. It may lose some.
-- A room's smoke, heat and air are the same to the last bit, whatever goes on in the other rooms. So
-  one whose walls never move, and that no source reaches, stays perfectly still.
-- Values follow their keys, a trail has the disc's greatest strength, the cells behind an obstacle
-  copy the nearest, and an obstacle pushes the air at the right speed. A carried jar keeps its smoke
-  within the two limits above.
-- A source whose `radius` is keyed flickers at about its usual pace, wherever it stands.
-- An enlarged mask has the same ways through it, and no others.
-- An enlarged picture shows no smoke or heat through a wall.
-- Smoke moves with the air, sources keep to their places and times, the forces follow the scene's
-  `air` and `fps`, and long steps are stable.
-- Swirl doesn't stir up air that's nearly calm, cold fog lies on the floor, and a fire billows more
-  roughly with more swirl.
-- A take changes no file but its own frames, and warns of just those that another left.
-- Masks, colors, the reading of a scene and its defaults, and the exit codes.
+- **Spreading keeps each room's totals.** It goes as far as the rule above says, comes at its place in
+  the step, and doesn't cut through a slanted wall inside a room.
+- **A source starts from the right cell, and reaches the right ones,** such as none under an open jar's
+  floor. A trail has the disc's greatest strength. A source whose `radius` is keyed flickers at about
+  its usual pace, wherever it stands.
+- **No smoke crosses the wall of a thrown jar,** and a carried jar keeps its smoke within the limits
+  above. The cells behind an obstacle copy the nearest, and it pushes the air at the right speed.
+- **Masks are drawn as described,** and an enlarged one has the same ways through it, and no others.
+- **Pictures show smoke, heat and solids in the scene's colors.** An enlarged picture shows no smoke or
+  heat through a wall.
+- **The command does what this page says.** Each printed line and saved picture is its own step's. A
+  take changes no file but its own frames, and warns of just those that another left. The reading of a
+  scene, its defaults and the exit codes are tested too.
+
+## Working on it
+
+Start from `Simulation.step` in src/simulation.stet, which calls each stage in order. NOTES.md has the
+rules that must always hold, and the finer ones that this page leaves out. A module's tests are beside
+it, src/takes has the tests of whole takes, with a file for each subject, and test/ has the scripts
+that run the built program. To check a change, run:
+
+    stet prove --thorough
+    stet test --thorough --scripts

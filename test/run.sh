@@ -53,3 +53,11 @@ ln -sf notes.txt first/frame_0002.ppm
 "$PROGRAM" short.json first > short.tsv 2> error && code=0 || code=$?
 test "$code" = 3
 test "$(cat first/notes.txt)" = mine
+
+# A scene is refused if it's a link in the output folder that leads out of it, unless it's piped in.
+mkdir linked
+ln -s ../short.json linked/scene.json
+"$PROGRAM" linked/scene.json linked > linked.tsv 2> error && code=0 || code=$?
+test "$code" = 2
+"$PROGRAM" - linked < linked/scene.json > linked.tsv
+cmp linked/frame_0002.ppm second/frame_0002.ppm
