@@ -153,6 +153,7 @@ fn copy_along(space: Space, flow: Flow, amounts: Grid<Amount>, seconds: F64) -> 
       every (x, y) in room { carried.at(x, y) <= most }
     }
   } by {
+    // Each cell of the room is fluid, so it has what arrives there, which comes from the room.
     prove every (x, y) in room { carried.at(x, y) <= most } by {
       prove space.is_fluid(x, y) and room.has((x, y))
       prove carried.at(x, y) == arriving(space, flow, amounts, x, y, seconds)

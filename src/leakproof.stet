@@ -104,8 +104,6 @@ pub proof fn topping_up_raises_no_unfed_peak(
     }
   } by {
     prove every (x, y) in room { after.contains(x, y) and after.at(x, y) <= most } by {
-      prove before.contains(x, y) and before.at(x, y) <= most and room.has((x, y))
-
       // A source that may fill this cell starts in the room, and so it has no more than `most`.
       prove if may_fill(sources[index].stroke(frame), space, x, y) { level <= most }
     }

@@ -138,7 +138,10 @@ proof fn patch_is_from_the_room(
   prove every x in place.x - 1..=place.x + 1 {
     every y in place.y - 1..=place.y + 1 { neighbor(space, amounts, place, x, y) <= most }
   } by {
+    // A fluid neighbor across a face is in the room, if it's beside the cell.
     prove if space.is_fluid(x, place.y) { room.has((x, place.y)) }
+
+    // So is one that's above or below it.
     prove if space.is_fluid(place.x, y) { room.has((place.x, y)) }
 
     // A diagonal neighbor is in the room if either way around the corner is clear.
